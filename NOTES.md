@@ -1,0 +1,22 @@
+# Notes
+
+## Open questions about the spec
+- **In what order are short runs absorbed?** Absorbing one run lengthens another, so the order
+  changes the answer. We take the shortest first, and the earliest of equally short ones, and look at
+  the lengths again after each. A run then never gives way to a shorter one. Going from left to
+  right would turn `aabccccc`, with a minimum of 3, into `bbbccccc`, where we give `cccccccc`.
+- **Is "its longer neighbor" the longer of the two, or one that's longer than the run?** We take the
+  longer of the two. It may be as short as the run itself, so `ab` with a minimum of 2 becomes `bb`.
+- **What does zipping lists of different sizes do?** We refuse it, since stopping at the end of the
+  shorter one would lose items silently.
+
+## Rules that must always hold
+1. After any edits, my list holds exactly what a plain list would, and so do its runs when they're
+   expanded.
+2. No run is empty, and neighboring runs never hold equal values.
+3. Mapping or zipping whole runs gives what mapping or zipping each item would.
+4. The longest run that I'm given is really in the list, and no run is longer.
+5. A short run is absorbed into its longer neighbor, the earlier on a tie. That never changes the
+   list's length, or an item of a run that was long enough.
+6. What a call costs follows the number of runs and not the number of items, in whatever order I
+   made my edits.
