@@ -1,0 +1,42 @@
+// The examples write a list as a string, with a letter for each item.
+fn letters(text: Str) -> RunList<Char> { RunList.of(text.char_list()) }
+
+// Writes out a list's runs, as in "a3 b1".
+fn spelled(list: RunList<Char>) -> Text {
+  list.runs().map(run => "{run.value}{run.count}").join(" ")
+}
+
+test "equal neighbors are stored as one run" {
+  list = letters("aaabaa")
+  expect spelled(list) == "a3 b1 a2"
+  expect list.size() == 6 and list.run_count() == 3
+  expect list.to_list() == "aaabaa".char_list()
+}
+
+test "a list of no items has no runs" {
+  list = each(RunList<Char>.new(), letters(""), RunList.filled(0, Char('a')))
+  expect list.is_empty() and list.run_count() == 0 and list.runs().is_empty()
+  expect list.get(0) is none
+}
+
+test "of_runs drops empty runs, and merges the ones that then meet" {
+  list = RunList<Char>.of_runs([
+    Run { value: 'a', count: 2 },
+    Run { value: 'b', count: 0 },
+    Run { value: 'a', count: 3 },
+    Run { value: 'c', count: 1 },
+  ])
+
+  expect spelled(list) == "a5 c1"
+}
+
+test "get finds nothing outside the list" {
+  expect letters("aab").get(each(Int.min_value(), -1, 3, Int.max_value())) is none
+}
+
+test "a list can be as long as an Int can count" {
+  most = Int.max_value()
+  list = RunList<Char>.of_runs([Run { value: 'a', count: most - 1 }, Run { value: 'b', count: 1 }])
+  expect list.size() == most
+  expect list.get(most - 2) == 'a' and list.get(most - 1) == 'b'
+}

@@ -1,0 +1,89 @@
+// The balanced tree behind a RunList, which has one run in each leaf.
+//
+// Nodes never change. An edit makes new ones along a few paths and shares the rest, so copying a
+// tree takes constant time, and neither rebalancing nor splitting a run copies a value.
+
+part of runlist
+
+type Positive = Int where it >= 1
+
+type Tree<T: Owned + Equal + Copy> = empty | leaf(Frozen<T>, Positive) | branch(Frozen<Branch<T>>)
+
+// The numbers describe the whole subtree.
+type Branch<T: Owned + Equal + Copy> {
+  left: Tree<T>,
+  right: Tree<T>,
+  size: Positive,
+  run_count: Positive,
+}
+
+fn Tree.size(self) -> Count {
+  match self {
+    :empty => 0
+    :leaf(_, count) => count
+    :branch(node) => node.size
+  }
+}
+
+fn Tree.run_count(self) -> Count {
+  match self {
+    :empty => 0
+    :leaf(_, _) => 1
+    :branch(node) => node.run_count
+  }
+}
+
+fn Tree.filled(count: Count, take value: T) -> Tree<T> {
+  if count == 0 { :empty } else { :leaf(Frozen.of(value), count) }
+}
+
+// Builds a tree from runs that `push_merged` collected.
+fn Tree.of(runs: [Run<T>]) -> Tree<T> {
+  if runs.is_empty() { return :empty }
+  if runs.size == 1 { return Tree.filled(runs[0].count, runs[0].value) }
+
+  half = runs.size / 2
+  Tree.parent_of(Tree.of(runs[..half]), Tree.of(runs[half..]))
+}
+
+// Adds a run to a list of them, without leaving an empty run or two equal neighbors.
+fn push_merged<T: Owned + Equal + Copy>(edit runs: List<Run<T>>, value: T, count: Count) {
+  if count == 0 { return }
+
+  if runs.size > 0 and runs[runs.size - 1].value == value {
+    runs[runs.size - 1].count += count
+  } else {
+    runs.push(Run { value, count })
+  }
+}
+
+fn Tree.parent_of(take left: Tree<T>, take right: Tree<T>) -> Tree<T> {
+  size = left.size() + right.size()
+  run_count = left.run_count() + right.run_count()
+  :branch(Frozen.of(Branch { left, right, size, run_count }))
+}
+
+fn Tree.item(self, index: Int) -> read T {
+  require 0 <= index < @size()
+
+  match self {
+    :empty => panic("an empty tree has no items")
+    :leaf(shared, _) => shared.value
+    :branch(node) => {
+      middle = node.left.size()
+      if index < middle { node.left.item(index) } else { node.right.item(index - middle) }
+    }
+  }
+}
+
+// Adds a copy of each run to `out`, in order.
+fn Tree.collect_runs(self, edit out: List<Run<T>>) {
+  match self {
+    :empty => {}
+    :leaf(shared, count) => out.push(Run { value: shared.value, count })
+    :branch(node) => {
+      node.left.collect_runs(edit out)
+      node.right.collect_runs(edit out)
+    }
+  }
+}
