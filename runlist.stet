@@ -6,7 +6,7 @@
 
 pub module
 
-part tree
+part tree, edits
 
 // A number of items.
 pub type Count = Int where it >= 0
@@ -62,4 +62,11 @@ pub fn RunList.to_list(self) -> List<T> {
   var items = List<T>()
   for run in @runs() { items.grow_by(run.count, run.value) }
   items
+}
+
+// Returns the items from `start` up to `end` as a list of their own, in O(log r).
+pub fn RunList.slice(self, start: Int, end: Int) -> RunList<T> {
+  require 0 <= start <= end <= @size()
+
+  RunList { tree: @tree.before(end).after(start) }
 }

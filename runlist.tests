@@ -40,3 +40,31 @@ test "a list can be as long as an Int can count" {
   expect list.size() == most
   expect list.get(most - 2) == 'a' and list.get(most - 1) == 'b'
 }
+
+test "a slice can begin and end inside runs" {
+  list = letters("aaabbbccc")
+  expect spelled(list.slice(2, 8)) == "a1 b3 c2"
+  expect spelled(list.slice(4, 5)) == "b1"
+  expect list.slice(4, 4).is_empty()
+}
+
+// Measures the tree afresh, and expects every branch to be balanced.
+fn checked_height(tree: Tree<Int>) -> Int {
+  :branch(node) = tree else return 0
+  left = checked_height(node.left)
+  right = checked_height(node.right)
+  expect (left - right).abs() <= 1
+  max(left, right) + 1
+}
+
+test "every slice of a list is balanced" {
+  items = List.filled_by(60, index => index)
+  list = RunList.of(items)
+  for end in 0..=items.size {
+    for start in 0..=end {
+      part = list.slice(start, end)
+      expect part.to_list() == items[start..end]
+      expect checked_height(part.tree) == part.tree.height()
+    }
+  }
+}

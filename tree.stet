@@ -15,6 +15,7 @@ type Branch<T: Owned + Equal + Copy> {
   right: Tree<T>,
   size: Positive,
   run_count: Positive,
+  height: Positive,
 }
 
 fn Tree.size(self) -> Count {
@@ -33,6 +34,11 @@ fn Tree.run_count(self) -> Count {
   }
 }
 
+// The number of branches on the longest path to a leaf.
+fn Tree.height(self) -> Count {
+  if self is :branch(node) { node.height } else { 0 }
+}
+
 fn Tree.filled(count: Count, take value: T) -> Tree<T> {
   if count == 0 { :empty } else { :leaf(Frozen.of(value), count) }
 }
@@ -43,7 +49,7 @@ fn Tree.of(runs: [Run<T>]) -> Tree<T> {
   if runs.size == 1 { return Tree.filled(runs[0].count, runs[0].value) }
 
   half = runs.size / 2
-  Tree.parent_of(Tree.of(runs[..half]), Tree.of(runs[half..]))
+  Tree.concat(Tree.of(runs[..half]), Tree.of(runs[half..]))
 }
 
 // Adds a run to a list of them, without leaving an empty run or two equal neighbors.
@@ -60,7 +66,8 @@ fn push_merged<T: Owned + Equal + Copy>(edit runs: List<Run<T>>, value: T, count
 fn Tree.parent_of(take left: Tree<T>, take right: Tree<T>) -> Tree<T> {
   size = left.size() + right.size()
   run_count = left.run_count() + right.run_count()
-  :branch(Frozen.of(Branch { left, right, size, run_count }))
+  height = max(left.height(), right.height()) + 1
+  :branch(Frozen.of(Branch { left, right, size, run_count, height }))
 }
 
 fn Tree.item(self, index: Int) -> read T {

@@ -18,3 +18,14 @@ fn expect_same(list: RunList<Shift>, plain: [Shift]) {
 test "a list holds the items that it was made of" (items: List<Shift>) {
   expect_same(RunList.of(items), items)
 }
+
+// Turns two generated numbers into a range of a list.
+fn range_in(size: Size, a: u8, b: u8) -> (Int, Int) {
+  start = Int(a) % (size + 1)
+  (start, start + Int(b) % (size - start + 1))
+}
+
+test "a slice holds the items of its range" (items: List<Shift>, a: u8, b: u8) {
+  (start, end) = range_in(items.size, a, b)
+  expect_same(RunList.of(items).slice(start, end), items[start..end])
+}
