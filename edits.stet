@@ -61,3 +61,43 @@ fn Tree.after(self, start: Int) -> Tree<T> {
     :branch(node) => Tree.concat(node.left.after(start), node.right)
   }
 }
+
+// Puts one tree after another, and merges the runs that meet if they hold equal values.
+fn Tree.join(take left: Tree<T>, take right: Tree<T>) -> Tree<T> {
+  if left is :empty or right is :empty or left.item(left.size() - 1) != right.item(0) {
+    return Tree.concat(left, right)
+  }
+
+  (_, moved) = right.run_around(0)
+  Tree.concat(left.lengthened(moved), right.after(moved))
+}
+
+// The same tree, with more items in its last run.
+fn Tree.lengthened(self, extra: Count) -> Tree<T> {
+  match self {
+    :empty => panic("an empty tree has no last run")
+    :leaf(shared, count) => :leaf(shared, count + extra)
+    :branch(node) => Tree.parent_of(node.left, node.right.lengthened(extra))
+  }
+}
+
+// The same tree, with `middle` in place of the items from `start` up to `end`.
+fn Tree.spliced(self, start: Int, end: Int, take middle: Tree<T>) -> Tree<T> {
+  require 0 <= start <= end <= @size()
+
+  // Most edits are small, so only the lowest subtree that holds the range is cut apart. The
+  // comparisons are strict so that the two items where the children meet stay as they are, and
+  // nothing can need merging on the way back up.
+  if self is :branch(node) {
+    seam = node.left.size()
+    if end < seam {
+      return Tree.concat(node.left.spliced(start, end, middle), node.right)
+    }
+
+    if start > seam {
+      return Tree.concat(node.left, node.right.spliced(start - seam, end - seam, middle))
+    }
+  }
+
+  Tree.join(Tree.join(@before(start), middle), @after(end))
+}

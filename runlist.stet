@@ -2,7 +2,8 @@
 // positions at a time, such as a shift roster, a status history or the formats of a sheet's rows.
 //
 // Positions count from 0, and a range includes its start but not its end. In the costs below, r is
-// the number of runs.
+// the number of runs. As with a List, it's the caller's mistake to edit or slice outside the list,
+// and so is making it longer than an Int can count.
 
 pub module
 
@@ -69,4 +70,65 @@ pub fn RunList.slice(self, start: Int, end: Int) -> RunList<T> {
   require 0 <= start <= end <= @size()
 
   RunList { tree: @tree.before(end).after(start) }
+}
+
+// Puts the items of `other` in place of those from `start` up to `end`, and shifts the later ones.
+// This and the edits below take O(log r), however many runs they add or remove.
+pub fn RunList.splice(edit self, start: Int, end: Int, other: RunList<T>) {
+  require 0 <= start <= end <= @size()
+  require other.size() - (end - start) <= Int.max_value() - @size()
+
+  @tree = @tree.spliced(start, end, other.tree)
+}
+
+// Inserts `count` copies of a value before the item at `at`, or at the end if that's the size.
+pub fn RunList.insert(edit self, at: Int, take value: T, count: Count = 1) {
+  require 0 <= at <= @size()
+  require count <= Int.max_value() - @size()
+
+  @splice(at, at, RunList.filled(count, value))
+}
+
+// Adds `count` copies of a value at the end.
+pub fn RunList.push(edit self, take value: T, count: Count = 1) {
+  require count <= Int.max_value() - @size()
+
+  @insert(@size(), value, count)
+}
+
+// Adds the items of another list at the end.
+pub fn RunList.append(edit self, other: RunList<T>) {
+  require other.size() <= Int.max_value() - @size()
+
+  @splice(@size(), @size(), other)
+}
+
+// Overwrites the items from `start` up to `end` with one value.
+pub fn RunList.fill(edit self, start: Int, end: Int, take value: T) {
+  require 0 <= start <= end <= @size()
+
+  @splice(start, end, RunList.filled(end - start, value))
+}
+
+// Overwrites one item.
+pub fn RunList.set(edit self, at: Int, take value: T) {
+  require 0 <= at < @size()
+
+  @fill(at, at + 1, value)
+}
+
+// Removes the items from `start` up to `end`, and shifts the later ones down.
+pub fn RunList.remove_range(edit self, start: Int, end: Int) {
+  require 0 <= start <= end <= @size()
+
+  @splice(start, end, RunList.new())
+}
+
+// Removes one item and returns it.
+pub fn RunList.remove(edit self, at: Int) -> ignorable T {
+  require 0 <= at < @size()
+
+  removed = copy @tree.item(at)
+  @remove_range(at, at + 1)
+  removed
 }

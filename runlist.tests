@@ -48,6 +48,43 @@ test "a slice can begin and end inside runs" {
   expect list.slice(4, 4).is_empty()
 }
 
+test "inserting splits a run, and removing the item merges it again" {
+  var list = letters("aaaa")
+  list.insert(1, 'b')
+  expect spelled(list) == "a1 b1 a3"
+  expect list.remove(1) == 'b'
+  expect spelled(list) == "a4"
+}
+
+test "a fill merges with the runs on both sides" {
+  var list = letters("aabcdaa")
+  list.fill(2, 5, 'a')
+  expect spelled(list) == "a7"
+}
+
+test "a list can be spliced into itself" {
+  var list = letters("abba")
+  list.splice(1, 3, list)
+  expect spelled(list) == "a2 b2 a2"
+}
+
+test "editing a copy leaves the original alone" {
+  original = letters("aabb")
+  var edited = copy original
+  edited.set(1, 'c')
+  expect spelled(original) == "a2 b2" and spelled(edited) == "a1 c1 b2"
+}
+
+test "a list of the greatest size can still be edited" {
+  most = Int.max_value()
+  var list = RunList.filled(most, Char('a'))
+  list.set(most - 1, 'b')
+  list.splice(0, 2, letters("ca"))
+  list.remove(1)
+  list.push('b')
+  expect spelled(list) == "c1 a{most - 3} b2"
+}
+
 // Measures the tree afresh, and expects every branch to be balanced.
 fn checked_height(tree: Tree<Int>) -> Int {
   :branch(node) = tree else return 0
@@ -67,4 +104,31 @@ test "every slice of a list is balanced" {
       expect checked_height(part.tree) == part.tree.height()
     }
   }
+}
+
+type Place = front | middle | back | scattered
+
+test "the tree stays balanced wherever the edits fall" {
+  place = each(Place.all)
+  var list = RunList<Int>.new()
+  for step in 0..1500 {
+    at = match place {
+      :front => 0
+      :middle => list.size() / 2
+      :back => max(list.size() - 1, 0)
+      :scattered => step * 7919 % max(list.size(), 1)
+    }
+
+    if step < 1000 { list.insert(at, step) } else { list.remove(at) }
+    if step % 10 == 0 { expect checked_height(list.tree) == list.tree.height() }
+  }
+
+  expect list.run_count() == 500
+}
+
+test "doubling a list 60 times shares its runs" {
+  var list = RunList.of([1, 2])
+  for _ in 0..60 { list.append(list) }
+  list.remove_range(1, list.size() - 2)
+  expect list.to_list() == [1, 1, 2]
 }

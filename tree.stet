@@ -77,10 +77,22 @@ fn Tree.item(self, index: Int) -> read T {
     :empty => panic("an empty tree has no items")
     :leaf(shared, _) => shared.value
     :branch(node) => {
-      middle = node.left.size()
-      if index < middle { node.left.item(index) } else { node.right.item(index - middle) }
+      seam = node.left.size()
+      if index < seam { node.left.item(index) } else { node.right.item(index - seam) }
     }
   }
+}
+
+// Returns the start and the end of the run that holds an item.
+fn Tree.run_around(self, index: Int) -> (Count, Count) {
+  require 0 <= index < @size()
+
+  :branch(node) = self else return (0, @size())
+  seam = node.left.size()
+  if index < seam { return node.left.run_around(index) }
+
+  (start, end) = node.right.run_around(index - seam)
+  (seam + start, seam + end)
 }
 
 // Adds a copy of each run to `out`, in order.

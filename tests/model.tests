@@ -29,3 +29,68 @@ test "a slice holds the items of its range" (items: List<Shift>, a: u8, b: u8) {
   (start, end) = range_in(items.size, a, b)
   expect_same(RunList.of(items).slice(start, end), items[start..end])
 }
+
+type Few = Int where 0 <= it <= 5
+
+type Edit =
+  | splice(u8, u8, List<Shift>)
+  | insert(u8, Shift, Few)
+  | push(Shift, Few)
+  | append(List<Shift>)
+  | fill(u8, u8, Shift)
+  | set(u8, Shift)
+  | remove_range(u8, u8)
+  | remove(u8)
+
+fn apply_to_both(edit list: RunList<Shift>, edit plain: List<Shift>, change: Edit) {
+  match change {
+    :splice(a, b, items) => {
+      (start, end) = range_in(plain.size, a, b)
+      list.splice(start, end, RunList.of(items))
+      plain = plain[..start] + items + plain[end..]
+    }
+    :insert(a, value, count) => {
+      at = Int(a) % (plain.size + 1)
+      list.insert(at, value, count)
+      for _ in 0..count { plain.insert(at, value) }
+    }
+    :push(value, count) => {
+      list.push(value, count)
+      for _ in 0..count { plain.push(value) }
+    }
+    :append(items) => {
+      list.append(RunList.of(items))
+      plain.extend(items)
+    }
+    :fill(a, b, value) => {
+      (start, end) = range_in(plain.size, a, b)
+      list.fill(start, end, value)
+      for at in start..end { plain[at] = value }
+    }
+    :set(a, value) => if not plain.is_empty() {
+      at = Int(a) % plain.size
+      list.set(at, value)
+      plain[at] = value
+    }
+    :remove_range(a, b) => {
+      (start, end) = range_in(plain.size, a, b)
+      list.remove_range(start, end)
+      plain.remove_range(start, end)
+    }
+    :remove(a) => if not plain.is_empty() {
+      at = Int(a) % plain.size
+      expect list.remove(at) == plain.remove(at)
+    }
+  }
+}
+
+test "it holds what a plain list does after the same edits" (
+  items: List<Shift>,
+  edits: List<Edit>,
+) {
+  var list = RunList.of(items), plain = copy items
+  for change in edits {
+    apply_to_both(edit list, edit plain, change)
+    expect_same(list, plain)
+  }
+}
