@@ -132,3 +132,38 @@ pub fn RunList.remove(edit self, at: Int) -> ignorable T {
   @remove_range(at, at + 1)
   removed
 }
+
+// Returns the list of what `change` makes of each item, in O(r). It's called once for each run, in
+// order, and runs that come out equal are merged.
+pub fn RunList.map<T, U: Owned + Equal + Copy, E>(self, change: fn(T) -> U fails E) -> RunList<U>
+    fails E {
+  var merged = List<Run<U>>()
+  for run in @runs() { push_merged(edit merged, change(run.value), run.count) }
+  RunList { tree: Tree.of(merged) }
+}
+
+// Returns the list of what `combine` makes of the two items at each position, in O(r) for the runs
+// of both lists. It's called once for each stretch in which neither list changes value, in order.
+pub fn RunList.zip<T, U: Owned + Equal + Copy, V: Owned + Equal + Copy, E>(
+  self,
+  other: RunList<U>,
+  combine: fn(T, U) -> V fails E,
+) -> RunList<V> fails E {
+  require other.size() == @size()
+
+  others = other.runs()
+  var merged = List<Run<V>>(), next = 0, used = 0  // `used` items of `others[next]` are done.
+  for run in @runs() {
+    var left = run.count
+    while left > 0 {
+      partner = others[next]
+      count = min(left, partner.count - used)
+      push_merged(edit merged, combine(run.value, partner.value), count)
+      left -= count
+      used += count
+      if used == partner.count { (next, used) = (next + 1, 0) }
+    }
+  }
+
+  RunList { tree: Tree.of(merged) }
+}

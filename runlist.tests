@@ -85,6 +85,41 @@ test "a list of the greatest size can still be edited" {
   expect spelled(list) == "c1 a{most - 3} b2"
 }
 
+test "map calls its function once for each run, and merges the results" {
+  var seen = ""
+  vowels = letters("aaaeebbba").map(letter => {
+    seen.push_char(letter)
+    letter is 'a' | 'e'
+  })
+
+  expect seen == "aeba"
+  expect vowels.runs().map(run => (run.value, Int(run.count))) == [(true, 5), (false, 3), (true, 1)]
+}
+
+test "zip calls its function once for each stretch, and merges the results" {
+  var seen = List<Text>()
+  later = letters("aaacccc").zip(letters("bbbbbaa"), (a, b) => {
+    seen.push("{a}{b}")
+    max(a, b)
+  })
+
+  expect seen == ["ab", "cb", "ca"]
+  expect spelled(later) == "b3 c4"
+}
+
+data Refused { letter: Char }
+
+fn unless_b(letter: Char) -> Char {
+  if letter == 'b' { fail Refused { letter } }
+  letter
+}
+
+test "map and zip pass on their function's failure" {
+  list = letters("aabc")
+  expect list.map(unless_b) fails Refused { letter: 'b' }
+  expect list.zip(list, (letter, _) => unless_b(letter)) fails Refused { letter: 'b' }
+}
+
 // Measures the tree afresh, and expects every branch to be balanced.
 fn checked_height(tree: Tree<Int>) -> Int {
   :branch(node) = tree else return 0

@@ -94,3 +94,21 @@ test "it holds what a plain list does after the same edits" (
     expect_same(list, plain)
   }
 }
+
+fn without_nights(shift: Shift) -> Shift {
+  if shift is :night { :day } else { shift }
+}
+
+test "mapping runs gives what mapping each item does" (items: List<Shift>) {
+  expect_same(RunList.of(items).map(without_nights), items.map(without_nights))
+}
+
+fn covered(own: Shift, backup: Shift) -> Shift {
+  if own is :off { backup } else { own }
+}
+
+test "zipping runs gives what zipping each item does" (pairs: List<(Shift, Shift)>) {
+  own = RunList.of(pairs.map(pair => pair.0))
+  backup = RunList.of(pairs.map(pair => pair.1))
+  expect_same(own.zip(backup, covered), pairs.map(pair => covered(pair.0, pair.1)))
+}
