@@ -18,6 +18,20 @@ pub data Run<T: Owned> { value: T, count: Count }
 // Copying a RunList takes constant time, and editing the copy leaves the original as it was.
 pub type RunList<T: Owned + Equal + Copy> { tree: Tree<T> }
 
+// Lists with the same items have the same runs, though their trees may differ in shape.
+RunList<T> is Equal {
+  fn equals(self, other: Self) -> Bool {
+    @size() == other.size() and @run_count() == other.run_count() and @runs() == other.runs()
+  }
+}
+
+// A list prints as its runs, as in "[day x 5, off x 2]".
+pub RunList<T: Shown> is Shown {
+  fn text(self) -> Text {
+    "[{@runs().map(run => "{run.value} x {run.count}").join(", ")}]"
+  }
+}
+
 pub fn RunList.new() -> RunList<T> { RunList { tree: :empty } }
 
 // Makes a list that holds one value `count` times.

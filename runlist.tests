@@ -120,6 +120,11 @@ test "map and zip pass on their function's failure" {
   expect list.zip(list, (letter, _) => unless_b(letter)) fails Refused { letter: 'b' }
 }
 
+test "a list prints as its runs" {
+  expect "{letters("aaab")}" == "[a x 3, b x 1]"
+  expect "{letters("")}" == "[]"
+}
+
 // Measures the tree afresh, and expects every branch to be balanced.
 fn checked_height(tree: Tree<Int>) -> Int {
   :branch(node) = tree else return 0

@@ -112,3 +112,11 @@ test "zipping runs gives what zipping each item does" (pairs: List<(Shift, Shift
   backup = RunList.of(pairs.map(pair => pair.1))
   expect_same(own.zip(backup, covered), pairs.map(pair => covered(pair.0, pair.1)))
 }
+
+test "lists are equal when their items are" (a: List<Shift>, b: List<Shift>) {
+  var pushed = RunList<Shift>.new()
+  for item in a { pushed.push(item) }
+  expect pushed == RunList.of(a)
+  expect (pushed == RunList.of(b)) == (a == b)
+  expect (pushed == RunList.of(a.reversed())) == (a == a.reversed())
+}
