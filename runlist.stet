@@ -15,6 +15,9 @@ pub type Count = Int where it >= 0
 // A value, and the number of times that it repeats.
 pub data Run<T: Owned> { value: T, count: Count }
 
+// A run and its place in a list, from `start` up to `end`.
+pub data Span<T: Owned> { value: T, start: Count, end: Count }
+
 // Copying a RunList takes constant time, and editing the copy leaves the original as it was.
 pub type RunList<T: Owned + Equal + Copy> { tree: Tree<T> }
 
@@ -63,6 +66,21 @@ pub fn RunList.run_count(self) -> Count { @tree.run_count() }
 // Returns the item at an index, or none if that's outside the list, in O(log r).
 pub fn RunList.get(self, index: Int) -> read T? {
   if 0 <= index < @size() { @tree.item(index) } else { none }
+}
+
+// Returns the whole run that holds an item, or none if the index is outside the list, in O(log r).
+pub fn RunList.run_at(self, index: Int) -> Span<T>? {
+  value = try @get(index)
+  (start, end) = @tree.run_around(index)
+  Span { value, start, end }
+}
+
+// Returns the longest run, the earliest on a tie, or none if the list is empty, in O(log r).
+pub fn RunList.longest_run(self) -> Span<T>? {
+  if @is_empty() { return none }
+
+  (start, end) = @tree.first_longest()
+  Span { value: @tree.item(start), start, end }
 }
 
 // Returns the runs in order, in O(r).

@@ -125,6 +125,15 @@ test "a list prints as its runs" {
   expect "{letters("")}" == "[]"
 }
 
+test "the longest run is the earliest of those that tie, and follows edits" {
+  var list = letters("abbbcddd")
+  expect list.longest_run() == Span<Char> { value: 'b', start: 1, end: 4 }
+  list.set(4, 'd')
+  expect list.longest_run() == Span<Char> { value: 'd', start: 4, end: 8 }
+  list.remove_range(0, 8)
+  expect list.longest_run() is none
+}
+
 // Measures the tree afresh, and expects every branch to be balanced.
 fn checked_height(tree: Tree<Int>) -> Int {
   :branch(node) = tree else return 0

@@ -16,6 +16,7 @@ type Branch<T: Owned + Equal + Copy> {
   size: Positive,
   run_count: Positive,
   height: Positive,
+  longest: Positive,
 }
 
 fn Tree.size(self) -> Count {
@@ -37,6 +38,11 @@ fn Tree.run_count(self) -> Count {
 // The number of branches on the longest path to a leaf.
 fn Tree.height(self) -> Count {
   if self is :branch(node) { node.height } else { 0 }
+}
+
+// The length of the longest run.
+fn Tree.longest(self) -> Count {
+  if self is :branch(node) { node.longest } else { @size() }
 }
 
 fn Tree.filled(count: Count, take value: T) -> Tree<T> {
@@ -67,7 +73,8 @@ fn Tree.parent_of(take left: Tree<T>, take right: Tree<T>) -> Tree<T> {
   size = left.size() + right.size()
   run_count = left.run_count() + right.run_count()
   height = max(left.height(), right.height()) + 1
-  :branch(Frozen.of(Branch { left, right, size, run_count, height }))
+  longest = max(left.longest(), right.longest())
+  :branch(Frozen.of(Branch { left, right, size, run_count, height, longest }))
 }
 
 fn Tree.item(self, index: Int) -> read T {
@@ -93,6 +100,15 @@ fn Tree.run_around(self, index: Int) -> (Count, Count) {
 
   (start, end) = node.right.run_around(index - seam)
   (seam + start, seam + end)
+}
+
+// Returns the start and the end of the earliest run that's as long as any.
+fn Tree.first_longest(self) -> (Count, Count) {
+  :branch(node) = self else return (0, @size())
+  if node.left.longest() == node.longest { return node.left.first_longest() }
+
+  (start, end) = node.right.first_longest()
+  (node.left.size() + start, node.left.size() + end)
 }
 
 // Adds a copy of each run to `out`, in order.

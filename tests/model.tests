@@ -1,5 +1,5 @@
 // Compares a RunList with a plain list. The plain side calls nothing of the package's.
-import runlist { Run, RunList }
+import runlist { Run, RunList, Span }
 
 // With only three values, neighbors are often equal.
 type Shift = day | night | off
@@ -8,11 +8,27 @@ fn plain_runs(items: [Shift]) -> List<Run<Shift>> {
   items.chunks_by(item => item).map(chunk => Run { value: chunk[0], count: chunk.size })
 }
 
+fn plain_spans(items: [Shift]) -> List<Span<Shift>> {
+  var spans = List<Span<Shift>>(), start = 0
+  for run in plain_runs(items) {
+    spans.push(Span { value: run.value, start, end: start + run.count })
+    start += run.count
+  }
+
+  spans
+}
+
 fn expect_same(list: RunList<Shift>, plain: [Shift]) {
   runs = plain_runs(plain)
   expect list.to_list() == plain and list.size() == plain.size
   expect list.runs() == runs and list.run_count() == runs.size
-  for index in -1..=plain.size { expect list.get(index) == plain.get(index) }
+
+  spans = plain_spans(plain)
+  expect list.longest_run() == spans.min_by(span => (span.start - span.end, span.start))
+  for index in -1..=plain.size {
+    expect list.get(index) == plain.get(index)
+    expect list.run_at(index) == spans.first_where(span => span.start <= index < span.end)
+  }
 }
 
 test "a list holds the items that it was made of" (items: List<Shift>) {
