@@ -199,3 +199,29 @@ pub fn RunList.zip<T, U: Owned + Equal + Copy, V: Owned + Equal + Copy, E>(
 
   RunList { tree: Tree.of(merged) }
 }
+
+// Gives the run that holds an item the value of its longer neighbor, the earlier on a tie, in
+// O(log r). A run that is the whole list has no neighbor, and stays as it is.
+pub fn RunList.absorb_run_at(edit self, at: Int) {
+  require 0 <= at < @size()
+
+  if @run_count() == 1 { return }
+
+  (start, end) = @tree.run_around(at)
+  earlier = if start > 0 { start - @tree.run_around(start - 1).0 } else { 0 }
+  later = if end < @size() { @tree.run_around(end).1 - end } else { 0 }
+  neighbor = if earlier >= later { start - 1 } else { end }
+  @fill(start, end, @tree.item(neighbor))
+}
+
+// Absorbs runs of fewer than `min_count` items until there are none, or only one run is left. It
+// takes O(log r) for each run that it absorbs.
+//
+// The shortest run goes first, the earliest on a tie, so a run never gives way to a shorter one. A
+// short run that grows to `min_count` before its turn is kept.
+pub fn RunList.absorb_short_runs(edit self, min_count: Int) {
+  while @run_count() > 1 and @tree.shortest() < min_count {
+    (start, _) = @tree.first_shortest()
+    @absorb_run_at(start)
+  }
+}

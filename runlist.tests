@@ -134,6 +134,40 @@ test "the longest run is the earliest of those that tie, and follows edits" {
   expect list.longest_run() is none
 }
 
+fn absorbed(text: Str, min_count: Int) -> Text {
+  var list = letters(text)
+  list.absorb_short_runs(min_count)
+  spelled(list)
+}
+
+test "a short run goes to its longer neighbor, and to the earlier on a tie" {
+  expect absorbed("aaaxbb", 2) == "a4 b2"
+  expect absorbed("aaxbbb", 2) == "a2 b4"
+  expect absorbed("aaxbb", 2) == "a3 b2"
+}
+
+test "a short run at an end goes to its only neighbor" { expect absorbed("xaabby", 2) == "a3 b3" }
+
+test "absorbing a run merges the equal runs on its two sides" {
+  expect absorbed("aaxaabbbb", 3) == "a5 b4"
+}
+
+test "the shortest run is absorbed first, and the earliest of those" {
+  expect absorbed("aabccccc", 3) == "c8"
+  expect absorbed("abccc", 2) == "b2 c3"
+  expect absorbed("ab", 2) == "b2"
+}
+
+test "the only run is kept, however short it is" {
+  expect absorbed("aa", 5) == "a2"
+  expect absorbed("aabbbc", Int.max_value()) == "b6"
+  expect absorbed("", 5) == ""
+}
+
+test "no run is too short for a minimum of 1 or less" {
+  expect absorbed("abc", each(Int.min_value(), 0, 1)) == "a1 b1 c1"
+}
+
 // Measures the tree afresh, and expects every branch to be balanced.
 fn checked_height(tree: Tree<Int>) -> Int {
   :branch(node) = tree else return 0

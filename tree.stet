@@ -17,6 +17,7 @@ type Branch<T: Owned + Equal + Copy> {
   run_count: Positive,
   height: Positive,
   longest: Positive,
+  shortest: Positive,
 }
 
 fn Tree.size(self) -> Count {
@@ -43,6 +44,11 @@ fn Tree.height(self) -> Count {
 // The length of the longest run.
 fn Tree.longest(self) -> Count {
   if self is :branch(node) { node.longest } else { @size() }
+}
+
+// The length of the shortest run.
+fn Tree.shortest(self) -> Count {
+  if self is :branch(node) { node.shortest } else { @size() }
 }
 
 fn Tree.filled(count: Count, take value: T) -> Tree<T> {
@@ -74,7 +80,8 @@ fn Tree.parent_of(take left: Tree<T>, take right: Tree<T>) -> Tree<T> {
   run_count = left.run_count() + right.run_count()
   height = max(left.height(), right.height()) + 1
   longest = max(left.longest(), right.longest())
-  :branch(Frozen.of(Branch { left, right, size, run_count, height, longest }))
+  shortest = min(left.shortest(), right.shortest())
+  :branch(Frozen.of(Branch { left, right, size, run_count, height, longest, shortest }))
 }
 
 fn Tree.item(self, index: Int) -> read T {
@@ -108,6 +115,15 @@ fn Tree.first_longest(self) -> (Count, Count) {
   if node.left.longest() == node.longest { return node.left.first_longest() }
 
   (start, end) = node.right.first_longest()
+  (node.left.size() + start, node.left.size() + end)
+}
+
+// Returns the start and the end of the earliest run that's as short as any.
+fn Tree.first_shortest(self) -> (Count, Count) {
+  :branch(node) = self else return (0, @size())
+  if node.left.shortest() == node.shortest { return node.left.first_shortest() }
+
+  (start, end) = node.right.first_shortest()
   (node.left.size() + start, node.left.size() + end)
 }
 

@@ -46,6 +46,23 @@ test "a slice holds the items of its range" (items: List<Shift>, a: u8, b: u8) {
   expect_same(RunList.of(items).slice(start, end), items[start..end])
 }
 
+// Gives the run with this number the value of its longer neighbor, the earlier on a tie.
+fn plain_absorb(edit items: List<Shift>, number: Int) {
+  spans = plain_spans(items)
+  neighbors = [number - 1, number + 1].filter(other => 0 <= other < spans.size)
+  winner = neighbors.min_by(other => (spans[other].start - spans[other].end, other)) else return
+  for at in spans[number].start..spans[number].end { items[at] = spans[winner].value }
+}
+
+fn plain_absorb_short(edit items: List<Shift>, min_count: Int) {
+  loop {
+    counts = plain_runs(items).map(run => run.count)
+    shortest = counts.min() else return
+    if counts.size == 1 or shortest >= min_count { return }
+    plain_absorb(edit items, counts.find(shortest) else panic("the least count is one of them"))
+  }
+}
+
 type Few = Int where 0 <= it <= 5
 
 type Edit =
@@ -57,6 +74,8 @@ type Edit =
   | set(u8, Shift)
   | remove_range(u8, u8)
   | remove(u8)
+  | absorb_run_at(u8)
+  | absorb_short_runs(Few)
 
 fn apply_to_both(edit list: RunList<Shift>, edit plain: List<Shift>, change: Edit) {
   match change {
@@ -97,6 +116,15 @@ fn apply_to_both(edit list: RunList<Shift>, edit plain: List<Shift>, change: Edi
       at = Int(a) % plain.size
       expect list.remove(at) == plain.remove(at)
     }
+    :absorb_run_at(a) => if not plain.is_empty() {
+      at = Int(a) % plain.size
+      list.absorb_run_at(at)
+      plain_absorb(edit plain, plain_spans(plain).count(span => span.end <= at))
+    }
+    :absorb_short_runs(min_count) => {
+      list.absorb_short_runs(min_count)
+      plain_absorb_short(edit plain, min_count)
+    }
   }
 }
 
@@ -135,4 +163,30 @@ test "lists are equal when their items are" (a: List<Shift>, b: List<Shift>) {
   expect pushed == RunList.of(a)
   expect (pushed == RunList.of(b)) == (a == b)
   expect (pushed == RunList.of(a.reversed())) == (a == a.reversed())
+}
+
+test "absorbing agrees with a plain list for every roster of 7 shifts" {
+  for code in 0..3.pow(7) {
+    items = List.filled_by(7, at => Shift.all[code / 3.pow(at) % 3])
+    for min_count in 2..=4 {
+      var list = RunList.of(items), plain = copy items
+      list.absorb_short_runs(min_count)
+      plain_absorb_short(edit plain, min_count)
+      expect list.to_list() == plain
+    }
+  }
+}
+
+test "absorbing spares the runs that were long enough" (runs: List<(Shift, Few)>, min_count: Few) {
+  original = RunList.of_runs(runs.map(((value, count)) => Run { value, count }))
+  var list = copy original
+  list.absorb_short_runs(min_count)
+
+  expect list.size() == original.size()
+  expect list.run_count() == 1 or list.runs().all(run => run.count >= min_count)
+  for span in plain_spans(original.to_list()) {
+    if span.end - span.start >= min_count {
+      expect list.slice(span.start, span.end) == original.slice(span.start, span.end)
+    }
+  }
 }
