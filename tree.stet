@@ -57,6 +57,8 @@ fn Tree.filled(count: Count, take value: T) -> Tree<T> {
 
 // Builds a tree from runs that `push_merged` collected.
 fn Tree.of(runs: [Run<T>]) -> Tree<T> {
+  claim terminates
+
   if runs.is_empty() { return :empty }
   if runs.size == 1 { return Tree.filled(runs[0].count, runs[0].value) }
 
