@@ -7,7 +7,7 @@
 
 pub module
 
-part tree, edits
+part tree, edits, meaning, lemmas
 
 // A number of items.
 pub type Count = Int where it >= 0

@@ -19,6 +19,14 @@ type Branch<T: Owned + Equal + Copy> {
   longest: Positive,
   shortest: Positive,
 }
+  claim @left is not :empty and @right is not :empty
+  claim stay_apart(@left.items(), @right.items())
+  claim -1 <= @left.height() - @right.height() <= 1
+  claim @size == @left.size() + @right.size()
+  claim @run_count == @left.run_count() + @right.run_count()
+  claim @height == max(@left.height(), @right.height()) + 1
+  claim @longest == max(@left.longest(), @right.longest())
+  claim @shortest == min(@left.shortest(), @right.shortest())
 
 fn Tree.size(self) -> Count {
   match self {
@@ -52,22 +60,35 @@ fn Tree.shortest(self) -> Count {
 }
 
 fn Tree.filled(count: Count, take value: T) -> Tree<T> {
+  claim result.items() == repeated(old value, count)
+
   if count == 0 { :empty } else { :leaf(Frozen.of(value), count) }
 }
 
 // Builds a tree from runs that `push_merged` collected.
 fn Tree.of(runs: [Run<T>]) -> Tree<T> {
+  proved require is_merged(runs)
+  claim result.items() == expanded(runs)
   claim terminates
 
   if runs.is_empty() { return :empty }
   if runs.size == 1 { return Tree.filled(runs[0].count, runs[0].value) }
 
   half = runs.size / 2
+  proof expanded_in_parts(runs, half)
+  proof expanded_ends(runs[..half])
+  proof expanded_ends(runs[half..])
+
+  // allow(deep-input): each level halves the runs.
   Tree.concat(Tree.of(runs[..half]), Tree.of(runs[half..]))
 }
 
 // Adds a run to a list of them, without leaving an empty run or two equal neighbors.
 fn push_merged<T: Owned + Equal + Copy>(edit runs: List<Run<T>>, value: T, count: Count) {
+  proved require is_merged(runs)
+  claim is_merged(runs)
+  claim expanded(runs) == expanded(old runs) + repeated(value, count)
+
   if count == 0 { return }
 
   if runs.size > 0 and runs[runs.size - 1].value == value {
@@ -78,6 +99,12 @@ fn push_merged<T: Owned + Equal + Copy>(edit runs: List<Run<T>>, value: T, count
 }
 
 fn Tree.parent_of(take left: Tree<T>, take right: Tree<T>) -> Tree<T> {
+  proved require left is not :empty and right is not :empty
+  proved require stay_apart(left.items(), right.items())
+  proved require -1 <= left.height() - right.height() <= 1
+  claim result.items() == (old left).items() + (old right).items()
+  claim result.height() == max((old left).height(), (old right).height()) + 1
+
   size = left.size() + right.size()
   run_count = left.run_count() + right.run_count()
   height = max(left.height(), right.height()) + 1
@@ -88,6 +115,7 @@ fn Tree.parent_of(take left: Tree<T>, take right: Tree<T>) -> Tree<T> {
 
 fn Tree.item(self, index: Int) -> read T {
   require 0 <= index < @size()
+  claim result == @items()[index]
 
   match self {
     :empty => panic("an empty tree has no items")
@@ -102,6 +130,7 @@ fn Tree.item(self, index: Int) -> read T {
 // Returns the start and the end of the run that holds an item.
 fn Tree.run_around(self, index: Int) -> (Count, Count) {
   require 0 <= index < @size()
+  claim result.0 <= index < result.1 and is_run(@items(), result.0, result.1)
 
   :branch(node) = self else return (0, @size())
   seam = node.left.size()

@@ -1,0 +1,49 @@
+// The terms that the claims are written in. None of this is compiled.
+
+part of runlist
+
+// The plain list that a RunList stands for.
+pub spec fn RunList.items(self) -> [T] { @tree.items() }
+
+spec fn Tree.items(self) -> [T] {
+  claim result.size == @size()
+
+  match self {
+    :empty => []
+    :leaf(shared, count) => repeated(shared.value, count)
+    :branch(node) => node.left.items() + node.right.items()
+  }
+}
+
+pub spec fn repeated<T: Exact>(value: T, count: Int) -> [T] {
+  claim result.size == max(count, 0)
+  claim every i in 0..count { identical(result[i], value) }
+
+  range_list(0, count).map(_ => value)
+}
+
+// The items that some runs expand to.
+pub spec fn expanded<T: Owned>(runs: [Run<T>]) -> [T] {
+  last = runs.last() else return []
+  expanded(runs[..runs.size - 1]) + repeated(last.value, last.count)
+}
+
+// No run is empty, and neighboring runs never hold equal values.
+pub spec fn is_merged<T: Owned>(runs: [Run<T>]) -> Bool {
+  (every run in runs { run.count > 0 })
+    and every i in 1..runs.size { runs[i - 1].value != runs[i].value }
+}
+
+// Whether one list can follow another without two of their runs merging.
+spec fn stay_apart<T: Exact>(left: [T], right: [T]) -> Bool {
+  left.size == 0 or right.size == 0 or left[left.size - 1] != right[0]
+}
+
+// Whether the items from `start` up to `end` are one whole run: they're all equal, and differ from
+// the item on each side.
+pub spec fn is_run<T: Exact>(items: [T], start: Int, end: Int) -> Bool {
+  0 <= start < end <= items.size
+    and (every i in start..end { items[i] == items[start] })
+    and (start == 0 or items[start - 1] != items[start])
+    and (end == items.size or items[end] != items[start])
+}
