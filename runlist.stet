@@ -35,36 +35,61 @@ pub RunList<T: Shown> is Shown {
   }
 }
 
-pub fn RunList.new() -> RunList<T> { RunList { tree: :empty } }
+pub fn RunList.new() -> RunList<T> {
+  claim result.items().is_empty()
+
+  RunList { tree: :empty }
+}
 
 // Makes a list that holds one value `count` times.
 pub fn RunList.filled(count: Count, take value: T) -> RunList<T> {
+  claim result.items() == repeated(old value, count)
+
   RunList { tree: Tree.filled(count, value) }
 }
 
 // Makes a list of these items.
 pub fn RunList.of(items: [T]) -> RunList<T> {
+  claim result.items() == items
+
   var merged = List<Run<T>>()
-  for value in items { push_merged(edit merged, value, 1) }
+  for at, value in items {
+    invariant is_merged(merged) and expanded(merged) == items[..at]
+
+    push_merged(edit merged, value, 1)
+  }
+
   RunList { tree: Tree.of(merged) }
 }
 
 // Makes a list from runs, in O(r). Empty runs are dropped, and equal neighbors are merged.
 pub fn RunList.of_runs(runs: [Run<T>]) -> RunList<T> {
+  claim result.items() == expanded(runs)
+
   var merged = List<Run<T>>()
   for run in runs { push_merged(edit merged, run.value, run.count) }
   RunList { tree: Tree.of(merged) }
 }
 
 // The number of items.
-pub fn RunList.size(self) -> Count { @tree.size() }
+pub fn RunList.size(self) -> Count {
+  claim result == @items().size
+
+  @tree.size()
+}
 
 pub fn RunList.is_empty(self) -> Bool { @size() == 0 }
 
-pub fn RunList.run_count(self) -> Count { @tree.run_count() }
+pub fn RunList.run_count(self) -> Count {
+  claim result == @runs().size
+
+  @tree.run_count()
+}
 
 // Returns the item at an index, or none if that's outside the list, in O(log r).
 pub fn RunList.get(self, index: Int) -> read T? {
+  claim result == @items().get(index)
+
   if 0 <= index < @size() { @tree.item(index) } else { none }
 }
 
@@ -85,6 +110,8 @@ pub fn RunList.longest_run(self) -> Span<T>? {
 
 // Returns the runs in order, in O(r).
 pub fn RunList.runs(self) -> List<Run<T>> {
+  claim is_merged(result) and expanded(result) == @items()
+
   var runs = List<Run<T>>()
   @tree.collect_runs(edit runs)
   runs
@@ -92,6 +119,8 @@ pub fn RunList.runs(self) -> List<Run<T>> {
 
 // Expands the runs into a plain list, which takes time and memory for every item.
 pub fn RunList.to_list(self) -> List<T> {
+  claim result == @items()
+
   var items = List<T>()
   for run in @runs() { items.grow_by(run.count, run.value) }
   items
@@ -100,6 +129,7 @@ pub fn RunList.to_list(self) -> List<T> {
 // Returns the items from `start` up to `end` as a list of their own, in O(log r).
 pub fn RunList.slice(self, start: Int, end: Int) -> RunList<T> {
   require 0 <= start <= end <= @size()
+  claim result.items() == @items()[start..end]
 
   RunList { tree: @tree.before(end).after(start) }
 }
@@ -109,6 +139,8 @@ pub fn RunList.slice(self, start: Int, end: Int) -> RunList<T> {
 pub fn RunList.splice(edit self, start: Int, end: Int, other: RunList<T>) {
   require 0 <= start <= end <= @size()
   require other.size() - (end - start) <= Int.max_value() - @size()
+  spec before = (old self).items()
+  claim @items() == before[..start] + other.items() + before[end..]
 
   @tree = @tree.spliced(start, end, other.tree)
 }
@@ -117,6 +149,8 @@ pub fn RunList.splice(edit self, start: Int, end: Int, other: RunList<T>) {
 pub fn RunList.insert(edit self, at: Int, take value: T, count: Count = 1) {
   require 0 <= at <= @size()
   require count <= Int.max_value() - @size()
+  spec before = (old self).items()
+  claim @items() == before[..at] + repeated(old value, count) + before[at..]
 
   @splice(at, at, RunList.filled(count, value))
 }
@@ -124,6 +158,7 @@ pub fn RunList.insert(edit self, at: Int, take value: T, count: Count = 1) {
 // Adds `count` copies of a value at the end.
 pub fn RunList.push(edit self, take value: T, count: Count = 1) {
   require count <= Int.max_value() - @size()
+  claim @items() == (old self).items() + repeated(old value, count)
 
   @insert(@size(), value, count)
 }
@@ -131,6 +166,7 @@ pub fn RunList.push(edit self, take value: T, count: Count = 1) {
 // Adds the items of another list at the end.
 pub fn RunList.append(edit self, other: RunList<T>) {
   require other.size() <= Int.max_value() - @size()
+  claim @items() == (old self).items() + other.items()
 
   @splice(@size(), @size(), other)
 }
@@ -138,6 +174,8 @@ pub fn RunList.append(edit self, other: RunList<T>) {
 // Overwrites the items from `start` up to `end` with one value.
 pub fn RunList.fill(edit self, start: Int, end: Int, take value: T) {
   require 0 <= start <= end <= @size()
+  spec before = (old self).items()
+  claim @items() == before[..start] + repeated(old value, end - start) + before[end..]
 
   @splice(start, end, RunList.filled(end - start, value))
 }
@@ -145,6 +183,7 @@ pub fn RunList.fill(edit self, start: Int, end: Int, take value: T) {
 // Overwrites one item.
 pub fn RunList.set(edit self, at: Int, take value: T) {
   require 0 <= at < @size()
+  claim @items() == (old self).items().with_item_at(at, old value)
 
   @fill(at, at + 1, value)
 }
@@ -152,6 +191,8 @@ pub fn RunList.set(edit self, at: Int, take value: T) {
 // Removes the items from `start` up to `end`, and shifts the later ones down.
 pub fn RunList.remove_range(edit self, start: Int, end: Int) {
   require 0 <= start <= end <= @size()
+  spec before = (old self).items()
+  claim @items() == before[..start] + before[end..]
 
   @splice(start, end, RunList.new())
 }
@@ -159,6 +200,8 @@ pub fn RunList.remove_range(edit self, start: Int, end: Int) {
 // Removes one item and returns it.
 pub fn RunList.remove(edit self, at: Int) -> ignorable T {
   require 0 <= at < @size()
+  spec before = (old self).items()
+  claim result == before[at] and @items() == before.without(at)
 
   removed = copy @tree.item(at)
   @remove_range(at, at + 1)

@@ -160,6 +160,10 @@ fn Tree.first_shortest(self) -> (Count, Count) {
 
 // Adds a copy of each run to `out`, in order.
 fn Tree.collect_runs(self, edit out: List<Run<T>>) {
+  proved require is_merged(out) and stay_apart(expanded(out), @items())
+  claim is_merged(out) and out.size == old out.size + @run_count()
+  claim expanded(out) == expanded(old out) + @items()
+
   match self {
     :empty => {}
     :leaf(shared, count) => out.push(Run { value: shared.value, count })
