@@ -18,3 +18,17 @@ proof fn expanded_ends<T: Owned>(runs: [Run<T>]) {
 
   if runs.size > 1 { expanded_ends(runs[..runs.size - 1]) }
 }
+
+// The rest of a cursor's run comes next in the items.
+proof fn cursor_reads<T: Owned>(cursor: Cursor, runs: [Run<T>], position: Int) {
+  require cursor.is_at(runs, position)
+
+  spec items = expanded(runs)
+  claim (cursor.run < runs.size) == (position < items.size)
+  claim if cursor.run < runs.size {
+    end = position + runs[cursor.run].count - cursor.used
+    end <= items.size and every i in position..end { items[i] == runs[cursor.run].value }
+  }
+
+  if cursor.run < runs.size { expanded_in_parts(runs, cursor.run + 1) }
+}

@@ -47,3 +47,10 @@ pub spec fn is_run<T: Exact>(items: [T], start: Int, end: Int) -> Bool {
     and (start == 0 or items[start - 1] != items[start])
     and (end == items.size or items[end] != items[start])
 }
+
+// Whether a cursor has passed exactly `position` items, and isn't at the end of a run.
+spec fn Cursor.is_at<T: Owned>(self, runs: [Run<T>], position: Int) -> Bool {
+  @run <= runs.size
+    and position == expanded(runs[..@run]).size + @used
+    and if @run < runs.size { @used < runs[@run].count } else { @used == 0 }
+}

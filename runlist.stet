@@ -7,7 +7,7 @@
 
 pub module
 
-part tree, edits, meaning, lemmas
+part tree, edits, flat, meaning, lemmas
 
 // A number of items.
 pub type Count = Int where it >= 0
@@ -212,8 +212,21 @@ pub fn RunList.remove(edit self, at: Int) -> ignorable T {
 // order, and runs that come out equal are merged.
 pub fn RunList.map<T, U: Owned + Equal + Copy, E>(self, change: fn(T) -> U fails E) -> RunList<U>
     fails E {
+  claim if succeeds {
+    result.size() == @size() and every i in 0..@size() { result.items()[i] == change(@items()[i]) }
+  }
+
   var merged = List<Run<U>>()
-  for run in @runs() { push_merged(edit merged, change(run.value), run.count) }
+  runs = @runs()
+  for at, run in runs {
+    spec done = expanded(runs[..at])
+
+    invariant is_merged(merged) and expanded(merged).size == done.size
+    invariant every i in 0..done.size { expanded(merged)[i] == change(done[i]) }
+
+    push_merged(edit merged, change(run.value), run.count)
+  }
+
   RunList { tree: Tree.of(merged) }
 }
 
@@ -225,19 +238,27 @@ pub fn RunList.zip<T, U: Owned + Equal + Copy, V: Owned + Equal + Copy, E>(
   combine: fn(T, U) -> V fails E,
 ) -> RunList<V> fails E {
   require other.size() == @size()
+  claim if succeeds {
+    result.size() == @size()
+      and every i in 0..@size() { result.items()[i] == combine(@items()[i], other.items()[i]) }
+  }
 
+  runs = @runs()
   others = other.runs()
-  var merged = List<Run<V>>(), next = 0, used = 0  // `used` items of `others[next]` are done.
-  for run in @runs() {
-    var left = run.count
-    while left > 0 {
-      partner = others[next]
-      count = min(left, partner.count - used)
-      push_merged(edit merged, combine(run.value, partner.value), count)
-      left -= count
-      used += count
-      if used == partner.count { (next, used) = (next + 1, 0) }
-    }
+  var merged = List<Run<V>>(), own = Cursor {}, theirs = Cursor {}
+  while own.run < runs.size {
+    spec done = expanded(merged)
+
+    invariant is_merged(merged) and own.is_at(runs, done.size) and theirs.is_at(others, done.size)
+    invariant every i in 0..done.size { done[i] == combine(@items()[i], other.items()[i]) }
+    decreases @size() - done.size
+
+    proof cursor_reads(own, runs, done.size)
+    proof cursor_reads(theirs, others, done.size)
+    count = min(own.left_in_run(runs), theirs.left_in_run(others))
+    push_merged(edit merged, combine(runs[own.run].value, others[theirs.run].value), count)
+    own.advance(runs, count)
+    theirs.advance(others, count)
   }
 
   RunList { tree: Tree.of(merged) }

@@ -83,21 +83,6 @@ fn Tree.of(runs: [Run<T>]) -> Tree<T> {
   Tree.concat(Tree.of(runs[..half]), Tree.of(runs[half..]))
 }
 
-// Adds a run to a list of them, without leaving an empty run or two equal neighbors.
-fn push_merged<T: Owned + Equal + Copy>(edit runs: List<Run<T>>, value: T, count: Count) {
-  proved require is_merged(runs)
-  claim is_merged(runs)
-  claim expanded(runs) == expanded(old runs) + repeated(value, count)
-
-  if count == 0 { return }
-
-  if runs.size > 0 and runs[runs.size - 1].value == value {
-    runs[runs.size - 1].count += count
-  } else {
-    runs.push(Run { value, count })
-  }
-}
-
 fn Tree.parent_of(take left: Tree<T>, take right: Tree<T>) -> Tree<T> {
   proved require left is not :empty and right is not :empty
   proved require stay_apart(left.items(), right.items())
