@@ -32,3 +32,74 @@ proof fn cursor_reads<T: Owned>(cursor: Cursor, runs: [Run<T>], position: Int) {
 
   if cursor.run < runs.size { expanded_in_parts(runs, cursor.run + 1) }
 }
+
+// Every item of a run is in that run, and in no other.
+proof fn run_is_unique<T: Exact>(items: [T], start: Int, end: Int, at: Int) {
+  require is_run(items, start, end), start <= at < end
+  claim run_start(items, at) == start and run_end(items, at) == end
+}
+
+proof fn run_of_item<T: Exact>(items: [T], at: Int) {
+  require 0 <= at < items.size
+  claim is_run(items, run_start(items, at), run_end(items, at))
+}
+
+// Putting two lists together leaves the length of each run as it was, if none of them merge.
+proof fn run_length_in_parts<T: Exact>(left: [T], right: [T], at: Int) {
+  require stay_apart(left, right), 0 <= at < left.size + right.size
+
+  spec seam = left.size
+  claim run_length(left + right, at)
+    == if at < seam { run_length(left, at) } else { run_length(right, at - seam) }
+
+  if at < seam {
+    run_of_item(left, at)
+    run_is_unique(left + right, run_start(left, at), run_end(left, at), at)
+  } else {
+    run_of_item(right, at - seam)
+    run_is_unique(
+      left + right,
+      seam + run_start(right, at - seam),
+      seam + run_end(right, at - seam),
+      at,
+    )
+  }
+}
+
+// The lengths that a tree stores are bounds on all of its runs.
+proof fn Tree.bounds_run(self, at: Int) {
+  require 0 <= at < @size()
+  claim @shortest() <= run_length(@items(), at) <= @longest()
+
+  if self is :branch(node) {
+    run_length_in_parts(node.left.items(), node.right.items(), at)
+    if at < node.left.size() {
+      node.left.bounds_run(at)
+    } else {
+      node.right.bounds_run(at - node.left.size())
+    }
+  } else {
+    run_is_unique(@items(), 0, @size(), at)
+  }
+}
+
+// A branch's runs are those of its children.
+proof fn Branch.splits_runs(self) {
+  spec items = @left.items() + @right.items()
+  spec seam = @left.size()
+  claim every at in 0..seam { run_length(items, at) == run_length(@left.items(), at) } by {
+    run_length_in_parts(@left.items(), @right.items(), at)
+  }
+
+  claim every at in seam..@size {
+    run_length(items, at) == run_length(@right.items(), at - seam)
+  } by {
+    run_length_in_parts(@left.items(), @right.items(), at)
+  }
+
+  claim every at in 0..seam {
+    @left.shortest() <= run_length(@left.items(), at) <= @left.longest()
+  } by {
+    @left.bounds_run(at)
+  }
+}

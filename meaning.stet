@@ -48,6 +48,30 @@ pub spec fn is_run<T: Exact>(items: [T], start: Int, end: Int) -> Bool {
     and (end == items.size or items[end] != items[start])
 }
 
+// Where the run that holds an item starts.
+pub spec fn run_start<T: Exact>(items: [T], at: Int) -> Int {
+  require 0 <= at < items.size
+  claim 0 <= result <= at and every i in result..at { items[i] == items[at] }
+  claim result == 0 or items[result - 1] != items[at]
+
+  if at > 0 and items[at - 1] == items[at] { run_start(items, at - 1) } else { at }
+}
+
+// Where the run that holds an item ends.
+pub spec fn run_end<T: Exact>(items: [T], at: Int) -> Int {
+  require 0 <= at < items.size
+  decreases items.size - at
+  claim at < result <= items.size and every i in at..result { items[i] == items[at] }
+  claim result == items.size or items[result] != items[at]
+
+  if at + 1 < items.size and items[at + 1] == items[at] { run_end(items, at + 1) } else { at + 1 }
+}
+
+// The length of the run that holds an item, or 0 outside the list.
+pub spec fn run_length<T: Exact>(items: [T], at: Int) -> Int {
+  if 0 <= at < items.size { run_end(items, at) - run_start(items, at) } else { 0 }
+}
+
 // Whether a cursor has passed exactly `position` items, and isn't at the end of a run.
 spec fn Cursor.is_at<T: Owned>(self, runs: [Run<T>], position: Int) -> Bool {
   @run <= runs.size

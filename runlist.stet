@@ -95,6 +95,13 @@ pub fn RunList.get(self, index: Int) -> read T? {
 
 // Returns the whole run that holds an item, or none if the index is outside the list, in O(log r).
 pub fn RunList.run_at(self, index: Int) -> Span<T>? {
+  claim (result is none) == (@items().get(index) is none)
+  claim if result is some(span) {
+    is_run(@items(), span.start, span.end)
+      and span.start <= index < span.end
+      and span.value == @items()[index]
+  }
+
   value = try @get(index)
   (start, end) = @tree.run_around(index)
   Span { value, start, end }
@@ -102,7 +109,20 @@ pub fn RunList.run_at(self, index: Int) -> Span<T>? {
 
 // Returns the longest run, the earliest on a tie, or none if the list is empty, in O(log r).
 pub fn RunList.longest_run(self) -> Span<T>? {
+  claim (result is none) == @items().is_empty()
+  claim if result is some(span) {
+    length = span.end - span.start
+    is_run(@items(), span.start, span.end)
+      and span.value == @items()[span.start]
+      and (every at in 0..@size() { run_length(@items(), at) <= length })
+      and (every at in 0..span.start { run_length(@items(), at) < length })
+  }
+
   if @is_empty() { return none }
+
+  prove every at in 0..@size() { run_length(@items(), at) <= @tree.longest() } by {
+    @tree.bounds_run(at)
+  }
 
   (start, end) = @tree.first_longest()
   Span { value: @tree.item(start), start, end }

@@ -127,7 +127,12 @@ fn Tree.run_around(self, index: Int) -> (Count, Count) {
 
 // Returns the start and the end of the earliest run that's as long as any.
 fn Tree.first_longest(self) -> (Count, Count) {
+  proved require self is not :empty
+  claim is_run(@items(), result.0, result.1) and result.1 - result.0 == @longest()
+  claim every at in 0..result.0 { run_length(@items(), at) < @longest() }
+
   :branch(node) = self else return (0, @size())
+  proof node.splits_runs()
   if node.left.longest() == node.longest { return node.left.first_longest() }
 
   (start, end) = node.right.first_longest()
@@ -136,7 +141,12 @@ fn Tree.first_longest(self) -> (Count, Count) {
 
 // Returns the start and the end of the earliest run that's as short as any.
 fn Tree.first_shortest(self) -> (Count, Count) {
+  proved require self is not :empty
+  claim is_run(@items(), result.0, result.1) and result.1 - result.0 == @shortest()
+  claim every at in 0..result.0 { run_length(@items(), at) > @shortest() }
+
   :branch(node) = self else return (0, @size())
+  proof node.splits_runs()
   if node.left.shortest() == node.shortest { return node.left.first_shortest() }
 
   (start, end) = node.right.first_shortest()
