@@ -103,3 +103,86 @@ proof fn Branch.splits_runs(self) {
     @left.bounds_run(at)
   }
 }
+
+proof fn count_runs_in_parts<T: Exact>(left: [T], right: [T]) {
+  claim count_runs(left + right)
+    == count_runs(left) + count_runs(right) - if stay_apart(left, right) { 0 } else { 1 }
+
+  if right.size > 0 { count_runs_in_parts(left, right[..right.size - 1]) }
+}
+
+proof fn one_run<T: Exact>(items: [T]) {
+  require items.size > 0
+  claim (count_runs(items) == 1) == every i in 0..items.size { items[i] == items[0] }
+
+  if items.size > 1 { one_run(items[..items.size - 1]) }
+}
+
+proof fn Tree.counts_runs(self) {
+  claim @run_count() == count_runs(@items())
+
+  if self is :branch(node) {
+    node.left.counts_runs()
+    node.right.counts_runs()
+    count_runs_in_parts(node.left.items(), node.right.items())
+  } else if self is not :empty {
+    one_run(@items())
+  }
+}
+
+proof fn absorbing_removes_a_run<T: Exact>(items: [T], at: Int) {
+  require 0 <= at < items.size, count_runs(items) > 1
+  claim count_runs(absorbed(items, at)) < count_runs(items)
+
+  spec start = run_start(items, at)
+  spec end = run_end(items, at)
+  spec filler = absorbed(items, at)[start..end]
+  one_run(items)
+  one_run(items[start..end])
+  one_run(filler)
+  prove items == items[..start] + items[start..end] + items[end..]
+  prove absorbed(items, at) == items[..start] + filler + items[end..]
+  count_runs_in_parts(items[..start], items[start..end])
+  count_runs_in_parts(items[..start] + items[start..end], items[end..])
+  count_runs_in_parts(items[..start], filler)
+  count_runs_in_parts(items[..start] + filler, items[end..])
+}
+
+// Absorbing a run leaves the items of every longer run as they were, in a run that's no shorter.
+proof fn absorbing_spares<T: Exact>(items: [T], at: Int, other: Int) {
+  require 0 <= at < items.size, run_length(items, other) > run_length(items, at)
+
+  spec after = absorbed(items, at)
+  claim after[other] == items[other] and run_length(after, other) >= run_length(items, other)
+
+  spec start = run_start(items, other)
+  spec end = run_end(items, other)
+  run_of_item(items, other)
+  if start <= at < end { run_is_unique(items, start, end, at) }
+  prove end <= run_start(items, at) or run_end(items, at) <= start
+  prove every i in start..end { after[i] == items[other] }
+}
+
+proof fn absorbing_spares_all<T: Exact>(items: [T], at: Int) {
+  require 0 <= at < items.size
+
+  spec after = absorbed(items, at)
+  claim every other in 0..items.size {
+    if run_length(items, other) > run_length(items, at) {
+      after[other] == items[other] and run_length(after, other) >= run_length(items, other)
+    }
+  } by {
+    if run_length(items, other) > run_length(items, at) { absorbing_spares(items, at, other) }
+  }
+}
+
+proof fn Tree.finds_shortest(self) {
+  require self is not :empty
+
+  spec first = in_shortest_run(@items(), @size())
+  claim @first_shortest().0 == first and run_length(@items(), first) == @shortest()
+
+  spec (start, end) = @first_shortest()
+  run_is_unique(@items(), start, end, start)
+  @bounds_run(first)
+}

@@ -72,6 +72,54 @@ pub spec fn run_length<T: Exact>(items: [T], at: Int) -> Int {
   if 0 <= at < items.size { run_end(items, at) - run_start(items, at) } else { 0 }
 }
 
+// The number of runs in a plain list.
+pub spec fn count_runs<T: Exact>(items: [T]) -> Int {
+  claim result >= 0 and (result == 0) == items.is_empty()
+
+  last = items.last() else return 0
+  earlier = items[..items.size - 1]
+  count_runs(earlier) + if stay_apart(earlier, [last]) { 1 } else { 0 }
+}
+
+// A plain list, after the run that holds an item takes the value of its longer neighbor, or of the
+// earlier one on a tie.
+pub spec fn absorbed<T: Exact>(items: [T], at: Int) -> [T] {
+  require 0 <= at < items.size
+  claim result.size == items.size
+
+  start = run_start(items, at)
+  end = run_end(items, at)
+  if start == 0 and end == items.size { return items }
+
+  neighbor = if run_length(items, start - 1) >= run_length(items, end) { start - 1 } else { end }
+  items[..start] + repeated(items[neighbor], end - start) + items[end..]
+}
+
+// A plain list, after its shortest run, the earliest on a tie, has been absorbed again and again,
+// until none is shorter than `min_count` or only one is left.
+pub spec fn smoothed<T: Exact>(items: [T], min_count: Int) -> [T] {
+  decreases count_runs(items)
+
+  if count_runs(items) <= 1 { return items }
+  first = in_shortest_run(items, items.size)
+  if run_length(items, first) >= min_count { return items }
+
+  proof absorbing_removes_a_run(items, first)
+  smoothed(absorbed(items, first), min_count)
+}
+
+// Of the items before `end`, the first one whose run is as short as any.
+pub spec fn in_shortest_run<T: Exact>(items: [T], end: Int) -> Int {
+  require end > 0
+  claim 0 <= result < end
+  claim every at in 0..end { run_length(items, at) >= run_length(items, result) }
+  claim every at in 0..result { run_length(items, at) > run_length(items, result) }
+
+  if end == 1 { return 0 }
+  best = in_shortest_run(items, end - 1)
+  if run_length(items, end - 1) < run_length(items, best) { end - 1 } else { best }
+}
+
 // Whether a cursor has passed exactly `position` items, and isn't at the end of a run.
 spec fn Cursor.is_at<T: Owned>(self, runs: [Run<T>], position: Int) -> Bool {
   @run <= runs.size

@@ -81,7 +81,7 @@ pub fn RunList.size(self) -> Count {
 pub fn RunList.is_empty(self) -> Bool { @size() == 0 }
 
 pub fn RunList.run_count(self) -> Count {
-  claim result == @runs().size
+  claim result == count_runs(@items()) by { @tree.counts_runs() }
 
   @tree.run_count()
 }
@@ -131,6 +131,7 @@ pub fn RunList.longest_run(self) -> Span<T>? {
 // Returns the runs in order, in O(r).
 pub fn RunList.runs(self) -> List<Run<T>> {
   claim is_merged(result) and expanded(result) == @items()
+  claim result.size == @run_count()
 
   var runs = List<Run<T>>()
   @tree.collect_runs(edit runs)
@@ -288,10 +289,11 @@ pub fn RunList.zip<T, U: Owned + Equal + Copy, V: Owned + Equal + Copy, E>(
 // O(log r). A run that is the whole list has no neighbor, and stays as it is.
 pub fn RunList.absorb_run_at(edit self, at: Int) {
   require 0 <= at < @size()
-
-  if @run_count() == 1 { return }
+  claim @items() == absorbed((old self).items(), at)
 
   (start, end) = @tree.run_around(at)
+  if start == 0 and end == @size() { return }
+
   earlier = if start > 0 { start - @tree.run_around(start - 1).0 } else { 0 }
   later = if end < @size() { @tree.run_around(end).1 - end } else { 0 }
   neighbor = if earlier >= later { start - 1 } else { end }
@@ -304,8 +306,33 @@ pub fn RunList.absorb_run_at(edit self, at: Int) {
 // The shortest run goes first, the earliest on a tie, so a run never gives way to a shorter one. A
 // short run that grows to `min_count` before its turn is kept.
 pub fn RunList.absorb_short_runs(edit self, min_count: Int) {
+  spec before = (old self).items()
+  claim @items() == smoothed(before, min_count)
+  claim @size() == before.size
+  claim @run_count() <= 1 or every at in 0..@size() { run_length(@items(), at) >= min_count }
+  claim every at in 0..before.size {
+    if run_length(before, at) >= min_count { @items()[at] == before[at] }
+  }
+
+  claim terminates
+
   while @run_count() > 1 and @tree.shortest() < min_count {
+    invariant smoothed(@items(), min_count) == smoothed(before, min_count)
+    invariant @size() == before.size
+    invariant every at in 0..before.size {
+      if run_length(before, at) >= min_count {
+        @items()[at] == before[at] and run_length(@items(), at) >= min_count
+      }
+    }
+
+    decreases count_runs(@items())
+
     (start, _) = @tree.first_shortest()
+    proof @tree.finds_shortest()
+    proof absorbing_removes_a_run(@items(), start)
+    proof absorbing_spares_all(@items(), start)
     @absorb_run_at(start)
   }
+
+  proof if not @is_empty() { @tree.finds_shortest() }
 }

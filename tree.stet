@@ -116,6 +116,7 @@ fn Tree.item(self, index: Int) -> read T {
 fn Tree.run_around(self, index: Int) -> (Count, Count) {
   require 0 <= index < @size()
   claim result.0 <= index < result.1 and is_run(@items(), result.0, result.1)
+  claim result.0 == run_start(@items(), index) and result.1 == run_end(@items(), index)
 
   :branch(node) = self else return (0, @size())
   seam = node.left.size()
