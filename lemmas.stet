@@ -186,3 +186,40 @@ proof fn Tree.finds_shortest(self) {
   run_is_unique(@items(), start, end, start)
   @bounds_run(first)
 }
+
+// No tree is deeper than about 2 log2(r), which is what keeps lookups and edits quick.
+pub proof fn RunList.is_shallow(self) {
+  claim 1 << (@tree.height() / 2) <= max(@run_count(), 1)
+
+  @tree.is_shallow()
+}
+
+proof fn Tree.is_shallow(self) {
+  claim 1 << (@height() / 2) <= max(@run_count(), 1)
+
+  if self is :branch(node) {
+    node.left.is_shallow()
+    node.right.is_shallow()
+  }
+}
+
+// There's only one way to write a list as merged runs.
+proof fn runs_are_unique<T: Owned + Equal>(a: [Run<T>], b: [Run<T>]) {
+  require is_merged(a), is_merged(b), expanded(a) == expanded(b)
+  claim a == b
+
+  if a.size > 0 { last_run(a) }
+  if b.size > 0 { last_run(b) }
+  if a.size > 0 and b.size > 0 { runs_are_unique(a[..a.size - 1], b[..b.size - 1]) }
+}
+
+proof fn last_run<T: Owned>(runs: [Run<T>]) {
+  require runs.size > 0, is_merged(runs)
+
+  spec items = expanded(runs)
+  claim items.size > 0
+    and run_start(items, items.size - 1) == items.size - runs[runs.size - 1].count
+
+  if runs.size > 1 { expanded_ends(runs[..runs.size - 1]) }
+  run_is_unique(items, items.size - runs[runs.size - 1].count, items.size, items.size - 1)
+}

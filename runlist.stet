@@ -24,6 +24,9 @@ pub type RunList<T: Owned + Equal + Copy> { tree: Tree<T> }
 // Lists with the same items have the same runs, though their trees may differ in shape.
 RunList<T> is Equal {
   fn equals(self, other: Self) -> Bool {
+    claim result == (@items() == other.items())
+
+    proof if @items() == other.items() { runs_are_unique(@runs(), other.runs()) }
     @size() == other.size() and @run_count() == other.run_count() and @runs() == other.runs()
   }
 }

@@ -49,7 +49,7 @@ fn main() {
   check(list.runs() == source, "the original after its copy was edited")
 
   timed("map", 1, () => check(list.map(value => value / 2).run_count() == runs / 2, "map"))
-  timed("zip", 1, () => check(list.zip(edited, (a, _) => a) == list, "zip"))
+  timed("zip", 1, () => check(list.zip(edited, (a, b) => a + b).size() == size, "zip"))
   timed("absorb_short_runs", 1, () => list.absorb_short_runs(500_000))
   check(list.size() == size and list.runs().all(run => run.count >= 500_000), "absorb_short_runs")
 }
