@@ -297,10 +297,16 @@ pub fn RunList.absorb_run_at(edit self, at: Int) {
   (start, end) = @tree.run_around(at)
   if start == 0 and end == @size() { return }
 
-  earlier = if start > 0 { start - @tree.run_around(start - 1).0 } else { 0 }
-  later = if end < @size() { @tree.run_around(end).1 - end } else { 0 }
-  neighbor = if earlier >= later { start - 1 } else { end }
-  @fill(start, end, @tree.item(neighbor))
+  earlier_start = if start > 0 { @tree.run_around(start - 1).0 } else { start }
+  later_end = if end < @size() { @tree.run_around(end).1 } else { end }
+
+  // The fill covers the neighbor too, so that the two become one run even if its value isn't equal
+  // to itself, as a NaN isn't. Otherwise `absorb_short_runs` would never end.
+  if start - earlier_start >= later_end - end {
+    @fill(earlier_start, end, @tree.item(start - 1))
+  } else {
+    @fill(start, later_end, @tree.item(end))
+  }
 }
 
 // Absorbs runs of fewer than `min_count` items until there are none, or only one run is left. It
