@@ -18,6 +18,13 @@ pub data Run<T: Owned> { value: T, count: Count }
 // A run and its place in a list, from `start` up to `end`.
 pub data Span<T: Owned> { value: T, start: Count, end: Count }
 
+// The counts given to `of_runs` add up to more than an Int can hold.
+pub data TooLong {}
+
+TooLong is Shown {
+  fn text(self) -> Text { "the runs have more items than an Int can count" }
+}
+
 // Copying a RunList takes constant time, and editing the copy leaves the original as it was.
 pub type RunList<T: Owned + Equal + Copy> { tree: Tree<T> }
 
@@ -66,11 +73,20 @@ pub fn RunList.of(items: [T]) -> RunList<T> {
 }
 
 // Makes a list from runs, in O(r). Empty runs are dropped, and equal neighbors are merged.
-pub fn RunList.of_runs(runs: [Run<T>]) -> RunList<T> {
-  claim result.items() == expanded(runs)
+pub fn RunList.of_runs(runs: [Run<T>]) -> RunList<T> fails TooLong {
+  claim fails == (expanded(runs).size > Int.max_value())
+  claim if succeeds { result.items() == expanded(runs) }
 
-  var merged = List<Run<T>>()
-  for run in runs { push_merged(edit merged, run.value, run.count) }
+  var merged = List<Run<T>>(), size = 0
+  for at, run in runs {
+    invariant is_merged(merged) and expanded(merged) == expanded(runs[..at])
+    invariant size == expanded(merged).size
+
+    proof expanded_in_parts(runs, at + 1)
+    size = size.checked_add(run.count) else fail TooLong {}
+    push_merged(edit merged, run.value, run.count)
+  }
+
   RunList { tree: Tree.of(merged) }
 }
 

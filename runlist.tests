@@ -48,6 +48,11 @@ test "a slice can begin and end inside runs" {
   expect list.slice(4, 4).is_empty()
 }
 
+test "of_runs refuses counts that add up to more than an Int" {
+  most = Run<Char> { value: 'a', count: Int.max_value() }
+  expect RunList.of_runs([most, Run { value: each('a', 'b'), count: 1 }]) fails TooLong {}
+}
+
 test "inserting splits a run, and removing the item merges it again" {
   var list = letters("aaaa")
   list.insert(1, 'b')
