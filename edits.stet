@@ -6,6 +6,7 @@ part of runlist
 // have to hold different values.
 fn Tree.concat(take left: Tree<T>, take right: Tree<T>) -> Tree<T> {
   proved require stay_apart(left.items(), right.items())
+  proved require left.size() + right.size() <= Int.max_value()
   spec taller = max((old left).height(), (old right).height())
   claim result.items() == (old left).items() + (old right).items()
   claim taller <= result.height() <= taller + 1
@@ -27,6 +28,7 @@ fn Tree.rebalanced(take left: Tree<T>, take right: Tree<T>) -> Tree<T> {
   proved require left is not :empty and right is not :empty
   proved require stay_apart(left.items(), right.items())
   proved require -2 <= left.height() - right.height() <= 2
+  proved require left.size() + right.size() <= Int.max_value()
   spec taller = max((old left).height(), (old right).height())
   claim result.items() == (old left).items() + (old right).items()
   claim taller <= result.height() <= taller + 1
@@ -79,6 +81,7 @@ fn Tree.after(self, start: Int) -> Tree<T> {
 
 // Puts one tree after another, and merges the runs that meet if they hold equal values.
 fn Tree.join(take left: Tree<T>, take right: Tree<T>) -> Tree<T> {
+  proved require left.size() + right.size() <= Int.max_value()
   claim result.items() == (old left).items() + (old right).items()
 
   if left is :empty or right is :empty or left.item(left.size() - 1) != right.item(0) {
@@ -92,6 +95,7 @@ fn Tree.join(take left: Tree<T>, take right: Tree<T>) -> Tree<T> {
 // The same tree, with more items in its last run.
 fn Tree.lengthened(self, extra: Count) -> Tree<T> {
   proved require self is not :empty
+  proved require @size() + extra <= Int.max_value()
   claim result.items() == @items() + repeated(@items()[@size() - 1], extra)
   claim result.height() == @height()
 
@@ -105,6 +109,7 @@ fn Tree.lengthened(self, extra: Count) -> Tree<T> {
 // The same tree, with `middle` in place of the items from `start` up to `end`.
 fn Tree.spliced(self, start: Int, end: Int, take middle: Tree<T>) -> Tree<T> {
   require 0 <= start <= end <= @size()
+  proved require @size() - (end - start) + middle.size() <= Int.max_value()
   claim result.items() == @items()[..start] + (old middle).items() + @items()[end..]
 
   // Most edits are small, so only the lowest subtree that holds the range is cut apart. The

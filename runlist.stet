@@ -9,6 +9,8 @@ pub module
 
 part tree, edits, flat, meaning, lemmas
 
+must only panic explicitly
+
 // A number of items.
 pub type Count = Int where it >= 0
 
@@ -264,6 +266,7 @@ pub fn RunList.map<T, U: Owned + Equal + Copy, E>(self, change: fn(T) -> U fails
     invariant is_merged(merged) and expanded(merged).size == done.size
     invariant every i in 0..done.size { expanded(merged)[i] == change(done[i]) }
 
+    proof expanded_in_parts(runs, at + 1)
     push_merged(edit merged, change(run.value), run.count)
   }
 

@@ -22,6 +22,7 @@ type Branch<T: Owned + Equal + Copy> {
   claim @left is not :empty and @right is not :empty
   claim stay_apart(@left.items(), @right.items())
   claim -1 <= @left.height() - @right.height() <= 1
+  claim @height < @run_count <= @size
   claim @size == @left.size() + @right.size()
   claim @run_count == @left.run_count() + @right.run_count()
   claim @height == max(@left.height(), @right.height()) + 1
@@ -68,6 +69,7 @@ fn Tree.filled(count: Count, take value: T) -> Tree<T> {
 // Builds a tree from runs that `push_merged` collected.
 fn Tree.of(runs: [Run<T>]) -> Tree<T> {
   proved require is_merged(runs)
+  proved require expanded(runs).size <= Int.max_value()
   claim result.items() == expanded(runs)
   claim terminates
 
@@ -87,6 +89,7 @@ fn Tree.parent_of(take left: Tree<T>, take right: Tree<T>) -> Tree<T> {
   proved require left is not :empty and right is not :empty
   proved require stay_apart(left.items(), right.items())
   proved require -1 <= left.height() - right.height() <= 1
+  proved require left.size() + right.size() <= Int.max_value()
   claim result.items() == (old left).items() + (old right).items()
   claim result.height() == max((old left).height(), (old right).height()) + 1
 
