@@ -5,11 +5,11 @@ part of runlist
 // Puts one tree after another, and keeps the result balanced as an AVL tree is. The runs that meet
 // have to hold different values.
 fn Tree.concat(take left: Tree<T>, take right: Tree<T>) -> Tree<T> {
-  proved require stay_apart(left.items(), right.items())
-  proved require left.size() + right.size() <= Int.max_value()
   spec taller = max((old left).height(), (old right).height())
   claim result.items() == (old left).items() + (old right).items()
-  claim taller <= result.height() <= taller + 1
+  claim if (old left).can_precede(old right) {
+    result.is_sound() and taller <= result.height() <= taller + 1
+  }
 
   if left is :empty { return right }
   if right is :empty { return left }
@@ -25,14 +25,16 @@ fn Tree.concat(take left: Tree<T>, take right: Tree<T>) -> Tree<T> {
 
 // Makes a parent for two trees whose heights may differ by 2, with a rotation if they do.
 fn Tree.rebalanced(take left: Tree<T>, take right: Tree<T>) -> Tree<T> {
-  proved require left is not :empty and right is not :empty
-  proved require stay_apart(left.items(), right.items())
-  proved require -2 <= left.height() - right.height() <= 2
-  proved require left.size() + right.size() <= Int.max_value()
+  require left is not :empty and right is not :empty
+
   spec taller = max((old left).height(), (old right).height())
+  spec gap = ((old left).height() - (old right).height()).abs()
   claim result.items() == (old left).items() + (old right).items()
-  claim taller <= result.height() <= taller + 1
-  claim if -1 <= (old left).height() - (old right).height() <= 1 { result.height() == taller + 1 }
+  claim if (old left).can_precede(old right) and gap <= 2 {
+    result.is_sound() and taller <= result.height() <= taller + 1
+  }
+
+  claim if gap <= 1 { result.height() == taller + 1 }
 
   if left is :branch(node) and node.height - right.height() > 1 {
     if node.right is :branch(inner) and inner.height > node.left.height() {
@@ -55,6 +57,7 @@ fn Tree.rebalanced(take left: Tree<T>, take right: Tree<T>) -> Tree<T> {
 fn Tree.before(self, end: Int) -> Tree<T> {
   require 0 <= end <= @size()
   claim result.items() == @items()[..end]
+  claim if @is_sound() { result.is_sound() }
 
   if end == @size() { return self }
   match self {
@@ -69,6 +72,7 @@ fn Tree.before(self, end: Int) -> Tree<T> {
 fn Tree.after(self, start: Int) -> Tree<T> {
   require 0 <= start <= @size()
   claim result.items() == @items()[start..]
+  claim if @is_sound() { result.is_sound() }
 
   if start == 0 { return self }
   match self {
@@ -81,8 +85,8 @@ fn Tree.after(self, start: Int) -> Tree<T> {
 
 // Puts one tree after another, and merges the runs that meet if they hold equal values.
 fn Tree.join(take left: Tree<T>, take right: Tree<T>) -> Tree<T> {
-  proved require left.size() + right.size() <= Int.max_value()
   claim result.items() == (old left).items() + (old right).items()
+  claim if (old left).is_sound() and (old right).is_sound() { result.is_sound() }
 
   if left is :empty or right is :empty or left.item(left.size() - 1) != right.item(0) {
     return Tree.concat(left, right)
@@ -94,10 +98,10 @@ fn Tree.join(take left: Tree<T>, take right: Tree<T>) -> Tree<T> {
 
 // The same tree, with more items in its last run.
 fn Tree.lengthened(self, extra: Count) -> Tree<T> {
-  proved require self is not :empty
-  proved require @size() + extra <= Int.max_value()
+  require self is not :empty
   claim result.items() == @items() + repeated(@items()[@size() - 1], extra)
   claim result.height() == @height()
+  claim if @is_sound() { result.is_sound() }
 
   match self {
     :empty => panic("an empty tree has no last run")
@@ -109,8 +113,8 @@ fn Tree.lengthened(self, extra: Count) -> Tree<T> {
 // The same tree, with `middle` in place of the items from `start` up to `end`.
 fn Tree.spliced(self, start: Int, end: Int, take middle: Tree<T>) -> Tree<T> {
   require 0 <= start <= end <= @size()
-  proved require @size() - (end - start) + middle.size() <= Int.max_value()
   claim result.items() == @items()[..start] + (old middle).items() + @items()[end..]
+  claim if @is_sound() and (old middle).is_sound() { result.is_sound() }
 
   // Most edits are small, so only the lowest subtree that holds the range is cut apart. The
   // comparisons are strict so that the two items where the children meet stay as they are, and

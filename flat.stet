@@ -4,9 +4,7 @@ part of runlist
 
 // Adds a run to a list of them, without leaving an empty run or two equal neighbors.
 fn push_merged<T: Owned + Equal + Copy>(edit runs: List<Run<T>>, value: T, count: Count) {
-  proved require is_merged(runs)
-  proved require expanded(runs).size + count <= Int.max_value()
-  claim is_merged(runs)
+  claim if is_merged(old runs) { is_merged(runs) }
   claim expanded(runs) == expanded(old runs) + repeated(value, count)
 
   if count == 0 { return }
@@ -21,16 +19,10 @@ fn push_merged<T: Owned + Equal + Copy>(edit runs: List<Run<T>>, value: T, count
 // A place in a list of runs, after `used` items of the run with this number.
 type Cursor { run: Count = 0, used: Count = 0 }
 
-fn Cursor.left_in_run<T: Owned>(self, runs: [Run<T>]) -> Count {
-  proved require @run < runs.size and @used <= runs[@run].count
-
-  runs[@run].count - @used
-}
+fn Cursor.left_in_run<T: Owned>(self, runs: [Run<T>]) -> Int { runs[@run].count - @used }
 
 // Passes over some items of the current run.
 fn Cursor.advance<T: Owned>(edit self, runs: [Run<T>], count: Count) {
-  proved require @run < runs.size and @used + count <= runs[@run].count
-
   @used += count
   if @used == runs[@run].count { self = Cursor { run: @run + 1 } }
 }

@@ -68,7 +68,7 @@ proof fn run_length_in_parts<T: Exact>(left: [T], right: [T], at: Int) {
 
 // The lengths that a tree stores are bounds on all of its runs.
 proof fn Tree.bounds_run(self, at: Int) {
-  require 0 <= at < @size()
+  require @is_sound(), 0 <= at < @size()
   claim @shortest() <= run_length(@items(), at) <= @longest()
 
   if self is :branch(node) {
@@ -85,6 +85,8 @@ proof fn Tree.bounds_run(self, at: Int) {
 
 // A branch's runs are those of its children.
 proof fn Branch.splits_runs(self) {
+  require @left.can_precede(@right)
+
   spec items = @left.items() + @right.items()
   spec seam = @left.size()
   claim every at in 0..seam { run_length(items, at) == run_length(@left.items(), at) } by {
@@ -119,6 +121,7 @@ proof fn one_run<T: Exact>(items: [T]) {
 }
 
 proof fn Tree.counts_runs(self) {
+  require @is_sound()
   claim @run_count() == count_runs(@items())
 
   if self is :branch(node) {
@@ -177,7 +180,7 @@ proof fn absorbing_spares_all<T: Exact>(items: [T], at: Int) {
 }
 
 proof fn Tree.finds_shortest(self) {
-  require self is not :empty
+  require @is_sound(), self is not :empty
 
   spec first = in_shortest_run(@items(), @size())
   claim @first_shortest().0 == first and run_length(@items(), first) == @shortest()
@@ -195,6 +198,7 @@ pub proof fn RunList.is_shallow(self) {
 }
 
 proof fn Tree.is_shallow(self) {
+  require @is_sound()
   claim 1 << (@height() / 2) <= max(@run_count(), 1)
 
   if self is :branch(node) {

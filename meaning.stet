@@ -1,4 +1,7 @@
 // The terms that the claims are written in. None of this is compiled.
+//
+// Helpers state what they need as a claim's condition, and never as a `proved require`. Every
+// importer would have to prove one for its own item type, which can't be done for floats.
 
 part of runlist
 
@@ -13,6 +16,21 @@ spec fn Tree.items(self) -> [T] {
     :leaf(shared, count) => repeated(shared.value, count)
     :branch(node) => node.left.items() + node.right.items()
   }
+}
+
+// Every branch has two children, whose heights differ by at most 1, and whose runs don't merge.
+spec fn Tree.is_sound(self) -> Bool {
+  :branch(node) = self else return true
+  node.left is not :empty
+    and node.right is not :empty
+    and -1 <= node.left.height() - node.right.height() <= 1
+    and node.left.is_sound()
+    and node.right.is_sound()
+    and stay_apart(node.left.items(), node.right.items())
+}
+
+spec fn Tree.can_precede(self, next: Tree<T>) -> Bool {
+  @is_sound() and next.is_sound() and stay_apart(@items(), next.items())
 }
 
 pub spec fn repeated<T: Exact>(value: T, count: Int) -> [T] {

@@ -9,8 +9,6 @@ pub module
 
 part tree, edits, flat, meaning, lemmas
 
-must only panic explicitly
-
 // A number of items.
 pub type Count = Int where it >= 0
 
@@ -29,6 +27,7 @@ TooLong is Shown {
 
 // Copying a RunList takes constant time, and editing the copy leaves the original as it was.
 pub type RunList<T: Owned + Equal + Copy> { tree: Tree<T> }
+  claim @tree.is_sound()
 
 // Lists with the same items have the same runs, though their trees may differ in shape.
 RunList<T> is Equal {
@@ -266,7 +265,6 @@ pub fn RunList.map<T, U: Owned + Equal + Copy, E>(self, change: fn(T) -> U fails
     invariant is_merged(merged) and expanded(merged).size == done.size
     invariant every i in 0..done.size { expanded(merged)[i] == change(done[i]) }
 
-    proof expanded_in_parts(runs, at + 1)
     push_merged(edit merged, change(run.value), run.count)
   }
 

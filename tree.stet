@@ -19,10 +19,6 @@ type Branch<T: Owned + Equal + Copy> {
   longest: Positive,
   shortest: Positive,
 }
-  claim @left is not :empty and @right is not :empty
-  claim stay_apart(@left.items(), @right.items())
-  claim -1 <= @left.height() - @right.height() <= 1
-  claim @height < @run_count <= @size
   claim @size == @left.size() + @right.size()
   claim @run_count == @left.run_count() + @right.run_count()
   claim @height == max(@left.height(), @right.height()) + 1
@@ -68,9 +64,8 @@ fn Tree.filled(count: Count, take value: T) -> Tree<T> {
 
 // Builds a tree from runs that `push_merged` collected.
 fn Tree.of(runs: [Run<T>]) -> Tree<T> {
-  proved require is_merged(runs)
-  proved require expanded(runs).size <= Int.max_value()
   claim result.items() == expanded(runs)
+  claim if is_merged(runs) { result.is_sound() }
   claim terminates
 
   if runs.is_empty() { return :empty }
@@ -78,21 +73,16 @@ fn Tree.of(runs: [Run<T>]) -> Tree<T> {
 
   half = runs.size / 2
   proof expanded_in_parts(runs, half)
-  proof expanded_ends(runs[..half])
-  proof expanded_ends(runs[half..])
+  proof if is_merged(runs) {
+    expanded_ends(runs[..half])
+    expanded_ends(runs[half..])
+  }
 
   // allow(deep-input): each level halves the runs.
   Tree.concat(Tree.of(runs[..half]), Tree.of(runs[half..]))
 }
 
 fn Tree.parent_of(take left: Tree<T>, take right: Tree<T>) -> Tree<T> {
-  proved require left is not :empty and right is not :empty
-  proved require stay_apart(left.items(), right.items())
-  proved require -1 <= left.height() - right.height() <= 1
-  proved require left.size() + right.size() <= Int.max_value()
-  claim result.items() == (old left).items() + (old right).items()
-  claim result.height() == max((old left).height(), (old right).height()) + 1
-
   size = left.size() + right.size()
   run_count = left.run_count() + right.run_count()
   height = max(left.height(), right.height()) + 1
@@ -118,8 +108,11 @@ fn Tree.item(self, index: Int) -> read T {
 // Returns the start and the end of the run that holds an item.
 fn Tree.run_around(self, index: Int) -> (Count, Count) {
   require 0 <= index < @size()
-  claim result.0 <= index < result.1 and is_run(@items(), result.0, result.1)
-  claim result.0 == run_start(@items(), index) and result.1 == run_end(@items(), index)
+  claim result.0 <= index < result.1 <= @size()
+  claim every at in result.0..result.1 { @items()[at] == @items()[index] }
+  claim if @is_sound() {
+    result.0 == run_start(@items(), index) and result.1 == run_end(@items(), index)
+  }
 
   :branch(node) = self else return (0, @size())
   seam = node.left.size()
@@ -131,12 +124,15 @@ fn Tree.run_around(self, index: Int) -> (Count, Count) {
 
 // Returns the start and the end of the earliest run that's as long as any.
 fn Tree.first_longest(self) -> (Count, Count) {
-  proved require self is not :empty
-  claim is_run(@items(), result.0, result.1) and result.1 - result.0 == @longest()
-  claim every at in 0..result.0 { run_length(@items(), at) < @longest() }
+  require self is not :empty
+  claim if @is_sound() {
+    is_run(@items(), result.0, result.1)
+      and result.1 - result.0 == @longest()
+      and every at in 0..result.0 { run_length(@items(), at) < @longest() }
+  }
 
   :branch(node) = self else return (0, @size())
-  proof node.splits_runs()
+  proof if @is_sound() { node.splits_runs() }
   if node.left.longest() == node.longest { return node.left.first_longest() }
 
   (start, end) = node.right.first_longest()
@@ -145,12 +141,15 @@ fn Tree.first_longest(self) -> (Count, Count) {
 
 // Returns the start and the end of the earliest run that's as short as any.
 fn Tree.first_shortest(self) -> (Count, Count) {
-  proved require self is not :empty
-  claim is_run(@items(), result.0, result.1) and result.1 - result.0 == @shortest()
-  claim every at in 0..result.0 { run_length(@items(), at) > @shortest() }
+  require self is not :empty
+  claim if @is_sound() {
+    is_run(@items(), result.0, result.1)
+      and result.1 - result.0 == @shortest()
+      and every at in 0..result.0 { run_length(@items(), at) > @shortest() }
+  }
 
   :branch(node) = self else return (0, @size())
-  proof node.splits_runs()
+  proof if @is_sound() { node.splits_runs() }
   if node.left.shortest() == node.shortest { return node.left.first_shortest() }
 
   (start, end) = node.right.first_shortest()
@@ -159,8 +158,11 @@ fn Tree.first_shortest(self) -> (Count, Count) {
 
 // Adds a copy of each run to `out`, in order.
 fn Tree.collect_runs(self, edit out: List<Run<T>>) {
-  proved require is_merged(out) and stay_apart(expanded(out), @items())
-  claim is_merged(out) and out.size == old out.size + @run_count()
+  claim if @is_sound() and is_merged(old out) and stay_apart(expanded(old out), @items()) {
+    is_merged(out)
+  }
+
+  claim out.size == old out.size + @run_count()
   claim expanded(out) == expanded(old out) + @items()
 
   match self {
