@@ -98,7 +98,11 @@ pub fn RunList.size(self) -> Count {
   @tree.size()
 }
 
-pub fn RunList.is_empty(self) -> Bool { @size() == 0 }
+pub fn RunList.is_empty(self) -> Bool {
+  claim result == @items().is_empty()
+
+  @size() == 0
+}
 
 pub fn RunList.run_count(self) -> Count {
   claim result == count_runs(@items()) by { @tree.counts_runs() }
@@ -356,7 +360,7 @@ pub fn RunList.absorb_short_runs(edit self, min_count: Int) {
     (start, _) = @tree.first_shortest()
     proof @tree.finds_shortest()
     proof absorbing_removes_a_run(@items(), start)
-    proof absorbing_spares_all(@items(), start)
+    proof absorbing_spares_longer_runs(@items(), start)
     @absorb_run_at(start)
   }
 

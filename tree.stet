@@ -73,6 +73,8 @@ fn Tree.of(runs: [Run<T>]) -> Tree<T> {
 
   half = runs.size / 2
   proof expanded_in_parts(runs, half)
+
+  // The halves meet at the values of two neighboring runs, which differ.
   proof if is_merged(runs) {
     expanded_ends(runs[..half])
     expanded_ends(runs[half..])
