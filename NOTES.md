@@ -20,3 +20,11 @@
    list's length, or an item of a run that was long enough.
 6. What a call costs follows the number of runs and not the number of items, in whatever order I
    made my edits.
+
+## Other rules that a user would notice
+- Of two runs that tie for longest, `longest_run` returns the earlier.
+- A short run at an end of the list is absorbed into its only neighbor.
+- A short run that has grown to the minimum by its turn is kept.
+- `of_runs` drops empty runs and merges equal neighbors, and doesn't refuse them.
+- Items are equal if `==` says so. A `0.0` beside a `-0.0` shares its run, and both read back as the
+  earlier. A NaN equals nothing, so neighboring runs of NaNs aren't merged.
