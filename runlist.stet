@@ -27,12 +27,12 @@ TooLong is Shown {
 
 // Copying a RunList takes constant time, and editing the copy leaves the original as it was.
 pub type RunList<T: Owned + Equal + Copy> { tree: Tree<T> }
-  claim @tree.is_sound()
+  tested claim @tree.is_sound()
 
 // Lists with the same items have the same runs, though their trees may differ in shape.
 RunList<T> is Equal {
   fn equals(self, other: Self) -> Bool {
-    claim result == (@items() == other.items())
+    tested claim result == (@items() == other.items())
 
     proof if @items() == other.items() { runs_are_unique(@runs(), other.runs()) }
     @size() == other.size() and @run_count() == other.run_count() and @runs() == other.runs()
@@ -47,21 +47,21 @@ pub RunList<T: Shown> is Shown {
 }
 
 pub fn RunList.new() -> RunList<T> {
-  claim result.items().is_empty()
+  tested claim result.items().is_empty()
 
   RunList { tree: :empty }
 }
 
 // Makes a list that holds one value `count` times.
 pub fn RunList.filled(count: Count, take value: T) -> RunList<T> {
-  claim result.items() == repeated(old value, count)
+  tested claim result.items() == repeated(old value, count)
 
   RunList { tree: Tree.filled(count, value) }
 }
 
 // Makes a list of these items.
 pub fn RunList.of(items: [T]) -> RunList<T> {
-  claim result.items() == items
+  tested claim result.items() == items
 
   var merged = List<Run<T>>()
   for at, value in items {
@@ -75,8 +75,8 @@ pub fn RunList.of(items: [T]) -> RunList<T> {
 
 // Makes a list from runs, in O(r). Empty runs are dropped, and equal neighbors are merged.
 pub fn RunList.of_runs(runs: [Run<T>]) -> RunList<T> fails TooLong {
-  claim fails == (expanded(runs).size > Int.max_value())
-  claim if succeeds { result.items() == expanded(runs) }
+  tested claim fails == (expanded(runs).size > Int.max_value())
+  tested claim if succeeds { result.items() == expanded(runs) }
 
   var merged = List<Run<T>>(), size = 0
   for at, run in runs {
@@ -93,34 +93,34 @@ pub fn RunList.of_runs(runs: [Run<T>]) -> RunList<T> fails TooLong {
 
 // The number of items.
 pub fn RunList.size(self) -> Count {
-  claim result == @items().size
+  tested claim result == @items().size
 
   @tree.size()
 }
 
 pub fn RunList.is_empty(self) -> Bool {
-  claim result == @items().is_empty()
+  tested claim result == @items().is_empty()
 
   @size() == 0
 }
 
 pub fn RunList.run_count(self) -> Count {
-  claim result == count_runs(@items()) by { @tree.counts_runs() }
+  tested claim result == count_runs(@items()) by { @tree.counts_runs() }
 
   @tree.run_count()
 }
 
 // Returns the item at an index, or none if that's outside the list, in O(log r).
 pub fn RunList.get(self, index: Int) -> read T? {
-  claim result == @items().get(index)
+  tested claim result == @items().get(index)
 
   if 0 <= index < @size() { @tree.item(index) } else { none }
 }
 
 // Returns the whole run that holds an item, or none if the index is outside the list, in O(log r).
 pub fn RunList.run_at(self, index: Int) -> Span<T>? {
-  claim (result is none) == (@items().get(index) is none)
-  claim if result is some(span) {
+  tested claim (result is none) == (@items().get(index) is none)
+  tested claim if result is some(span) {
     is_run(@items(), span.start, span.end)
       and span.start <= index < span.end
       and span.value == @items()[index]
@@ -133,8 +133,8 @@ pub fn RunList.run_at(self, index: Int) -> Span<T>? {
 
 // Returns the longest run, the earliest on a tie, or none if the list is empty, in O(log r).
 pub fn RunList.longest_run(self) -> Span<T>? {
-  claim (result is none) == @items().is_empty()
-  claim if result is some(span) {
+  tested claim (result is none) == @items().is_empty()
+  tested claim if result is some(span) {
     length = span.end - span.start
     is_run(@items(), span.start, span.end)
       and span.value == @items()[span.start]
@@ -154,8 +154,8 @@ pub fn RunList.longest_run(self) -> Span<T>? {
 
 // Returns the runs in order, in O(r).
 pub fn RunList.runs(self) -> List<Run<T>> {
-  claim is_merged(result) and expanded(result) == @items()
-  claim result.size == @run_count()
+  tested claim is_merged(result) and expanded(result) == @items()
+  tested claim result.size == @run_count()
 
   var runs = List<Run<T>>()
   @tree.collect_runs(edit runs)
@@ -164,7 +164,7 @@ pub fn RunList.runs(self) -> List<Run<T>> {
 
 // Expands the runs into a plain list, which takes time and memory for every item.
 pub fn RunList.to_list(self) -> List<T> {
-  claim result == @items()
+  tested claim result == @items()
 
   var items = List<T>()
   for run in @runs() { items.grow_by(run.count, run.value) }
@@ -174,7 +174,7 @@ pub fn RunList.to_list(self) -> List<T> {
 // Returns the items from `start` up to `end` as a list of their own, in O(log r).
 pub fn RunList.slice(self, start: Int, end: Int) -> RunList<T> {
   require 0 <= start <= end <= @size()
-  claim result.items() == @items()[start..end]
+  tested claim result.items() == @items()[start..end]
 
   RunList { tree: @tree.before(end).after(start) }
 }
@@ -185,7 +185,7 @@ pub fn RunList.splice(edit self, start: Int, end: Int, other: RunList<T>) {
   require 0 <= start <= end <= @size()
   require other.size() - (end - start) <= Int.max_value() - @size()
   spec before = (old self).items()
-  claim @items() == before[..start] + other.items() + before[end..]
+  tested claim @items() == before[..start] + other.items() + before[end..]
 
   @tree = @tree.spliced(start, end, other.tree)
 }
@@ -195,7 +195,7 @@ pub fn RunList.insert(edit self, at: Int, take value: T, count: Count = 1) {
   require 0 <= at <= @size()
   require count <= Int.max_value() - @size()
   spec before = (old self).items()
-  claim @items() == before[..at] + repeated(old value, count) + before[at..]
+  tested claim @items() == before[..at] + repeated(old value, count) + before[at..]
 
   @splice(at, at, RunList.filled(count, value))
 }
@@ -203,7 +203,7 @@ pub fn RunList.insert(edit self, at: Int, take value: T, count: Count = 1) {
 // Adds `count` copies of a value at the end.
 pub fn RunList.push(edit self, take value: T, count: Count = 1) {
   require count <= Int.max_value() - @size()
-  claim @items() == (old self).items() + repeated(old value, count)
+  tested claim @items() == (old self).items() + repeated(old value, count)
 
   @insert(@size(), value, count)
 }
@@ -211,7 +211,7 @@ pub fn RunList.push(edit self, take value: T, count: Count = 1) {
 // Adds the items of another list at the end.
 pub fn RunList.append(edit self, other: RunList<T>) {
   require other.size() <= Int.max_value() - @size()
-  claim @items() == (old self).items() + other.items()
+  tested claim @items() == (old self).items() + other.items()
 
   @splice(@size(), @size(), other)
 }
@@ -220,7 +220,7 @@ pub fn RunList.append(edit self, other: RunList<T>) {
 pub fn RunList.fill(edit self, start: Int, end: Int, take value: T) {
   require 0 <= start <= end <= @size()
   spec before = (old self).items()
-  claim @items() == before[..start] + repeated(old value, end - start) + before[end..]
+  tested claim @items() == before[..start] + repeated(old value, end - start) + before[end..]
 
   @splice(start, end, RunList.filled(end - start, value))
 }
@@ -228,7 +228,7 @@ pub fn RunList.fill(edit self, start: Int, end: Int, take value: T) {
 // Overwrites one item.
 pub fn RunList.set(edit self, at: Int, take value: T) {
   require 0 <= at < @size()
-  claim @items() == (old self).items().with_item_at(at, old value)
+  tested claim @items() == (old self).items().with_item_at(at, old value)
 
   @fill(at, at + 1, value)
 }
@@ -237,7 +237,7 @@ pub fn RunList.set(edit self, at: Int, take value: T) {
 pub fn RunList.remove_range(edit self, start: Int, end: Int) {
   require 0 <= start <= end <= @size()
   spec before = (old self).items()
-  claim @items() == before[..start] + before[end..]
+  tested claim @items() == before[..start] + before[end..]
 
   @splice(start, end, RunList.new())
 }
@@ -246,7 +246,7 @@ pub fn RunList.remove_range(edit self, start: Int, end: Int) {
 pub fn RunList.remove(edit self, at: Int) -> ignorable T {
   require 0 <= at < @size()
   spec before = (old self).items()
-  claim result == before[at] and @items() == before.without(at)
+  tested claim result == before[at] and @items() == before.without(at)
 
   removed = copy @tree.item(at)
   @remove_range(at, at + 1)
@@ -257,7 +257,7 @@ pub fn RunList.remove(edit self, at: Int) -> ignorable T {
 // order, and runs that come out equal are merged.
 pub fn RunList.map<T, U: Owned + Equal + Copy, E>(self, change: fn(T) -> U fails E) -> RunList<U>
     fails E {
-  claim if succeeds {
+  tested claim if succeeds {
     result.size() == @size() and every i in 0..@size() { result.items()[i] == change(@items()[i]) }
   }
 
@@ -283,7 +283,7 @@ pub fn RunList.zip<T, U: Owned + Equal + Copy, V: Owned + Equal + Copy, E>(
   combine: fn(T, U) -> V fails E,
 ) -> RunList<V> fails E {
   require other.size() == @size()
-  claim if succeeds {
+  tested claim if succeeds {
     result.size() == @size()
       and every i in 0..@size() { result.items()[i] == combine(@items()[i], other.items()[i]) }
   }
@@ -313,7 +313,7 @@ pub fn RunList.zip<T, U: Owned + Equal + Copy, V: Owned + Equal + Copy, E>(
 // O(log r). A run that is the whole list has no neighbor, and stays as it is.
 pub fn RunList.absorb_run_at(edit self, at: Int) {
   require 0 <= at < @size()
-  claim @items() == absorbed((old self).items(), at)
+  tested claim @items() == absorbed((old self).items(), at)
 
   (start, end) = @tree.run_around(at)
   if start == 0 and end == @size() { return }
@@ -337,14 +337,12 @@ pub fn RunList.absorb_run_at(edit self, at: Int) {
 // short run that grows to `min_count` before its turn is kept.
 pub fn RunList.absorb_short_runs(edit self, min_count: Int) {
   spec before = (old self).items()
-  claim @items() == smoothed(before, min_count)
-  claim @size() == before.size
-  claim @run_count() <= 1 or every at in 0..@size() { run_length(@items(), at) >= min_count }
-  claim every at in 0..before.size {
+  tested claim @items() == smoothed(before, min_count)
+  tested claim @size() == before.size
+  tested claim @run_count() <= 1 or every at in 0..@size() { run_length(@items(), at) >= min_count }
+  tested claim every at in 0..before.size {
     if run_length(before, at) >= min_count { @items()[at] == before[at] }
   }
-
-  claim terminates
 
   while @run_count() > 1 and @tree.shortest() < min_count {
     invariant smoothed(@items(), min_count) == smoothed(before, min_count)

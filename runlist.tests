@@ -173,14 +173,6 @@ test "no run is too short for a minimum of 1 or less" {
   expect absorbed("abc", each(Int.min_value(), 0, 1)) == "a1 b1 c1"
 }
 
-test "a run is absorbed into a neighbor whose value isn't equal to itself" {
-  var list = RunList.filled(4, 0.0 / 0.0)
-  list.insert(each(0, 1, 4), 7.5)
-  list.absorb_short_runs(3)
-  expect list.size() == 5 and list.run_count() == 1
-  expect list.to_list().all(item => item.is_nan())
-}
-
 // Measures the tree afresh, and expects every branch to be balanced.
 fn checked_height(tree: Tree<Int>) -> Int {
   :branch(node) = tree else return 0

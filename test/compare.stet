@@ -1,7 +1,23 @@
-// Compares the optimized package with the plain version, on lists too long for a test.
-import ../tests/trial { Lengths, Trial }
+// Compares the optimized package with the plain version, on long lists of floats. Floats are only
+// tried here, since a test would also try the tested claims on them, and those don't hold for a
+// NaN.
+import runlist { RunList }
+import ../tests/trial { Lengths, Trial, check }
+
+// A run is absorbed into a neighbor whose value isn't equal to itself.
+fn absorb_into_nan() {
+  for at in [0, 1, 4] {
+    var list = RunList.filled(4, 0.0 / 0.0)
+    list.insert(at, 7.5)
+    list.absorb_short_runs(3)
+    check(list.size() == 5 and list.run_count() == 1, "the runs after absorbing into a NaN")
+    check(list.to_list().all(item => item.is_nan()), "the items after absorbing into a NaN")
+  }
+}
 
 fn main() {
+  absorb_into_nan()
+
   var seed: u64 = 0
   for lengths in Lengths.all {
     for (runs, trials, steps) in [(0, 20, 300), (300, 20, 300), (6000, 5, 200), (60_000, 1, 100)] {

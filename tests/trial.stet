@@ -22,7 +22,7 @@ pub type Trial {
   saved_plain: Plain,
 }
 
-fn check(holds: Bool, name: Str) {
+pub fn check(holds: Bool, name: Str) {
   if not holds { fail Mismatch { check: name } }
 }
 
