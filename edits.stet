@@ -2,133 +2,82 @@
 
 part of runlist
 
-// Puts one tree after another, and keeps the result balanced as an AVL tree is. The runs that meet
-// have to hold different values.
-fn Tree.concat(take left: Tree<T>, take right: Tree<T>) -> Tree<T> {
-  spec taller = max((old left).height(), (old right).height())
-  claim result.items() == (old left).items() + (old right).items()
-  claim if (old left).can_precede(old right) {
-    result.is_sound() and taller <= result.height() <= taller + 1
+// The items from `start` up to `end`.
+fn Tree.slice(self, start: Int, end: Int) -> Tree<T> {
+  if start == end { return :empty }
+  if end - start == @size() { return self }
+
+  :branch(node) = self else {
+    var runs = Flat<T> {}
+    runs.add_tree(self, start, end)
+    return runs.into_tree()
   }
 
-  if left is :empty { return right }
-  if right is :empty { return left }
+  (first, last) = (node.child_at(start), node.child_at(end - 1))
+  (left, right) = (node.children[first], node.children[last])
+  (left_start, right_end) = (start - node.bounds[first], end - node.bounds[last])
+  if first == last { return left.slice(left_start, right_end) }
 
-  if left is :branch(node) and node.height - right.height() > 1 {
-    Tree.rebalanced(node.left, Tree.concat(node.right, right))
-  } else if right is :branch(node) and node.height - left.height() > 1 {
-    Tree.rebalanced(Tree.concat(left, node.left), node.right)
-  } else {
-    Tree.parent_of(left, right)
-  }
+  between = Branch.of(node.height, copy node.children[first + 1..last]).into_tree()
+  Tree.concat(Tree.concat(left.slice(left_start, left.size()), between), right.slice(0, right_end))
 }
 
-// Makes a parent for two trees whose heights may differ by 2, with a rotation if they do.
-fn Tree.rebalanced(take left: Tree<T>, take right: Tree<T>) -> Tree<T> {
-  require left is not :empty and right is not :empty
+// Adds the items from `start` up to `end` of a tree that's no more than a leaf.
+fn Flat.add_tree(edit self, tree: Tree<T>, start: Int, end: Int) {
+  require tree is not :branch(_)
 
-  spec taller = max((old left).height(), (old right).height())
-  spec gap = ((old left).height() - (old right).height()).abs()
-  claim result.items() == (old left).items() + (old right).items()
-  claim if (old left).can_precede(old right) and gap <= 2 {
-    result.is_sound() and taller <= result.height() <= taller + 1
-  }
-
-  claim if gap <= 1 { result.height() == taller + 1 }
-
-  if left is :branch(node) and node.height - right.height() > 1 {
-    if node.right is :branch(inner) and inner.height > node.left.height() {
-      Tree.parent_of(Tree.parent_of(node.left, inner.left), Tree.parent_of(inner.right, right))
-    } else {
-      Tree.parent_of(node.left, Tree.parent_of(node.right, right))
-    }
-  } else if right is :branch(node) and node.height - left.height() > 1 {
-    if node.left is :branch(inner) and inner.height > node.right.height() {
-      Tree.parent_of(Tree.parent_of(left, inner.left), Tree.parent_of(inner.right, node.right))
-    } else {
-      Tree.parent_of(Tree.parent_of(left, node.left), node.right)
-    }
-  } else {
-    Tree.parent_of(left, right)
-  }
-}
-
-// The items before a position.
-fn Tree.before(self, end: Int) -> Tree<T> {
-  require 0 <= end <= @size()
-  claim result.items() == @items()[..end]
-  claim if @is_sound() { result.is_sound() }
-
-  if end == @size() { return self }
-  match self {
-    :leaf(shared, _) if end > 0 => :leaf(shared, end)
-    :empty | :leaf(_, _) => :empty
-    :branch(node) if end <= node.left.size() => node.left.before(end)
-    :branch(node) => Tree.concat(node.left, node.right.before(end - node.left.size()))
-  }
-}
-
-// The items from a position on.
-fn Tree.after(self, start: Int) -> Tree<T> {
-  require 0 <= start <= @size()
-  claim result.items() == @items()[start..]
-  claim if @is_sound() { result.is_sound() }
-
-  if start == 0 { return self }
-  match self {
-    :leaf(shared, count) if start < count => :leaf(shared, count - start)
-    :empty | :leaf(_, _) => :empty
-    :branch(node) if start >= node.left.size() => node.right.after(start - node.left.size())
-    :branch(node) => Tree.concat(node.left.after(start), node.right)
-  }
+  if tree is :leaf(leaf) { @add_part(leaf, start, end) }
 }
 
 // Puts one tree after another, and merges the runs that meet if they hold equal values.
 fn Tree.join(take left: Tree<T>, take right: Tree<T>) -> Tree<T> {
-  claim result.items() == (old left).items() + (old right).items()
-  claim if (old left).is_sound() and (old right).is_sound() { result.is_sound() }
-
-  if left is :empty or right is :empty or left.item(left.size() - 1) != right.item(0) {
+  size = left.size()
+  if left is :empty or right is :empty or left.item(size - 1) != right.item(0) {
     return Tree.concat(left, right)
   }
 
-  (_, moved) = right.run_around(0)
-  Tree.concat(left.lengthened(moved), right.after(moved))
+  moved = right.run_at(0).end
+  Tree.concat(left.spliced(size, size, right.slice(0, moved)), right.slice(moved, right.size()))
 }
 
-// The same tree, with more items in its last run.
-fn Tree.lengthened(self, extra: Count) -> Tree<T> {
-  require self is not :empty
-  claim result.items() == @items() + repeated(@items()[@size() - 1], extra)
-  claim result.height() == @height()
-  claim if @is_sound() { result.is_sound() }
-
-  match self {
-    :empty => panic("an empty tree has no last run")
-    :leaf(shared, count) => :leaf(shared, count + extra)
-    :branch(node) => Tree.parent_of(node.left, node.right.lengthened(extra))
+// The items of `left` before `start`, then `middle`, and then the items of `right` from `end` on.
+fn Tree.bridged(
+  left: Tree<T>,
+  start: Int,
+  take middle: Tree<T>,
+  right: Tree<T>,
+  end: Int,
+) -> Tree<T> {
+  if left.height() > 0 or middle.height() > 0 or right.height() > 0 {
+    return Tree.join(Tree.join(left.slice(0, start), middle), right.slice(end, right.size()))
   }
+
+  var runs = Flat<T> {}
+  runs.add_tree(left, 0, start)
+  runs.add_tree(middle, 0, middle.size())
+  runs.add_tree(right, end, right.size())
+  runs.into_tree()
 }
 
 // The same tree, with `middle` in place of the items from `start` up to `end`.
-fn Tree.spliced(self, start: Int, end: Int, take middle: Tree<T>) -> Tree<T> {
-  require 0 <= start <= end <= @size()
-  claim result.items() == @items()[..start] + (old middle).items() + @items()[end..]
-  claim if @is_sound() and (old middle).is_sound() { result.is_sound() }
+fn Tree.spliced(take self, start: Int, end: Int, take middle: Tree<T>) -> Tree<T> {
+  if self is not :branch(_) { return Tree.bridged(self, start, middle, self, end) }
 
-  // Most edits are small, so only the lowest subtree that holds the range is cut apart. The
-  // comparisons are strict so that the two items where the children meet stay as they are, and
-  // nothing can need merging on the way back up.
-  if self is :branch(node) {
-    seam = node.left.size()
-    if end < seam {
-      return Tree.concat(node.left.spliced(start, end, middle), node.right)
-    }
+  :branch(node) = take self else panic("it was a branch")
+  node.into_owned().spliced(start, end, middle)
+}
 
-    if start > seam {
-      return Tree.concat(node.left, node.right.spliced(start - seam, end - seam, middle))
-    }
+// This only touches the children that hold the range and the item on each side of it. Their first
+// and last items then stay as they are, so no run can need merging with one outside them.
+fn Branch.spliced(take self, start: Int, end: Int, take middle: Tree<T>) -> Tree<T> {
+  (first, last) = (@child_at(start - 1), @child_at(end))
+  (left_start, right_end) = (start - @bounds[first], end - @bounds[last])
+  var removed = @remove(first, last + 1)
+  piece = if first == last {
+    removed.remove(0).spliced(left_start, right_end, middle)
+  } else {
+    Tree.bridged(removed[0], left_start, middle, removed[last - first], right_end)
   }
 
-  Tree.join(Tree.join(@before(start), middle), @after(end))
+  @with_inserted(first, piece)
 }

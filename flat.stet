@@ -1,28 +1,58 @@
-// Writing and reading flat lists of runs, for the calls that visit every run.
+// Runs in flat lists, where they're gathered before they're made into leaves.
 
 part of runlist
 
-// Adds a run to a list of them, without leaving an empty run or two equal neighbors.
-fn push_merged<T: Owned + Equal + Copy>(edit runs: List<Run<T>>, value: T, count: Count) {
-  claim if is_merged(old runs) { is_merged(runs) }
-  claim expanded(runs) == expanded(old runs) + repeated(value, count)
+// No run is empty, and no two neighbors are equal. The first run needn't start at 0.
+type Flat<T: Owned + Equal + Copy> { values: List<T> = [], starts: List<Int> = [], end: Int = 0 }
 
+fn Flat.ends_with(self, value: T) -> Bool { @values.last() is some(last) and last == value }
+
+fn Flat.push(edit self, take value: T, count: Int) {
   if count == 0 { return }
 
-  if runs.size > 0 and runs[runs.size - 1].value == value {
-    runs[runs.size - 1].count += count
-  } else {
-    runs.push(Run { value, count })
+  if not @ends_with(value) {
+    @values.push(value)
+    @starts.push(@end)
   }
+
+  @end += count
 }
 
-// A place in a list of runs, after `used` items of the run with this number.
-type Cursor { run: Count = 0, used: Count = 0 }
+// Adds a leaf's items from `start` up to `end`.
+fn Flat.add_part(edit self, leaf: Leaf<T>, start: Int, end: Int) {
+  if start == end { return }
 
-fn Cursor.left_in_run<T: Owned>(self, runs: [Run<T>]) -> Int { runs[@run].count - @used }
+  (first, last) = (leaf.bounds.run_at(start), leaf.bounds.run_at(end - 1))
+  shift = @end - start
+  @values.reserve(last + 1 - first)
+  @starts.reserve(last + 1 - first)
+  @push(leaf.values[first], 1)
+  @values.extend(leaf.values[first + 1..last + 1])
+  leaf.bounds.add_starts(first + 1, last + 1, shift, edit @starts)
+  @end = end + shift
+}
 
-// Passes over some items of the current run.
-fn Cursor.advance<T: Owned>(edit self, runs: [Run<T>], count: Count) {
-  @used += count
-  if @used == runs[@run].count { self = Cursor { run: @run + 1 } }
+// Removes the runs from this number on, and returns them.
+fn Flat.split_off(edit self, run: Int) -> Flat<T> {
+  end = replace(edit @end, @starts[run])
+  Flat { values: @values.split_off(run), starts: @starts.split_off(run), end }
+}
+
+fn Flat.into_tree(take self) -> Tree<T> {
+  run_count = @values.size
+  if run_count == 0 { return :empty }
+
+  size = @end - @starts[0]
+  if not fits_in_leaf(run_count, size) {
+    later = @split_off(run_count / 2)
+
+    // allow(deep-input): each level halves the runs.
+    return Tree.concat(@into_tree(), later.into_tree())
+  }
+
+  bounds = Bounds.of(@starts, @end)
+  (shortest, longest) = bounds.extremes(run_count)
+  @values.shrink_to_fit()
+  summary = Summary { size, run_count, shortest, longest }
+  :leaf(Frozen.of(Leaf { values: take @values, summary, bounds }))
 }

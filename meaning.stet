@@ -9,28 +9,62 @@ part of runlist
 pub spec fn RunList.items(self) -> [T] { @tree.items() }
 
 spec fn Tree.items(self) -> [T] {
-  claim result.size == @size()
-
   match self {
     :empty => []
-    :leaf(shared, count) => repeated(shared.value, count)
-    :branch(node) => node.left.items() + node.right.items()
+    :leaf(leaf) => expanded(leaf.runs())
+    :branch(node) => items_of(node.children)
   }
 }
 
-// Every branch has two children, whose heights differ by at most 1, and whose runs don't merge.
-spec fn Tree.is_sound(self) -> Bool {
-  :branch(node) = self else return true
-  node.left is not :empty
-    and node.right is not :empty
-    and -1 <= node.left.height() - node.right.height() <= 1
-    and node.left.is_sound()
-    and node.right.is_sound()
-    and stay_apart(node.left.items(), node.right.items())
+spec fn items_of<T: Owned + Equal + Copy>(trees: [Tree<T>]) -> [T] {
+  last = trees.last() else return []
+  items_of(trees[..trees.size - 1]) + last.items()
 }
 
-spec fn Tree.can_precede(self, next: Tree<T>) -> Bool {
-  @is_sound() and next.is_sound() and stay_apart(@items(), next.items())
+spec fn Leaf.runs(self) -> [Run<T>] {
+  range_list(0, @values.size).map(run => Run { value: @values[run], count: @length_of(run) })
+}
+
+// Every node's bounds and summary are right, its runs are merged, and the tree is balanced.
+spec fn Tree.is_sound(self) -> Bool {
+  match self {
+    :empty => true
+    :leaf(leaf) => leaf.is_sound()
+    :branch(node) => node.is_sound()
+  }
+}
+
+spec fn Leaf.is_sound(self) -> Bool {
+  count = @values.size
+  slots = if @bounds is :narrow(_) { narrow_slots } else { wide_slots }
+  0 < count < slots
+    and @summary.run_count == count
+    and @bounds.start_of(0) == 0
+    and (every slot in count..slots { @bounds.start_of(slot) == @summary.size })
+    and (every run in 0..count { 0 <= @bounds.start_of(run) < @bounds.start_of(run + 1) })
+    and is_merged(@runs())
+    and @runs().map(run => run.count).min() == @summary.shortest
+    and @runs().map(run => run.count).max() == @summary.longest
+}
+
+spec fn Branch.is_sound(self) -> Bool {
+  count = @children.size
+  2 <= count <= max_children
+    and @bounds.size == count + 1
+    and @bounds[0] == 0
+    and @bounds[count] == @summary.size
+    and (every child in @children {
+      child.height() + 1 == @height and not child.is_underfull() and child.is_sound()
+    })
+    and (every at in 0..count { @bounds[at + 1] - @bounds[at] == @children[at].size() })
+    and (every at in 1..count { @item_before(at) != @children[at].item(0) })
+    and @children.sum(child => child.summary().run_count) == @summary.run_count
+    and @children.map(child => child.summary().shortest).min() == @summary.shortest
+    and @children.map(child => child.summary().longest).max() == @summary.longest
+}
+
+spec fn Branch.item_before(self, child: Int) -> T {
+  @children[child - 1].item(@children[child - 1].size() - 1)
 }
 
 pub spec fn repeated<T: Exact>(value: T, count: Int) -> [T] {
@@ -136,11 +170,4 @@ pub spec fn in_shortest_run<T: Exact>(items: [T], end: Int) -> Int {
   if end == 1 { return 0 }
   best = in_shortest_run(items, end - 1)
   if run_length(items, end - 1) < run_length(items, best) { end - 1 } else { best }
-}
-
-// Whether a cursor has passed exactly `position` items, and isn't at the end of a run.
-spec fn Cursor.is_at<T: Owned>(self, runs: [Run<T>], position: Int) -> Bool {
-  @run <= runs.size
-    and position == expanded(runs[..@run]).size + @used
-    and if @run < runs.size { @used < runs[@run].count } else { @used == 0 }
 }

@@ -7,7 +7,7 @@
 
 pub module
 
-part tree, edits, flat, meaning, lemmas
+part tree, bounds, branch, edits, flat, meaning, lemmas
 
 // A number of items.
 pub type Count = Int where it >= 0
@@ -34,7 +34,6 @@ RunList<T> is Equal {
   fn equals(self, other: Self) -> Bool {
     tested claim result == (@items() == other.items())
 
-    proof if @items() == other.items() { runs_are_unique(@runs(), other.runs()) }
     @size() == other.size() and @run_count() == other.run_count() and @runs() == other.runs()
   }
 }
@@ -56,21 +55,18 @@ pub fn RunList.new() -> RunList<T> {
 pub fn RunList.filled(count: Count, take value: T) -> RunList<T> {
   tested claim result.items() == repeated(old value, count)
 
-  RunList { tree: Tree.filled(count, value) }
+  var runs = Flat<T> {}
+  runs.push(value, count)
+  RunList { tree: runs.into_tree() }
 }
 
 // Makes a list of these items.
 pub fn RunList.of(items: [T]) -> RunList<T> {
   tested claim result.items() == items
 
-  var merged = List<Run<T>>()
-  for at, value in items {
-    invariant is_merged(merged) and expanded(merged) == items[..at]
-
-    push_merged(edit merged, value, 1)
-  }
-
-  RunList { tree: Tree.of(merged) }
+  var merged = Flat<T> {}
+  for value in items { merged.push(value, 1) }
+  RunList { tree: merged.into_tree() }
 }
 
 // Makes a list from runs, in O(r). Empty runs are dropped, and equal neighbors are merged.
@@ -78,17 +74,13 @@ pub fn RunList.of_runs(runs: [Run<T>]) -> RunList<T> fails TooLong {
   tested claim fails == (expanded(runs).size > Int.max_value())
   tested claim if succeeds { result.items() == expanded(runs) }
 
-  var merged = List<Run<T>>(), size = 0
-  for at, run in runs {
-    invariant is_merged(merged) and expanded(merged) == expanded(runs[..at])
-    invariant size == expanded(merged).size
-
-    proof expanded_in_parts(runs, at + 1)
-    size = size.checked_add(run.count) else fail TooLong {}
-    push_merged(edit merged, run.value, run.count)
+  var merged = Flat<T> {}
+  for run in runs {
+    if run.count > Int.max_value() - merged.end { fail TooLong {} }
+    merged.push(run.value, run.count)
   }
 
-  RunList { tree: Tree.of(merged) }
+  RunList { tree: merged.into_tree() }
 }
 
 // The number of items.
@@ -105,9 +97,9 @@ pub fn RunList.is_empty(self) -> Bool {
 }
 
 pub fn RunList.run_count(self) -> Count {
-  tested claim result == count_runs(@items()) by { @tree.counts_runs() }
+  tested claim result == count_runs(@items())
 
-  @tree.run_count()
+  @tree.summary().run_count
 }
 
 // Returns the item at an index, or none if that's outside the list, in O(log r).
@@ -126,9 +118,7 @@ pub fn RunList.run_at(self, index: Int) -> Span<T>? {
       and span.value == @items()[index]
   }
 
-  value = try @get(index)
-  (start, end) = @tree.run_around(index)
-  Span { value, start, end }
+  if 0 <= index < @size() { @tree.run_at(index).span() } else { none }
 }
 
 // Returns the longest run, the earliest on a tie, or none if the list is empty, in O(log r).
@@ -144,12 +134,7 @@ pub fn RunList.longest_run(self) -> Span<T>? {
 
   if @is_empty() { return none }
 
-  prove every at in 0..@size() { run_length(@items(), at) <= @tree.longest() } by {
-    @tree.bounds_run(at)
-  }
-
-  (start, end) = @tree.first_longest()
-  Span { value: @tree.item(start), start, end }
+  @tree.first_extreme(summary => summary.longest).span()
 }
 
 // Returns the runs in order, in O(r).
@@ -158,7 +143,11 @@ pub fn RunList.runs(self) -> List<Run<T>> {
   tested claim result.size == @run_count()
 
   var runs = List<Run<T>>()
-  @tree.collect_runs(edit runs)
+  runs.reserve_exact(@run_count())
+  for leaf in @tree.leaves() {
+    for run, value in leaf.values { runs.push(Run { value, count: leaf.length_of(run) }) }
+  }
+
   runs
 }
 
@@ -176,7 +165,7 @@ pub fn RunList.slice(self, start: Int, end: Int) -> RunList<T> {
   require 0 <= start <= end <= @size()
   tested claim result.items() == @items()[start..end]
 
-  RunList { tree: @tree.before(end).after(start) }
+  RunList { tree: @tree.slice(start, end) }
 }
 
 // Puts the items of `other` in place of those from `start` up to `end`, and shifts the later ones.
@@ -261,18 +250,12 @@ pub fn RunList.map<T, U: Owned + Equal + Copy, E>(self, change: fn(T) -> U fails
     result.size() == @size() and every i in 0..@size() { result.items()[i] == change(@items()[i]) }
   }
 
-  var merged = List<Run<U>>()
-  runs = @runs()
-  for at, run in runs {
-    spec done = expanded(runs[..at])
-
-    invariant is_merged(merged) and expanded(merged).size == done.size
-    invariant every i in 0..done.size { expanded(merged)[i] == change(done[i]) }
-
-    push_merged(edit merged, change(run.value), run.count)
+  var merged = Flat<U> {}
+  for leaf in @tree.leaves() {
+    for run, value in leaf.values { merged.push(change(value), leaf.length_of(run)) }
   }
 
-  RunList { tree: Tree.of(merged) }
+  RunList { tree: merged.into_tree() }
 }
 
 // Returns the list of what `combine` makes of the two items at each position, in O(r) for the runs
@@ -288,25 +271,17 @@ pub fn RunList.zip<T, U: Owned + Equal + Copy, V: Owned + Equal + Copy, E>(
       and every i in 0..@size() { result.items()[i] == combine(@items()[i], other.items()[i]) }
   }
 
-  runs = @runs()
-  others = other.runs()
-  var merged = List<Run<V>>(), own = Cursor {}, theirs = Cursor {}
-  while own.run < runs.size {
-    spec done = expanded(merged)
-
-    invariant is_merged(merged) and own.is_at(runs, done.size) and theirs.is_at(others, done.size)
-    invariant every i in 0..done.size { done[i] == combine(@items()[i], other.items()[i]) }
-    decreases @size() - done.size
-
-    proof cursor_reads(own, runs, done.size)
-    proof cursor_reads(theirs, others, done.size)
-    count = min(own.left_in_run(runs), theirs.left_in_run(others))
-    push_merged(edit merged, combine(runs[own.run].value, others[theirs.run].value), count)
-    own.advance(runs, count)
-    theirs.advance(others, count)
+  (runs, others) = (@runs(), other.runs())
+  var merged = Flat<V> {}, own = 0, theirs = 0, own_start = 0, their_start = 0
+  while own < runs.size {
+    (own_end, their_end) = (own_start + runs[own].count, their_start + others[theirs].count)
+    end = min(own_end, their_end)
+    merged.push(combine(runs[own].value, others[theirs].value), end - merged.end)
+    if own_end == end { (own, own_start) = (own + 1, end) }
+    if their_end == end { (theirs, their_start) = (theirs + 1, end) }
   }
 
-  RunList { tree: Tree.of(merged) }
+  RunList { tree: merged.into_tree() }
 }
 
 // Gives the run that holds an item the value of its longer neighbor, the earlier on a tie, in
@@ -315,11 +290,11 @@ pub fn RunList.absorb_run_at(edit self, at: Int) {
   require 0 <= at < @size()
   tested claim @items() == absorbed((old self).items(), at)
 
-  (start, end) = @tree.run_around(at)
+  Found { start, end, .. } = @tree.run_at(at)
   if start == 0 and end == @size() { return }
 
-  earlier_start = if start > 0 { @tree.run_around(start - 1).0 } else { start }
-  later_end = if end < @size() { @tree.run_around(end).1 } else { end }
+  earlier_start = if start > 0 { @tree.run_at(start - 1).start } else { start }
+  later_end = if end < @size() { @tree.run_at(end).end } else { end }
 
   // The fill covers the neighbor too, so that the two become one run even if its value isn't equal
   // to itself, as a NaN isn't. Otherwise `absorb_short_runs` would never end.
@@ -344,23 +319,7 @@ pub fn RunList.absorb_short_runs(edit self, min_count: Int) {
     if run_length(before, at) >= min_count { @items()[at] == before[at] }
   }
 
-  while @run_count() > 1 and @tree.shortest() < min_count {
-    invariant smoothed(@items(), min_count) == smoothed(before, min_count)
-    invariant @size() == before.size
-    invariant every at in 0..before.size {
-      if run_length(before, at) >= min_count {
-        @items()[at] == before[at] and run_length(@items(), at) >= min_count
-      }
-    }
-
-    decreases count_runs(@items())
-
-    (start, _) = @tree.first_shortest()
-    proof @tree.finds_shortest()
-    proof absorbing_removes_a_run(@items(), start)
-    proof absorbing_spares_longer_runs(@items(), start)
-    @absorb_run_at(start)
+  while @run_count() > 1 and @tree.summary().shortest < min_count {
+    @absorb_run_at(@tree.first_extreme(summary => summary.shortest).start)
   }
-
-  proof if not @is_empty() { @tree.finds_shortest() }
 }

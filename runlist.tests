@@ -1,3 +1,5 @@
+import random
+
 // The examples write a list as a string, with a letter for each item.
 fn letters(text: Str) -> RunList<Char> { RunList.of(text.char_list()) }
 
@@ -173,13 +175,29 @@ test "no run is too short for a minimum of 1 or less" {
   expect absorbed("abc", each(Int.min_value(), 0, 1)) == "a1 b1 c1"
 }
 
-// Measures the tree afresh, and expects every branch to be balanced.
+// Measures the tree afresh, and expects every node to be balanced and to have the right summary.
 fn checked_height(tree: Tree<Int>) -> Int {
-  :branch(node) = tree else return 0
-  left = checked_height(node.left)
-  right = checked_height(node.right)
-  expect (left - right).abs() <= 1
-  max(left, right) + 1
+  var total = Summary {}, height = 0
+  if tree is :leaf(leaf) {
+    for run in 0..leaf.values.size {
+      length = leaf.length_of(run)
+      expect length > 0
+      total = total.plus(Summary { size: length, run_count: 1, shortest: length, longest: length })
+    }
+  } else if tree is :branch(node) {
+    height = checked_height(node.children[0]) + 1
+    expect 2 <= node.children.size <= max_children
+    for at, child in node.children {
+      expect not child.is_underfull() and node.bounds[at] == total.size
+      expect at == 0 or checked_height(child) + 1 == height
+      total = total.plus(child.summary())
+    }
+
+    expect node.bounds[node.children.size..] == [total.size]
+  }
+
+  expect tree.summary() == total
+  height
 }
 
 test "every slice of a list is balanced" {
@@ -219,4 +237,21 @@ test "doubling a list 60 times shares its runs" {
   for _ in 0..60 { list.append(list) }
   list.remove_range(1, list.size() - 2)
   expect list.to_list() == [1, 1, 2]
+}
+
+test "a tree of three levels stays balanced as it's cut up and put together" {
+  var rng = random.new(u64(each(0..10))), list = RunList<Int>.new()
+  unit = 1 << 32
+  source = RunList.of_runs(List.filled_by(5000, value => Run { value, count: unit + value % 97 }))
+  expect source.tree.height() == 2
+
+  for _ in 0..20 {
+    first = rng.below(source.size())
+    part = source.slice(first, first + rng.below(((source.size() - first) >> rng.below(10)) + 1))
+    expect checked_height(part.tree) == part.tree.height()
+
+    start = rng.below(list.size() + 1)
+    list.splice(start, start + rng.below(((list.size() - start) >> rng.below(10)) + 1), part)
+    expect checked_height(list.tree) == list.tree.height()
+  }
 }

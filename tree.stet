@@ -1,178 +1,159 @@
-// The balanced tree behind a RunList, which has one run in each leaf.
+// The balanced tree behind a RunList. It's a B-tree, with many runs in each leaf, so that a lookup
+// passes through few nodes and a run takes little more memory than its value.
 //
-// Nodes never change. An edit makes new ones along a few paths and shares the rest, so copying a
-// tree takes constant time, and neither rebalancing nor splitting a run copies a value.
+// Copies of a tree share its nodes. An edit takes over the nodes on its path, and only has to copy
+// those that another tree still uses.
 
 part of runlist
 
-type Positive = Int where it >= 1
+// Every node but the root has at least this many runs or children, which keeps the tree shallow.
+const min_runs = 8
+const min_children = 16
 
-type Tree<T: Owned + Equal + Copy> = empty | leaf(Frozen<T>, Positive) | branch(Frozen<Branch<T>>)
+const max_children = 128
 
-// The numbers describe the whole subtree.
+type Tree<T: Owned + Equal + Copy> = empty | leaf(Frozen<Leaf<T>>) | branch(Frozen<Branch<T>>)
+
+// What a node knows about all the runs under it.
+type Summary {
+  size: Int = 0,
+  run_count: Int = 0,
+  shortest: Int = Int.max_value(),
+  longest: Int = 0,
+}
+
+type Leaf<T: Owned + Equal + Copy> { values: List<T>, summary: Summary, bounds: Bounds }
+
 type Branch<T: Owned + Equal + Copy> {
-  left: Tree<T>,
-  right: Tree<T>,
-  size: Positive,
-  run_count: Positive,
-  height: Positive,
-  longest: Positive,
-  shortest: Positive,
-}
-  claim @size == @left.size() + @right.size()
-  claim @run_count == @left.run_count() + @right.run_count()
-  claim @height == max(@left.height(), @right.height()) + 1
-  claim @longest == max(@left.longest(), @right.longest())
-  claim @shortest == min(@left.shortest(), @right.shortest())
+  children: List<Tree<T>> = [],
 
-fn Tree.size(self) -> Count {
-  match self {
-    :empty => 0
-    :leaf(_, count) => count
-    :branch(node) => node.size
+  // Where each child starts, and then where the last one ends.
+  bounds: List<Int> = [0],
+  summary: Summary = Summary {},
+
+  // Every leaf is this many levels down.
+  height: Int,
+}
+
+fn Summary.plus(self, other: Summary) -> Summary {
+  Summary {
+    size: @size + other.size,
+    run_count: @run_count + other.run_count,
+    shortest: min(@shortest, other.shortest),
+    longest: max(@longest, other.longest),
   }
 }
 
-fn Tree.run_count(self) -> Count {
+fn Tree.summary(self) -> Summary {
   match self {
-    :empty => 0
-    :leaf(_, _) => 1
-    :branch(node) => node.run_count
+    :empty => Summary {}
+    :leaf(leaf) => leaf.summary
+    :branch(node) => node.summary
   }
 }
 
-// The number of branches on the longest path to a leaf.
-fn Tree.height(self) -> Count {
+fn Tree.size(self) -> Int { @summary().size }
+
+fn Tree.height(self) -> Int {
   if self is :branch(node) { node.height } else { 0 }
 }
 
-// The length of the longest run.
-fn Tree.longest(self) -> Count {
-  if self is :branch(node) { node.longest } else { @size() }
+// Whether it has too few runs or children to be anything but a root.
+fn Tree.is_underfull(self) -> Bool {
+  match self {
+    :empty => true
+    :leaf(leaf) => leaf.values.size < min_runs
+    :branch(node) => node.children.size < min_children
+  }
 }
 
-// The length of the shortest run.
-fn Tree.shortest(self) -> Count {
-  if self is :branch(node) { node.shortest } else { @size() }
-}
+fn Leaf.length_of(self, run: Int) -> Int { @bounds.start_of(run + 1) - @bounds.start_of(run) }
 
-fn Tree.filled(count: Count, take value: T) -> Tree<T> {
-  claim result.items() == repeated(old value, count)
-
-  if count == 0 { :empty } else { :leaf(Frozen.of(value), count) }
-}
-
-// Builds a tree from runs that `push_merged` collected.
-fn Tree.of(runs: [Run<T>]) -> Tree<T> {
-  claim result.items() == expanded(runs)
-  claim if is_merged(runs) { result.is_sound() }
-  claim terminates
-
-  if runs.is_empty() { return :empty }
-  if runs.size == 1 { return Tree.filled(runs[0].count, runs[0].value) }
-
-  half = runs.size / 2
-  proof expanded_in_parts(runs, half)
-
-  // The halves meet at the values of two neighboring runs, which differ.
-  proof if is_merged(runs) {
-    expanded_ends(runs[..half])
-    expanded_ends(runs[half..])
+// The number of the child that holds an item.
+fn Branch.child_at(self, index: Int) -> Int {
+  var first = 0, count = @children.size
+  while count > 1 {
+    half = count / 2
+    first += half * Int(@bounds[first + half] <= index)
+    count -= half
   }
 
-  // allow(deep-input): each level halves the runs.
-  Tree.concat(Tree.of(runs[..half]), Tree.of(runs[half..]))
+  first
 }
 
-fn Tree.parent_of(take left: Tree<T>, take right: Tree<T>) -> Tree<T> {
-  size = left.size() + right.size()
-  run_count = left.run_count() + right.run_count()
-  height = max(left.height(), right.height()) + 1
-  longest = max(left.longest(), right.longest())
-  shortest = min(left.shortest(), right.shortest())
-  :branch(Frozen.of(Branch { left, right, size, run_count, height, longest, shortest }))
+// A run of a tree, with a borrow of its value.
+type Found<T: Owned + Equal + Copy> { value: read T, start: Int, end: Int }
+
+fn Found.span(self) -> Span<T> { Span { value: @value, start: @start, end: @end } }
+
+// A leaf, and where it starts in its tree.
+type Placed<T: Owned + Equal + Copy> { leaf: read Leaf<T>, start: Int }
+
+fn Placed.run(self, run: Int) -> Found<T> {
+  Found {
+    value: @leaf.values[run],
+    start: @start + @leaf.bounds.start_of(run),
+    end: @start + @leaf.bounds.start_of(run + 1),
+  }
+}
+
+// Goes down to a leaf. At each branch, `choose` is told where that starts, and picks a child.
+inline fn Tree.descend(self, choose: fn(Branch<T>, Int) -> Int) -> Placed<T> {
+  from self
+
+  var tree: read Tree<T> = self, start = 0
+  while tree is :branch(node) {
+    child = choose(node, start)
+    start += node.bounds[child]
+    tree = node.children[child]
+  }
+
+  :leaf(leaf) = tree else panic("an empty tree has no runs")
+  Placed { leaf, start }
+}
+
+fn Tree.leaf_at(self, index: Int) -> Placed<T> {
+  @descend((node, start) => node.child_at(index - start))
 }
 
 fn Tree.item(self, index: Int) -> read T {
-  require 0 <= index < @size()
-  claim result == @items()[index]
-
-  match self {
-    :empty => panic("an empty tree has no items")
-    :leaf(shared, _) => shared.value
-    :branch(node) => {
-      seam = node.left.size()
-      if index < seam { node.left.item(index) } else { node.right.item(index - seam) }
-    }
-  }
+  place = @leaf_at(index)
+  place.leaf.values[place.leaf.bounds.run_at(index - place.start)]
 }
 
-// Returns the start and the end of the run that holds an item.
-fn Tree.run_around(self, index: Int) -> (Count, Count) {
-  require 0 <= index < @size()
-  claim result.0 <= index < result.1 <= @size()
-  claim every at in result.0..result.1 { @items()[at] == @items()[index] }
-  claim if @is_sound() {
-    result.0 == run_start(@items(), index) and result.1 == run_end(@items(), index)
-  }
-
-  :branch(node) = self else return (0, @size())
-  seam = node.left.size()
-  if index < seam { return node.left.run_around(index) }
-
-  (start, end) = node.right.run_around(index - seam)
-  (seam + start, seam + end)
+fn Tree.run_at(self, index: Int) -> Found<T> {
+  place = @leaf_at(index)
+  place.run(place.leaf.bounds.run_at(index - place.start))
 }
 
-// Returns the start and the end of the earliest run that's as long as any.
-fn Tree.first_longest(self) -> (Count, Count) {
-  require self is not :empty
-  claim if @is_sound() {
-    is_run(@items(), result.0, result.1)
-      and result.1 - result.0 == @longest()
-      and every at in 0..result.0 { run_length(@items(), at) < @longest() }
-  }
+// The earliest run that's as long as any, or as short, as `extreme` picks from a summary.
+fn Tree.first_extreme(self, extreme: fn(Summary) -> Int) -> Found<T> {
+  from self
 
-  :branch(node) = self else return (0, @size())
-  proof if @is_sound() { node.splits_runs() }
-  if node.left.longest() == node.longest { return node.left.first_longest() }
+  length = extreme(@summary())
+  place = @descend((node, _) => {
+    node.children.find_where(child => extreme(child.summary()) == length)
+      else panic("a branch's summary comes from its children")
+  })
 
-  (start, end) = node.right.first_longest()
-  (node.left.size() + start, node.left.size() + end)
+  var run = 0
+  while place.leaf.length_of(run) != length { run += 1 }
+  place.run(run)
 }
 
-// Returns the start and the end of the earliest run that's as short as any.
-fn Tree.first_shortest(self) -> (Count, Count) {
-  require self is not :empty
-  claim if @is_sound() {
-    is_run(@items(), result.0, result.1)
-      and result.1 - result.0 == @shortest()
-      and every at in 0..result.0 { run_length(@items(), at) > @shortest() }
-  }
-
-  :branch(node) = self else return (0, @size())
-  proof if @is_sound() { node.splits_runs() }
-  if node.left.shortest() == node.shortest { return node.left.first_shortest() }
-
-  (start, end) = node.right.first_shortest()
-  (node.left.size() + start, node.left.size() + end)
-}
-
-// Adds a copy of each run to `out`, in order.
-fn Tree.collect_runs(self, edit out: List<Run<T>>) {
-  claim if @is_sound() and is_merged(old out) and stay_apart(expanded(old out), @items()) {
-    is_merged(out)
-  }
-
-  claim out.size == old out.size + @run_count()
-  claim expanded(out) == expanded(old out) + @items()
+// Adds a borrow of each leaf to a list, in order.
+fn Tree.collect_leaves(self, edit leaves: List<read Leaf<T>>) {
+  from self
 
   match self {
     :empty => {}
-    :leaf(shared, count) => out.push(Run { value: shared.value, count })
-    :branch(node) => {
-      node.left.collect_runs(edit out)
-      node.right.collect_runs(edit out)
-    }
+    :leaf(leaf) => leaves.push(leaf)
+    :branch(node) => for child in node.children { child.collect_leaves(edit leaves) }
   }
+}
+
+fn Tree.leaves(self) -> List<read Leaf<T>> {
+  var leaves = List<read Leaf<T>>()
+  @collect_leaves(edit leaves)
+  leaves
 }
