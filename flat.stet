@@ -5,17 +5,34 @@ part of runlist
 // No run is empty, and no two neighbors are equal. The first run needn't start at 0.
 type Flat<T: Owned + Equal + Copy> { values: List<T> = [], starts: List<Int> = [], end: Int = 0 }
 
+fn Flat.is_empty(self) -> Bool { @values.is_empty() }
+
+fn Flat.start(self) -> Int { @starts.first() else @end }
+
 fn Flat.ends_with(self, value: T) -> Bool { @values.last() is some(last) and last == value }
 
-fn Flat.push(edit self, take value: T, count: Int) {
-  if count == 0 { return }
+fn Flat.run(self, run: Int) -> Found<T> {
+  Found { value: @values[run], start: @starts[run], end: @starts.get(run + 1) else @end }
+}
 
-  if not @ends_with(value) {
-    @values.push(value)
-    @starts.push(@end)
-  }
+fn Flat.run_at(self, index: Int) -> Found<T> {
+  @run(@starts.partition_point(start => start <= index) - 1)
+}
 
+fn Flat.reserve(edit self, run_count: Int) {
+  @values.reserve(run_count)
+  @starts.reserve(run_count)
+}
+
+// Adds a run that isn't empty, and whose value differs from the last one's.
+fn Flat.start_run(edit self, take value: T, count: Int) {
+  @values.push(value)
+  @starts.push(@end)
   @end += count
+}
+
+fn Flat.push(edit self, take value: T, count: Int) {
+  if @ends_with(value) { @end += count } else if count > 0 { @start_run(value, count) }
 }
 
 // Adds a leaf's items from `start` up to `end`.
@@ -24,8 +41,7 @@ fn Flat.add_part(edit self, leaf: Leaf<T>, start: Int, end: Int) {
 
   (first, last) = (leaf.bounds.run_at(start), leaf.bounds.run_at(end - 1))
   shift = @end - start
-  @values.reserve(last + 1 - first)
-  @starts.reserve(last + 1 - first)
+  @reserve(last + 1 - first)
   @push(leaf.values[first], 1)
   @values.extend(leaf.values[first + 1..last + 1])
   leaf.bounds.add_starts(first + 1, last + 1, shift, edit @starts)

@@ -7,7 +7,7 @@
 
 pub module
 
-part tree, bounds, branch, edits, flat, meaning, lemmas
+part tree, bounds, branch, edits, flat, tail, meaning, lemmas
 
 // A number of items.
 pub type Count = Int where it >= 0
@@ -26,8 +26,8 @@ TooLong is Shown {
 }
 
 // Copying a RunList takes constant time, and editing the copy leaves the original as it was.
-pub type RunList<T: Owned + Equal + Copy> { tree: Tree<T> }
-  tested claim @tree.is_sound()
+pub type RunList<T: Owned + Equal + Copy> { tree: Tree<T>, tail: Flat<T> }
+  tested claim @is_sound()
 
 // Lists with the same items have the same runs, though their trees may differ in shape.
 RunList<T> is Equal {
@@ -48,25 +48,26 @@ pub RunList<T: Shown> is Shown {
 pub fn RunList.new() -> RunList<T> {
   tested claim result.items().is_empty()
 
-  RunList { tree: :empty }
+  RunList { tree: :empty, tail: Flat {} }
 }
 
 // Makes a list that holds one value `count` times.
 pub fn RunList.filled(count: Count, take value: T) -> RunList<T> {
   tested claim result.items() == repeated(old value, count)
 
-  var runs = Flat<T> {}
-  runs.push(value, count)
-  RunList { tree: runs.into_tree() }
+  var list = RunList<T>.new()
+  list.push(value, count)
+  list
 }
 
 // Makes a list of these items.
 pub fn RunList.of(items: [T]) -> RunList<T> {
   tested claim result.items() == items
 
-  var merged = Flat<T> {}
-  for value in items { merged.push(value, 1) }
-  RunList { tree: merged.into_tree() }
+  var list = RunList<T>.new()
+  for value in items { list.push(value) }
+  list.flush()
+  list
 }
 
 // Makes a list from runs, in O(r). Empty runs are dropped, and equal neighbors are merged.
@@ -74,20 +75,21 @@ pub fn RunList.of_runs(runs: [Run<T>]) -> RunList<T> fails TooLong {
   tested claim fails == (expanded(runs).size > Int.max_value())
   tested claim if succeeds { result.items() == expanded(runs) }
 
-  var merged = Flat<T> {}
+  var list = RunList<T>.new()
   for run in runs {
-    if run.count > Int.max_value() - merged.end { fail TooLong {} }
-    merged.push(run.value, run.count)
+    if run.count > Int.max_value() - list.size() { fail TooLong {} }
+    list.push(run.value, run.count)
   }
 
-  RunList { tree: merged.into_tree() }
+  list.flush()
+  list
 }
 
 // The number of items.
 pub fn RunList.size(self) -> Count {
   tested claim result == @items().size
 
-  @tree.size()
+  @tail.end
 }
 
 pub fn RunList.is_empty(self) -> Bool {
@@ -99,14 +101,14 @@ pub fn RunList.is_empty(self) -> Bool {
 pub fn RunList.run_count(self) -> Count {
   tested claim result == count_runs(@items())
 
-  @tree.summary().run_count
+  @tree.summary().run_count + @tail.values.size
 }
 
 // Returns the item at an index, or none if that's outside the list, in O(log r).
 pub fn RunList.get(self, index: Int) -> read T? {
   tested claim result == @items().get(index)
 
-  if 0 <= index < @size() { @tree.item(index) } else { none }
+  if 0 <= index < @size() { @item(index) } else { none }
 }
 
 // Returns the whole run that holds an item, or none if the index is outside the list, in O(log r).
@@ -118,7 +120,7 @@ pub fn RunList.run_at(self, index: Int) -> Span<T>? {
       and span.value == @items()[index]
   }
 
-  if 0 <= index < @size() { @tree.run_at(index).span() } else { none }
+  if 0 <= index < @size() { @run_around(index).span() } else { none }
 }
 
 // Returns the longest run, the earliest on a tie, or none if the list is empty, in O(log r).
@@ -134,6 +136,13 @@ pub fn RunList.longest_run(self) -> Span<T>? {
 
   if @is_empty() { return none }
 
+  var longest = @tree.summary().longest, in_tail: Int? = none
+  for run in 0..@tail.values.size {
+    length = @tail.run(run).length()
+    if length > longest { (longest, in_tail) = (length, run) }
+  }
+
+  if in_tail is some(run) { return @tail.run(run).span() }
   @tree.first_extreme(summary => summary.longest).span()
 }
 
@@ -144,7 +153,7 @@ pub fn RunList.runs(self) -> List<Run<T>> {
 
   var runs = List<Run<T>>()
   runs.reserve_exact(@run_count())
-  for leaf in @tree.leaves() {
+  for leaf in @whole().leaves() {
     for run, value in leaf.values { runs.push(Run { value, count: leaf.length_of(run) }) }
   }
 
@@ -165,7 +174,8 @@ pub fn RunList.slice(self, start: Int, end: Int) -> RunList<T> {
   require 0 <= start <= end <= @size()
   tested claim result.items() == @items()[start..end]
 
-  RunList { tree: @tree.slice(start, end) }
+  tree = if end <= @tail.start() { @tree.slice(start, end) } else { @whole().slice(start, end) }
+  RunList { tree, tail: Flat { end: end - start } }
 }
 
 // Puts the items of `other` in place of those from `start` up to `end`, and shifts the later ones.
@@ -176,7 +186,9 @@ pub fn RunList.splice(edit self, start: Int, end: Int, other: RunList<T>) {
   spec before = (old self).items()
   tested claim @items() == before[..start] + other.items() + before[end..]
 
-  @tree = @tree.spliced(start, end, other.tree)
+  @flush()
+  @tree = @tree.spliced(start, end, other.whole())
+  @tail.end = @tree.size()
 }
 
 // Inserts `count` copies of a value before the item at `at`, or at the end if that's the size.
@@ -194,7 +206,7 @@ pub fn RunList.push(edit self, take value: T, count: Count = 1) {
   require count <= Int.max_value() - @size()
   tested claim @items() == (old self).items() + repeated(old value, count)
 
-  @insert(@size(), value, count)
+  if @tail.ends_with(value) { @tail.end += count } else { @push_other(value, count) }
 }
 
 // Adds the items of another list at the end.
@@ -237,7 +249,7 @@ pub fn RunList.remove(edit self, at: Int) -> ignorable T {
   spec before = (old self).items()
   tested claim result == before[at] and @items() == before.without(at)
 
-  removed = copy @tree.item(at)
+  removed = copy @item(at)
   @remove_range(at, at + 1)
   removed
 }
@@ -251,11 +263,11 @@ pub fn RunList.map<T, U: Owned + Equal + Copy, E>(self, change: fn(T) -> U fails
   }
 
   var merged = Flat<U> {}
-  for leaf in @tree.leaves() {
+  for leaf in @whole().leaves() {
     for run, value in leaf.values { merged.push(change(value), leaf.length_of(run)) }
   }
 
-  RunList { tree: merged.into_tree() }
+  RunList { tree: merged.into_tree(), tail: Flat { end: @size() } }
 }
 
 // Returns the list of what `combine` makes of the two items at each position, in O(r) for the runs
@@ -281,7 +293,7 @@ pub fn RunList.zip<T, U: Owned + Equal + Copy, V: Owned + Equal + Copy, E>(
     if their_end == end { (theirs, their_start) = (theirs + 1, end) }
   }
 
-  RunList { tree: merged.into_tree() }
+  RunList { tree: merged.into_tree(), tail: Flat { end: @size() } }
 }
 
 // Gives the run that holds an item the value of its longer neighbor, the earlier on a tie, in
@@ -290,6 +302,7 @@ pub fn RunList.absorb_run_at(edit self, at: Int) {
   require 0 <= at < @size()
   tested claim @items() == absorbed((old self).items(), at)
 
+  @flush()
   Found { start, end, .. } = @tree.run_at(at)
   if start == 0 and end == @size() { return }
 
@@ -319,6 +332,7 @@ pub fn RunList.absorb_short_runs(edit self, min_count: Int) {
     if run_length(before, at) >= min_count { @items()[at] == before[at] }
   }
 
+  @flush()
   while @run_count() > 1 and @tree.summary().shortest < min_count {
     @absorb_run_at(@tree.first_extreme(summary => summary.shortest).start)
   }

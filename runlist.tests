@@ -255,3 +255,19 @@ test "a tree of three levels stays balanced as it's cut up and put together" {
     expect checked_height(list.tree) == list.tree.height()
   }
 }
+
+test "pushes lengthen the last run, whether it was pushed or made by another edit" {
+  var list = letters("abb")
+  list.push('b')
+  list.push('c', 0)
+  list.push('c', 2)
+  before = copy list
+  list.push('c')
+  expect spelled(list) == "a1 b3 c3" and spelled(before) == "a1 b3 c2"
+  expect list.longest_run() == Span<Char> { value: 'b', start: 1, end: 4 }
+
+  list.remove(0)
+  list.push('c')
+  expect list.run_count() == 2 and list.get(2) == 'b' and list.get(3) == 'c'
+  expect list.longest_run() == Span<Char> { value: 'c', start: 3, end: 7 }
+}

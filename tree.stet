@@ -84,6 +84,8 @@ fn Branch.child_at(self, index: Int) -> Int {
 // A run of a tree, with a borrow of its value.
 type Found<T: Owned + Equal + Copy> { value: read T, start: Int, end: Int }
 
+fn Found.length(self) -> Int { @end - @start }
+
 fn Found.span(self) -> Span<T> { Span { value: @value, start: @start, end: @end } }
 
 // A leaf, and where it starts in its tree.

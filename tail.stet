@@ -1,0 +1,54 @@
+// The runs that were pushed last wait in a flat list, the tail, until there are enough to fill a
+// leaf. So most pushes never touch the tree. Every other edit first moves the tail into the tree.
+
+part of runlist
+
+// This fills one leaf with narrow bounds, or four with wide ones, almost to the top.
+const max_tail_runs = 4 * (wide_slots - 1)
+
+// A tree of all the runs, including the tail's.
+fn RunList.whole(self) -> Tree<T> {
+  if @tail.is_empty() { @tree } else { Tree.concat(@tree, @tail.into_tree()) }
+}
+
+fn RunList.flush(edit self) {
+  if @tail.is_empty() { return }
+
+  tail = replace(edit @tail, Flat { end: @size() })
+  @tree = Tree.concat(@tree, tail.into_tree())
+}
+
+// Pushes a value that the tail doesn't end with.
+fn RunList.push_other(edit self, take value: T, count: Count) {
+  require not @tail.ends_with(value)
+
+  if count == 0 { return }
+
+  if @tail.values.size == max_tail_runs {
+    @flush()
+    @tail.reserve(max_tail_runs)
+  } else if @tail.is_empty() and @size() > 0 and @tree.item(@size() - 1) == value {
+    @reopen_last_run()
+    @tail.end += count
+    return
+  }
+
+  @tail.start_run(value, count)
+}
+
+// Moves the tree's last run to the empty tail, so that pushes can lengthen it.
+fn RunList.reopen_last_run(edit self) {
+  require @tail.is_empty(), @size() > 0
+
+  Span { value, start, end } = @tree.run_at(@size() - 1).span()
+  @tree = @tree.spliced(start, end, :empty)
+  @tail = Flat { values: [value], starts: [start], end }
+}
+
+fn RunList.item(self, index: Int) -> read T {
+  if index < @tail.start() { @tree.item(index) } else { @tail.run_at(index).value }
+}
+
+fn RunList.run_around(self, index: Int) -> Found<T> {
+  if index < @tail.start() { @tree.run_at(index) } else { @tail.run_at(index) }
+}
