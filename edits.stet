@@ -37,7 +37,9 @@ fn Tree.join(take left: Tree<T>, take right: Tree<T>) -> Tree<T> {
   }
 
   moved = right.run_at(0).end
-  Tree.concat(left.spliced(size, size, right.slice(0, moved)), right.slice(moved, right.size()))
+  left.splice(size, size, :run(right.item(0), moved))
+  right.splice(0, moved, :nothing)
+  Tree.concat(left, right)
 }
 
 // The items of `left` before `start`, then `middle`, and then the items of `right` from `end` on.
@@ -59,25 +61,104 @@ fn Tree.bridged(
   runs.into_tree()
 }
 
-// The same tree, with `middle` in place of the items from `start` up to `end`.
-fn Tree.spliced(take self, start: Int, end: Int, take middle: Tree<T>) -> Tree<T> {
-  if self is not :branch(_) { return Tree.bridged(self, start, middle, self, end) }
+// What an edit puts in place of a range. Most put in one run or none, and need no tree for that.
+type Middle<T: Owned + Equal + Copy> = nothing | run(T, Int) | tree(Tree<T>)
 
-  :branch(node) = take self else panic("it was a branch")
-  node.into_owned().spliced(start, end, middle)
+fn Middle.filled(count: Int, take value: T) -> Middle<T> {
+  if count == 0 { :nothing } else { :run(value, count) }
 }
 
-// This only touches the children that hold the range and the item on each side of it. Their first
-// and last items then stay as they are, so no run can need merging with one outside them.
-fn Branch.spliced(take self, start: Int, end: Int, take middle: Tree<T>) -> Tree<T> {
-  (first, last) = (@child_at(start - 1), @child_at(end))
-  (left_start, right_end) = (start - @bounds[first], end - @bounds[last])
-  var removed = @remove(first, last + 1)
-  piece = if first == last {
-    removed.remove(0).spliced(left_start, right_end, middle)
+fn Middle.into_tree(take self) -> Tree<T> {
+  match take self {
+    :nothing => :empty
+    :run(value, count) => Flat { values: [value], starts: [0], end: count }.into_tree()
+    :tree(tree) => tree
+  }
+}
+
+// Puts `middle` in place of the items from `start` up to `end`.
+fn Tree.splice(edit self, start: Int, end: Int, take middle: Middle<T>) {
+  if self is :branch(node) {
+    // An edit only touches the children that hold the range and the item on each side of it. Their
+    // first and last items then stay as they are, so no run can need merging with one outside them.
+    first = node.child_at(start - 1)
+    if node.children[first] is :leaf(leaf) { leaf.prefetch() }
+    if end < node.bounds[first + 1] or first == node.children.size - 1 {
+      @splice_in_child(first, start, end, middle)
+    } else {
+      @splice_across(first, node.child_at(end), start, end, middle.into_tree())
+    }
   } else {
-    Tree.bridged(removed[0], left_start, middle, removed[last - first], right_end)
+    @splice_leaf(start, end, middle)
+  }
+}
+
+inline fn Tree.splice_in_child(edit self, at: Int, start: Int, end: Int, take middle: Middle<T>) {
+  var node = @take_branch()
+  offset = node.bounds[at]
+  edit child = node.children[at]
+  before = child.summary()
+  child.splice(start - offset, end - offset, middle)
+  after = child.summary()
+  fits = child.height() == node.height - 1 and not child.is_underfull()
+
+  shift_all(edit node.bounds[at + 1..], after.size - before.size)
+  node.update_summary(before, after)
+  if fits {
+    self = :branch(Frozen.of(node))
+  } else {
+    piece = node.remove(at, at + 1).remove(0)
+    self = node.with_inserted(at, piece)
+  }
+}
+
+fn Tree.splice_across(
+  edit self,
+  first: Int,
+  last: Int,
+  start: Int,
+  end: Int,
+  take middle: Tree<T>,
+) {
+  var node = @take_branch()
+  (left_start, right_end) = (start - node.bounds[first], end - node.bounds[last])
+  removed = node.remove(first, last + 1)
+  piece = Tree.bridged(removed[0], left_start, middle, removed[last - first], right_end)
+  self = node.with_inserted(first, piece)
+}
+
+inline fn Tree.take_branch(edit self) -> Branch<T> {
+  :branch(node) = replace(edit self, :empty) else panic("it's a branch")
+  node.into_owned()
+}
+
+inline fn Tree.splice_leaf(edit self, start: Int, end: Int, take middle: Middle<T>) {
+  count = if middle is :run(_, length) { length } else { 0 }
+  is_simple = middle is not :tree(_)
+    and self is :leaf(leaf)
+    and 0 < leaf.summary.size - (end - start) + count <= leaf.bounds.max_size()
+
+  if not is_simple {
+    self = Tree.bridged(self, start, middle.into_tree(), self, end)
+    return
   }
 
-  @with_inserted(first, piece)
+  var owned = @take_leaf()
+  if owned.is_full() {
+    self = owned.halved()
+    return @splice(start, end, middle)
+  }
+
+  if take middle is :run(value, _) {
+    owned.fill(start, end, value, count)
+  } else {
+    owned.remove(start, end)
+  }
+
+  self = :leaf(Frozen.of(owned))
+}
+
+inline fn Tree.take_leaf(edit self) -> Leaf<T> {
+  :leaf(leaf) = replace(edit self, :empty) else panic("it's a leaf")
+  leaf.into_owned()
 }

@@ -54,21 +54,23 @@ fn Flat.split_off(edit self, run: Int) -> Flat<T> {
   Flat { values: @values.split_off(run), starts: @starts.split_off(run), end }
 }
 
-fn Flat.into_tree(take self) -> Tree<T> {
+simd fn Flat.into_tree(take self) -> Tree<T> {
   run_count = @values.size
   if run_count == 0 { return :empty }
 
   size = @end - @starts[0]
-  if not fits_in_leaf(run_count, size) {
-    later = @split_off(run_count / 2)
-
-    // allow(deep-input): each level halves the runs.
-    return Tree.concat(@into_tree(), later.into_tree())
-  }
+  if not fits_in_leaf(run_count, size) { return @into_halves() }
 
   bounds = Bounds.of(@starts, @end)
-  (shortest, longest) = bounds.extremes(run_count)
+  (shortest, longest) = bounds.extremes()
   @values.shrink_to_fit()
   summary = Summary { size, run_count, shortest, longest }
   :leaf(Frozen.of(Leaf { values: take @values, summary, bounds }))
+}
+
+fn Flat.into_halves(take self) -> Tree<T> {
+  later = @split_off(@values.size / 2)
+
+  // allow(deep-input): each level halves the runs.
+  Tree.concat(@into_tree(), later.into_tree())
 }

@@ -51,11 +51,10 @@ spec fn Tree.is_sound(self) -> Bool {
 
 spec fn Leaf.is_sound(self) -> Bool {
   count = @values.size
-  slots = if @bounds is :narrow(_) { narrow_slots } else { wide_slots }
-  0 < count < slots
+  0 < count <= @bounds.max_runs()
     and @summary.run_count == count
     and @bounds.start_of(0) == 0
-    and (every slot in count..slots { @bounds.start_of(slot) == @summary.size })
+    and (every slot in count..=@bounds.max_runs() { @bounds.start_of(slot) == @summary.size })
     and (every run in 0..count { 0 <= @bounds.start_of(run) < @bounds.start_of(run + 1) })
     and is_merged(@runs())
     and @runs().map(run => run.count).min() == @summary.shortest

@@ -7,7 +7,7 @@
 
 pub module
 
-part tree, bounds, branch, edits, flat, tail, meaning, lemmas
+part tree, bounds, leaf, branch, edits, flat, tail, meaning, lemmas
 
 // A number of items.
 pub type Count = Int where it >= 0
@@ -187,8 +187,8 @@ pub fn RunList.splice(edit self, start: Int, end: Int, other: RunList<T>) {
   tested claim @items() == before[..start] + other.items() + before[end..]
 
   @flush()
-  @tree = @tree.spliced(start, end, other.whole())
-  @tail.end = @tree.size()
+  @tree.splice(start, end, :tree(other.whole()))
+  @tail.end += other.size() - (end - start)
 }
 
 // Inserts `count` copies of a value before the item at `at`, or at the end if that's the size.
@@ -198,7 +198,9 @@ pub fn RunList.insert(edit self, at: Int, take value: T, count: Count = 1) {
   spec before = (old self).items()
   tested claim @items() == before[..at] + repeated(old value, count) + before[at..]
 
-  @splice(at, at, RunList.filled(count, value))
+  @flush()
+  @tree.splice(at, at, Middle.filled(count, value))
+  @tail.end += count
 }
 
 // Adds `count` copies of a value at the end.
@@ -223,7 +225,8 @@ pub fn RunList.fill(edit self, start: Int, end: Int, take value: T) {
   spec before = (old self).items()
   tested claim @items() == before[..start] + repeated(old value, end - start) + before[end..]
 
-  @splice(start, end, RunList.filled(end - start, value))
+  @flush()
+  @tree.splice(start, end, Middle.filled(end - start, value))
 }
 
 // Overwrites one item.
@@ -240,7 +243,9 @@ pub fn RunList.remove_range(edit self, start: Int, end: Int) {
   spec before = (old self).items()
   tested claim @items() == before[..start] + before[end..]
 
-  @splice(start, end, RunList.new())
+  @flush()
+  @tree.splice(start, end, :nothing)
+  @tail.end -= end - start
 }
 
 // Removes one item and returns it.

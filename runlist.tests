@@ -271,3 +271,12 @@ test "pushes lengthen the last run, whether it was pushed or made by another edi
   expect list.run_count() == 2 and list.get(2) == 'b' and list.get(3) == 'c'
   expect list.longest_run() == Span<Char> { value: 'c', start: 3, end: 7 }
 }
+
+test "a leaf of short runs takes a run too long for its bounds" {
+  var list = RunList.of(List.filled_by(100, index => index))
+  count = each(narrow_size - 101, narrow_size - 100, narrow_size - 99, 1 << 40)
+  list.insert(50, -1, count)
+  expect list.run_at(50) == Span { value: -1, start: 50, end: 50 + count }
+  expect list.get(50 + count) == 50 and list.get(list.size() - 1) == 99
+  expect checked_height(list.tree) == list.tree.height()
+}

@@ -3,19 +3,21 @@
 
 part of runlist
 
-// This fills one leaf with narrow bounds, or four with wide ones, almost to the top.
-const max_tail_runs = 4 * (wide_slots - 1)
+// This fills one leaf with narrow bounds, or four with wide ones, and leaves room for an edit.
+const max_tail_runs = narrow_runs - 8
 
 // A tree of all the runs, including the tail's.
 fn RunList.whole(self) -> Tree<T> {
   if @tail.is_empty() { @tree } else { Tree.concat(@tree, @tail.into_tree()) }
 }
 
-fn RunList.flush(edit self) {
-  if @tail.is_empty() { return }
+inline fn RunList.flush(edit self) {
+  if not @tail.is_empty() { @move_tail_to_tree() }
+}
 
+fn RunList.move_tail_to_tree(edit self) {
   tail = replace(edit @tail, Flat { end: @size() })
-  @tree = Tree.concat(@tree, tail.into_tree())
+  @tree = Tree.concat(replace(edit @tree, :empty), tail.into_tree())
 }
 
 // Pushes a value that the tail doesn't end with.
@@ -41,7 +43,7 @@ fn RunList.reopen_last_run(edit self) {
   require @tail.is_empty(), @size() > 0
 
   Span { value, start, end } = @tree.run_at(@size() - 1).span()
-  @tree = @tree.spliced(start, end, :empty)
+  @tree.splice(start, end, :nothing)
   @tail = Flat { values: [value], starts: [start], end }
 }
 

@@ -1,0 +1,80 @@
+// Editing a leaf in place, which is all that most edits come to.
+
+part of runlist
+
+// An edit adds at most two runs, when it falls inside one.
+fn Leaf.is_full(self) -> Bool { @values.size + 2 > @bounds.max_runs() }
+
+// Asks for all of the leaf's memory at once, since an edit would wait for each part in turn.
+inline fn Leaf.prefetch(self) {
+  match @bounds {
+    :narrow(slots) => {
+      for slot in 0..=narrow_runs by 32 { slots.prefetch(slot) }
+      @values.prefetch(0)
+      @values.prefetch(@values.size / 2)
+      @values.prefetch(@values.size - 1)
+    }
+    :wide(slots) => {
+      for slot in 0..=wide_runs by 8 { slots.prefetch(slot) }
+    }
+  }
+}
+
+// The same runs, in two leaves.
+fn Leaf.halved(take self) -> Tree<T> {
+  var starts = List<Int>()
+  @bounds.add_starts(0, @values.size, 0, edit starts)
+  end = @summary.size
+  Flat { values: take @values, starts, end }.into_halves()
+}
+
+// Removes the items from `start` up to `end`, which can't be all of them.
+simd fn Leaf.remove(edit self, start: Int, end: Int) {
+  cut = @bounds.cut(start, end, @values.size)
+  merges = cut.kept > 0 and cut.next < @values.size and @values[cut.kept - 1] == @values[cut.next]
+  @close(cut, none, 0, merges)
+}
+
+// Puts `count` copies of a value in place of the items from `start` up to `end`.
+simd fn Leaf.fill(edit self, start: Int, end: Int, take value: T, count: Int) {
+  cut = @bounds.cut(start, end, @values.size)
+  merges_earlier = cut.kept > 0 and @values[cut.kept - 1] == value
+  merges_later = cut.next < @values.size and value == @values[cut.next]
+  @close(cut, if merges_earlier { none } else { value }, count, merges_later)
+}
+
+// Puts `count` items in a cut. They start a run if there's a value for one, and otherwise lengthen
+// the run before. The run after them may merge into that too, since the earlier value is kept.
+inline fn Leaf.close(edit self, cut: Cut, take value: T?, count: Int, merges_later: Bool) {
+  shift = count - (cut.end - cut.start)
+  size = @summary.size + shift
+
+  // The later runs move from the number `next` to the number `to`.
+  next = cut.next + Int(merges_later)
+  to = cut.kept + Int(value is not none)
+  later_start = max(@bounds.start_of(next), cut.end) + shift
+
+  @replace_values(cut.kept, next, value)
+  @bounds.shift_ends(next, cut.end, cut.start + count)
+  @bounds.renumber(next, to)
+  @bounds.set_start(cut.kept, cut.start)
+  @bounds.set_start(to, later_start)
+  (shortest, longest) = @bounds.extremes()
+  @summary = Summary { size, run_count: @values.size, shortest, longest }
+}
+
+// Leaves the values before `kept`, then any new one, and then those from `next` on. If `next` is
+// below `kept`, a run is being split, and its value is in both groups.
+inline fn Leaf.replace_values(edit self, kept: Int, next: Int, take value: T?) {
+  // A list would otherwise double its room, and most of these lists are soon copied or split.
+  @values.reserve_exact(max(kept + Int(value is not none) - next, 0))
+  if next < kept { @values.insert(kept, @values[next]) }
+
+  var first_gone = kept
+  if take value is some(new) {
+    if kept < next { @values[kept] = new } else { @values.insert(kept, new) }
+    first_gone += 1
+  }
+
+  if first_gone < next { @values.remove_range(first_gone, next) }
+}
