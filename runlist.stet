@@ -7,7 +7,7 @@
 
 pub module
 
-part tree, bounds, leaf, branch, edits, flat, tail, meaning, lemmas
+part tree, bounds, leaf, branch, edits, flat, tail, absorb, meaning, lemmas
 
 // A number of items.
 pub type Count = Int where it >= 0
@@ -338,6 +338,11 @@ pub fn RunList.absorb_short_runs(edit self, min_count: Int) {
   }
 
   @flush()
+  if @tree.is_worth_sweeping(min_count) {
+    @tree = @tree.swept(min_count)
+    return
+  }
+
   while @run_count() > 1 and @tree.summary().shortest < min_count {
     @absorb_run_at(@tree.first_extreme(summary => summary.shortest).start)
   }

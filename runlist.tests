@@ -280,3 +280,28 @@ test "a leaf of short runs takes a run too long for its bounds" {
   expect list.get(50 + count) == 50 and list.get(list.size() - 1) == 99
   expect checked_height(list.tree) == list.tree.height()
 }
+
+test "a few short runs are absorbed without a visit to all the others" {
+  var list = RunList.of([1, 1, 2, 2])
+  for _ in 0..50 { list.append(list) }
+  list.insert(1 << 40, 3)
+  list.insert(2, 3)
+  list.absorb_short_runs(2)
+  expect list.run_count() == 1 << 51
+  expect list.slice(0, 5).to_list() == [1, 1, 1, 2, 2] and list.get((1 << 40) + 1) == 2
+}
+
+// The runs get shorter to the end, so none is due until the sweep gets there.
+test "a sweep gives what absorbing the shortest run each time does" {
+  jitter = each(1, 3, 7)
+  unit = 1 << 32
+  runs = List.filled_by(100, at => Run { value: at % 5, count: (100 - at + at % jitter) * unit })
+  min_count = each(2, 30, 99, 5000) * unit
+  var swept = RunList.of_runs(runs), slow = copy swept
+  swept.tree = swept.tree.swept(min_count)
+  while slow.run_count() > 1 and slow.tree.summary().shortest < min_count {
+    slow.absorb_run_at(slow.tree.first_extreme(summary => summary.shortest).start)
+  }
+
+  expect swept == slow
+}
