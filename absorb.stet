@@ -90,7 +90,8 @@ fn sweep<T: Owned + Equal + Copy>(
 fn Tree.swept(self, min_count: Int) -> Tree<T> {
   var swept = RunList<T>.new(), pieces = List<Piece<T>>()
   leaves = @leaves()
-  for number, leaf in leaves {
+  for number in 0..leaves.size {
+    leaf = read_in_order(leaves, number)
     first = max(pieces.size - reach, 0)
     for run, value in leaf.values { pieces.push(Piece { value, count: leaf.length_of(run) }) }
     (passed, next) =

@@ -54,6 +54,14 @@ fn Flat.split_off(edit self, run: Int) -> Flat<T> {
   Flat { values: @values.split_off(run), starts: @starts.split_off(run), end }
 }
 
+// Removes the runs before this number, and returns them.
+fn Flat.take_first(edit self, run: Int) -> Flat<T> {
+  first = Flat { values: copy @values[..run], starts: copy @starts[..run], end: @starts[run] }
+  @values.remove_range(0, run)
+  @starts.remove_range(0, run)
+  first
+}
+
 simd fn Flat.into_tree(take self) -> Tree<T> {
   run_count = @values.size
   if run_count == 0 { return :empty }

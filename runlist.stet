@@ -7,7 +7,7 @@
 
 pub module
 
-part tree, bounds, leaf, branch, edits, flat, tail, absorb, meaning, lemmas
+part tree, bounds, leaf, branch, edits, flat, tail, bulk, absorb, meaning, lemmas
 
 // A number of items.
 pub type Count = Int where it >= 0
@@ -153,10 +153,7 @@ pub fn RunList.runs(self) -> List<Run<T>> {
 
   var runs = List<Run<T>>()
   runs.reserve_exact(@run_count())
-  for leaf in @whole().leaves() {
-    for run, value in leaf.values { runs.push(Run { value, count: leaf.length_of(run) }) }
-  }
-
+  @whole().add_runs(edit runs)
   runs
 }
 
@@ -204,7 +201,7 @@ pub fn RunList.insert(edit self, at: Int, take value: T, count: Count = 1) {
 }
 
 // Adds `count` copies of a value at the end.
-pub fn RunList.push(edit self, take value: T, count: Count = 1) {
+pub inline fn RunList.push(edit self, take value: T, count: Count = 1) {
   require count <= Int.max_value() - @size()
   tested claim @items() == (old self).items() + repeated(old value, count)
 
@@ -267,12 +264,7 @@ pub fn RunList.map<T, U: Owned + Equal + Copy, E>(self, change: fn(T) -> U fails
     result.size() == @size() and every i in 0..@size() { result.items()[i] == change(@items()[i]) }
   }
 
-  var merged = Flat<U> {}
-  for leaf in @whole().leaves() {
-    for run, value in leaf.values { merged.push(change(value), leaf.length_of(run)) }
-  }
-
-  RunList { tree: merged.into_tree(), tail: Flat { end: @size() } }
+  RunList { tree: @whole().map(change), tail: Flat { end: @size() } }
 }
 
 // Returns the list of what `combine` makes of the two items at each position, in O(r) for the runs
@@ -288,17 +280,7 @@ pub fn RunList.zip<T, U: Owned + Equal + Copy, V: Owned + Equal + Copy, E>(
       and every i in 0..@size() { result.items()[i] == combine(@items()[i], other.items()[i]) }
   }
 
-  (runs, others) = (@runs(), other.runs())
-  var merged = Flat<V> {}, own = 0, theirs = 0, own_start = 0, their_start = 0
-  while own < runs.size {
-    (own_end, their_end) = (own_start + runs[own].count, their_start + others[theirs].count)
-    end = min(own_end, their_end)
-    merged.push(combine(runs[own].value, others[theirs].value), end - merged.end)
-    if own_end == end { (own, own_start) = (own + 1, end) }
-    if their_end == end { (theirs, their_start) = (theirs + 1, end) }
-  }
-
-  RunList { tree: merged.into_tree(), tail: Flat { end: @size() } }
+  RunList { tree: @whole().zip(other.whole(), combine), tail: Flat { end: @size() } }
 }
 
 // Gives the run that holds an item the value of its longer neighbor, the earlier on a tie, in

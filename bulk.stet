@@ -1,0 +1,124 @@
+// Mapping and zipping, a leaf at a time.
+//
+// Whether two results are equal is hard for the processor to predict, and so is which of two runs
+// ends first. So the loops here count or pick with arithmetic, and don't branch.
+
+part of runlist
+
+// Collects results, whose neighbors may be equal, into a tree.
+type Merger<T: Owned + Equal + Copy> {
+  tree: Tree<T> = :empty,
+  merged: Flat<T> = Flat {},
+
+  // The results that haven't been merged yet.
+  values: List<T> = [],
+  starts: List<Int> = [],
+}
+
+simd fn Merger.merge(edit self, end: Int) {
+  count = @values.size
+  var firsts = [u16(0); 2 * narrow_runs], found = Int(not @merged.ends_with(@values[0]))
+  for run in 1..count {
+    firsts[found] = u16(run)
+    found += Int(@values[run - 1] != @values[run])
+  }
+
+  for run in firsts[..found] { @merged.values.push(@values[run]) }
+  for run in firsts[..found] { @merged.starts.push(@starts[run]) }
+  @merged.end = end
+  @values.clear()
+  @starts.clear()
+
+  while @merged.values.size > max_tail_runs {
+    @tree = Tree.concat(replace(edit @tree, :empty), @merged.take_first(max_tail_runs).into_tree())
+  }
+}
+
+fn Merger.finish(take self) -> Tree<T> { Tree.concat(take @tree, (take @merged).into_tree()) }
+
+fn Tree.map<T, U: Owned + Equal + Copy, E>(self, change: fn(T) -> U fails E) -> Tree<U> fails E {
+  var results = Merger<U> {}, start = 0
+  leaves = @leaves()
+  for number in 0..leaves.size {
+    leaf = read_in_order(leaves, number)
+    for value in leaf.values { results.values.push(change(value)) }
+    leaf.bounds.add_starts(0, leaf.values.size, start, edit results.starts)
+    start += leaf.summary.size
+    results.merge(start)
+  }
+
+  results.finish()
+}
+
+// A place in the runs of a tree.
+type Cursor<T: Owned + Equal + Copy> {
+  leaves: [read Leaf<T>],
+  next_leaf: Int = 0,
+
+  // The runs of the current leaf, and the number of the current one.
+  values: [T] = [],
+  ends: List<Int> = [],
+  run: Int = 0,
+}
+
+// Moves on to the next leaf, which starts at `start`, if the current one has been used up.
+fn Cursor.refill(edit self, start: Int) {
+  if @run < @values.size { return }
+
+  leaf = read_in_order(@leaves, @next_leaf)
+  @ends.clear()
+  leaf.bounds.add_starts(1, leaf.values.size + 1, start, edit @ends)
+  (@values, @run, @next_leaf) = (leaf.values, 0, @next_leaf + 1)
+}
+
+fn Tree.zip<T, U: Owned + Equal + Copy, V: Owned + Equal + Copy, E>(
+  self,
+  other: Tree<U>,
+  combine: fn(T, U) -> V fails E,
+) -> Tree<V> fails E {
+  (own_leaves, their_leaves) = (@leaves(), other.leaves())
+  var own = Cursor<T> { leaves: own_leaves }, theirs = Cursor<U> { leaves: their_leaves }
+  var results = Merger<V> {}, start = 0
+  while start < @size() {
+    own.refill(start)
+    theirs.refill(start)
+    var i = own.run, j = theirs.run
+    while i < own.values.size and j < theirs.values.size {
+      results.values.push(combine(own.values[i], theirs.values[j]))
+      results.starts.push(start)
+      (own_end, their_end) = (own.ends[i], theirs.ends[j])
+      start = min(own_end, their_end)
+      i += Int(own_end <= their_end)
+      j += Int(their_end <= own_end)
+    }
+
+    (own.run, theirs.run) = (i, j)
+    results.merge(start)
+  }
+
+  results.finish()
+}
+
+simd fn Tree.add_runs(self, edit runs: List<Run<T>>) {
+  leaves = @leaves()
+  for number in 0..leaves.size {
+    leaf = read_in_order(leaves, number)
+    match leaf.bounds {
+      :narrow(slots) => for run, value in leaf.values {
+        runs.push(Run { value, count: slots[run + 1] - slots[run] })
+      }
+      :wide(slots) => for run, value in leaf.values {
+        runs.push(Run { value, count: slots[run + 1] - slots[run] })
+      }
+    }
+  }
+}
+
+// Returns a leaf, and asks for the memory of those that will be read next.
+inline fn read_in_order<T: Owned + Equal + Copy>(
+  leaves: [read Leaf<T>],
+  number: Int,
+) -> read Leaf<T> {
+  if leaves.get(number + 2) is some(leaf) { leaf.prefetch() }
+  leaves[number]
+}
