@@ -16,7 +16,16 @@ fn Tree.slice(self, start: Int, end: Int) -> Tree<T> {
   (first, last) = (node.child_at(start), node.child_at(end - 1))
   (left, right) = (node.children[first], node.children[last])
   (left_start, right_end) = (start - node.bounds[first], end - node.bounds[last])
+  left.prefetch()
   if first == last { return left.slice(left_start, right_end) }
+
+  right.prefetch()
+  if node.height == 1 and last == first + 1 {
+    var runs = Flat<T> {}
+    runs.add_tree(left, left_start, left.size())
+    runs.add_tree(right, 0, right_end)
+    return runs.into_tree()
+  }
 
   between = Branch.of(node.height, copy node.children[first + 1..last]).into_tree()
   Tree.concat(Tree.concat(left.slice(left_start, left.size()), between), right.slice(0, right_end))
@@ -82,11 +91,13 @@ fn Tree.splice(edit self, start: Int, end: Int, take middle: Middle<T>) {
     // An edit only touches the children that hold the range and the item on each side of it. Their
     // first and last items then stay as they are, so no run can need merging with one outside them.
     first = node.child_at(start - 1)
-    if node.children[first] is :leaf(leaf) { leaf.prefetch() }
+    node.children[first].prefetch()
     if end < node.bounds[first + 1] or first == node.children.size - 1 {
       @splice_in_child(first, start, end, middle)
     } else {
-      @splice_across(first, node.child_at(end), start, end, middle.into_tree())
+      last = node.child_at(end)
+      node.children[last].prefetch()
+      @splice_across(first, last, start, end, middle.into_tree())
     }
   } else {
     @splice_leaf(start, end, middle)
@@ -102,7 +113,8 @@ inline fn Tree.splice_in_child(edit self, at: Int, start: Int, end: Int, take mi
   after = child.summary()
   fits = child.height() == node.height - 1 and not child.is_underfull()
 
-  shift_all(edit node.bounds[at + 1..], after.size - before.size)
+  shift = after.size - before.size
+  if shift != 0 { shift_all(edit node.bounds[at + 1..], shift) }
   node.update_summary(before, after)
   if fits {
     self = :branch(Frozen.of(node))

@@ -3,7 +3,7 @@
 part of runlist
 
 // No run is empty, and no two neighbors are equal. The first run needn't start at 0.
-type Flat<T: Owned + Equal + Copy> { values: List<T> = [], starts: List<Int> = [], end: Int = 0 }
+type Flat<T: Owned + Equal + Copy> { values: List<T> = [], starts: List<Int> = [], end: Count = 0 }
 
 fn Flat.is_empty(self) -> Bool { @values.is_empty() }
 

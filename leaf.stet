@@ -5,19 +5,21 @@ part of runlist
 // An edit adds at most two runs, when it falls inside one.
 fn Leaf.is_full(self) -> Bool { @values.size + 2 > @bounds.max_runs() }
 
-// Asks for all of the leaf's memory at once, since an edit would wait for each part in turn.
+// Asks for a leaf's memory all at once, since its reader would otherwise wait for each part in
+// turn. A cache line holds 32 narrow slots or 8 wide ones. Values come in any size, and those of
+// short runs, such as statuses, are the likeliest to fit in the three lines that this asks for.
 inline fn Leaf.prefetch(self) {
   match @bounds {
     :narrow(slots) => {
       for slot in 0..=narrow_runs by 32 { slots.prefetch(slot) }
-      @values.prefetch(0)
-      @values.prefetch(@values.size / 2)
-      @values.prefetch(@values.size - 1)
+      for run in [0, @values.size / 2, @values.size - 1] { @values.prefetch(run) }
     }
-    :wide(slots) => {
-      for slot in 0..=wide_runs by 8 { slots.prefetch(slot) }
-    }
+    :wide(slots) => for slot in 0..=wide_runs by 8 { slots.prefetch(slot) }
   }
+}
+
+inline fn Tree.prefetch(self) {
+  if self is :leaf(leaf) { leaf.prefetch() }
 }
 
 // The same runs, in two leaves.

@@ -191,7 +191,7 @@ pub fn RunList.splice(edit self, start: Int, end: Int, other: RunList<T>) {
 // Inserts `count` copies of a value before the item at `at`, or at the end if that's the size.
 pub fn RunList.insert(edit self, at: Int, take value: T, count: Count = 1) {
   require 0 <= at <= @size()
-  require count <= Int.max_value() - @size()
+  require @size() <= Int.max_value() - count
   spec before = (old self).items()
   tested claim @items() == before[..at] + repeated(old value, count) + before[at..]
 
@@ -202,7 +202,7 @@ pub fn RunList.insert(edit self, at: Int, take value: T, count: Count = 1) {
 
 // Adds `count` copies of a value at the end.
 pub inline fn RunList.push(edit self, take value: T, count: Count = 1) {
-  require count <= Int.max_value() - @size()
+  require @size() <= Int.max_value() - count
   tested claim @items() == (old self).items() + repeated(old value, count)
 
   if @tail.ends_with(value) { @tail.end += count } else { @push_other(value, count) }

@@ -305,3 +305,17 @@ test "a sweep gives what absorbing the shortest run each time does" {
 
   expect swept == slow
 }
+
+test "items are found when the leaves are of very different sizes" {
+  long = each(0, 250, 499)
+  runs =
+    List.filled_by(500, at => Run { value: at, count: if at == long { 1 << 60 } else { 5000 } })
+  list = RunList.of_runs(runs)
+  expect list.tree is :branch(node) and node.children.size > guess_window
+
+  var start = 0
+  for run in runs {
+    expect list.get(start) == run.value and list.get(start + run.count - 1) == run.value
+    start += run.count
+  }
+}

@@ -12,6 +12,9 @@ const min_children = 16
 
 const max_children = 128
 
+// How many children are tried around a guess, before a search of them all.
+const guess_window = 8
+
 type Tree<T: Owned + Equal + Copy> = empty | leaf(Frozen<Leaf<T>>) | branch(Frozen<Branch<T>>)
 
 // What a node knows about all the runs under it.
@@ -69,8 +72,28 @@ fn Tree.is_underfull(self) -> Bool {
 
 fn Leaf.length_of(self, run: Int) -> Int { @bounds.start_of(run + 1) - @bounds.start_of(run) }
 
-// The number of the child that holds an item.
-fn Branch.child_at(self, index: Int) -> Int {
+// The number of the child that holds an item, or of the nearest if it's outside the branch.
+inline fn Branch.child_at(self, index: Int) -> Int {
+  // Children tend to be of similar sizes, so this first looks around where the item would then be.
+  // That reads one part of the bounds, where a search would wait for several in turn.
+  count = @children.size
+  if count > guess_window {
+    guess = index / (@summary.size / count)
+    @children.prefetch(guess)
+    first = (guess - guess_window / 2).clamp(0, count - guess_window)
+    near = @bounds[first..first + guess_window + 1]
+    if (near[0] <= index) & (index < near[guess_window]) {
+      var child = first
+      for slot in 1..guess_window { child += Int(near[slot] <= index) }
+      return child
+    }
+  }
+
+  @search(index)
+}
+
+// A binary search, with no branch that depends on the bounds.
+fn Branch.search(self, index: Int) -> Int {
   var first = 0, count = @children.size
   while count > 1 {
     half = count / 2
