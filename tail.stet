@@ -16,8 +16,15 @@ inline fn RunList.flush(edit self) {
 }
 
 fn RunList.move_tail_to_tree(edit self) {
-  tail = replace(edit @tail, Flat { end: @size() })
-  @tree = Tree.concat(replace(edit @tree, :empty), tail.into_tree())
+  start = @tail.start()
+  if @tail.values.size == 1 and start > 0 {
+    // Pushes may take turns with other edits, so this is done without making a leaf.
+    @tail.starts.clear()
+    @tree.splice(start, start, :run(@tail.values.remove(0), @tail.end - start))
+  } else {
+    tail = replace(edit @tail, Flat { end: @size() })
+    @tree = Tree.concat(replace(edit @tree, :empty), tail.into_tree())
+  }
 }
 
 // Pushes a value that the tail doesn't end with.
@@ -44,7 +51,8 @@ fn RunList.reopen_last_run(edit self) {
 
   Span { value, start, end } = @tree.run_at(@size() - 1).span()
   @tree.splice(start, end, :nothing)
-  @tail = Flat { values: [value], starts: [start], end }
+  @tail.end = start
+  @tail.start_run(value, end - start)
 }
 
 fn RunList.item(self, index: Int) -> read T {
