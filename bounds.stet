@@ -59,7 +59,8 @@ inline fn Bounds.set_start(edit self, run: Int, start: Int) {
 // The number of the run that holds an item.
 simd fn Bounds.run_at(self, index: Int) -> Int { @count_ended(index) }
 
-// Counts the slots after the first that are at or before a position.
+// Counts the runs that end at or before a position. At the leaf's end, that counts unused slots
+// too.
 inline fn Bounds.count_ended(self, position: Int) -> Int {
   match self {
     :narrow(slots) => count_ended(slots, u16(position))

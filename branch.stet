@@ -78,6 +78,8 @@ fn Branch.into_tree(take self) -> Tree<T> {
   later = Branch.of(height, @remove(count / 2, count))
   @children.shrink_to_fit()
   @bounds.shrink_to_fit()
+
+  // allow(may-not-terminate): each half has fewer children, and their parent has only two.
   Branch.of(height + 1, [@into_tree(), later.into_tree()]).into_tree()
 }
 
@@ -89,6 +91,9 @@ fn Branch.with_inserted(take self, at: Int, take piece: Tree<T>) -> Tree<T> {
 
   if piece.height() > @height {
     later = Branch.of(@height, @remove(at, @children.size))
+
+    // allow(may-not-terminate): the calls that cut, join and edit trees lead back here, but they
+    // work their way down to the leaves, so they nest only a few deep for each level.
     return Tree.concat(Tree.concat(@into_tree(), piece), later.into_tree())
   }
 
@@ -98,6 +103,7 @@ fn Branch.with_inserted(take self, at: Int, take piece: Tree<T>) -> Tree<T> {
   } else if piece.height() == @height - 1 and not piece.is_underfull() {
     @insert(at, [piece])
   } else if at > 0 {
+    // The piece is too small to be a child, so it's put together with a neighbor first.
     earlier = @remove(at - 1, at).remove(0)
     return @with_inserted(at - 1, Tree.concat(earlier, piece))
   } else {

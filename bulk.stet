@@ -1,4 +1,4 @@
-// Mapping and zipping, a leaf at a time.
+// Mapping, zipping and reading out runs, a leaf at a time.
 //
 // Whether two results are equal is hard for the processor to predict, and so is which of two runs
 // ends first. So the loops here count or pick with arithmetic, and don't branch.
@@ -15,10 +15,11 @@ type Merger<T: Owned + Equal + Copy> {
   starts: List<Int> = [],
 }
 
+// Merges the waiting results, the last of which ends at `end`. They come from at most two leaves.
 simd fn Merger.merge(edit self, end: Int) {
-  count = @values.size
+  // These are the results that start a run. A slot is written again until one does.
   var firsts = [u16(0); 2 * narrow_runs], found = Int(not @merged.ends_with(@values[0]))
-  for run in 1..count {
+  for run in 1..@values.size {
     firsts[found] = u16(run)
     found += Int(@values[run - 1] != @values[run])
   }

@@ -7,7 +7,7 @@
 
 pub module
 
-part tree, bounds, leaf, branch, edits, flat, tail, bulk, absorb, meaning, lemmas
+part tree, bounds, leaf, branch, edits, splice, flat, tail, bulk, absorb, meaning, lemmas
 
 // A number of items.
 pub type Count = Int where it >= 0
@@ -25,7 +25,8 @@ TooLong is Shown {
   fn text(self) -> Text { "the runs have more items than an Int can count" }
 }
 
-// Copying a RunList takes constant time, and editing the copy leaves the original as it was.
+// Copying a RunList takes constant time, and editing the copy leaves the original as it was. The
+// two share the tree, and each has its own tail, of up to `max_tail_runs` runs.
 pub type RunList<T: Owned + Equal + Copy> { tree: Tree<T>, tail: Flat<T> }
   tested claim @is_sound()
 
@@ -65,7 +66,11 @@ pub fn RunList.of(items: [T]) -> RunList<T> {
   tested claim result.items() == items
 
   var list = RunList<T>.new()
-  for value in items { list.push(value) }
+  for value in items {
+    // Unlike `push`, this only copies the first item of each run.
+    if list.tail.ends_with(value) { list.tail.end += 1 } else { list.push_other(value, 1) }
+  }
+
   list.flush()
   list
 }

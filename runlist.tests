@@ -196,7 +196,7 @@ fn checked_height(tree: Tree<Int>) -> Int {
     expect node.bounds[node.children.size..] == [total.size]
   }
 
-  expect tree.summary() == total
+  expect tree.summary() == total and 1 << height <= max(total.run_count, 1)
   height
 }
 
@@ -318,4 +318,18 @@ test "items are found when the leaves are of very different sizes" {
     expect list.get(start) == run.value and list.get(start + run.count - 1) == run.value
     start += run.count
   }
+}
+
+test "a tree of the greatest size can still be edited, mapped and absorbed" {
+  most = Int.max_value()
+  var list = RunList.of_runs(List.filled_by(500, at => Run { value: at % 2, count: most / 500 }))
+  list.push(2, most - list.size())
+  list.fill(most / 3, most / 2, 3)
+  list.splice(1, most / 4 + 1, list.slice(most - most / 4, most))
+  expect list.size() == most and list.get(most - 1) == 2 and list.get(most / 3) == 3
+  expect checked_height(list.tree) == list.tree.height()
+  expect list.zip(list.map(value => -value), (a, b) => a + b) == RunList.filled(most, 0)
+
+  list.absorb_short_runs(most)
+  expect list.size() == most and list.run_count() == 1
 }
