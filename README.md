@@ -57,28 +57,53 @@ and a range includes its start but not its end. Below, r is the number of runs i
 A copy of a list takes O(1) and shares its memory, so keeping versions for undo is cheap. An edit
 also frees the runs that it removes, if no other list shares them.
 
-test/scale.stet times a list of a million runs and half a trillion items. On our machine, a lookup
-took about 1 µs, an insert or a fill 3 µs, a map 0.1 s, and absorbing the runs below the
-median length 2 s.
+## Speed and memory
+The runs are kept in a B-tree, with up to 128 in a leaf, or 32 if they're long. A short run takes
+about 4 bytes beside its value, and a long one about 15. Pushes gather outside the tree until they
+fill a leaf, so pushing one item at a time is fine.
+
+Values are stored in the leaves. So the first edit of a leaf after a copy copies that leaf's values,
+and a copy of a list that was last pushed to copies up to 120. If your values are large, store them
+as `Frozen<T>`.
+
+These times are from our machine, where they vary by about a third from run to run.
+
+| Program | What it does | Time |
+|-|-|-|
+| bench/year.stet | Records a year of seconds, pushing one at a time | 1 ns a push |
+| | Looks up scattered items among 460,000 runs | 50 ns each |
+| | Makes scattered edits to them, and keeps copies for undo | 0.7 µs each |
+| | All of that, with maps, zips, absorbing and 1,000 sheets | 1.3 s, in 80 MB |
+| test/scale.stet | Edits a list of a million runs and half a trillion items | 1 µs each |
+| | Maps it | 12 ms |
+| | Absorbs the runs below the median length | 40 ms |
+
+bench/unusual.stet times other uses, such as tiny lists and a copy before every edit. Build a
+benchmark with `stet build FILE` to time it.
 
 ## What's proved
-- After each edit, the list holds exactly what a plain list would, and each way of making or reading
-  one agrees with that. So does `==`.
-- The runs that `runs()` returns expand to those items. None is empty, and no two neighbors are equal.
-- When `map` or `zip` succeeds, it gives what it would item by item, for a function with no effects.
-- `longest_run` returns a whole run of the list. None is longer, and no earlier one is as long.
-- A run is absorbed into its longer neighbor, the earlier on a tie, and the shortest goes first.
-  Absorbing short runs comes to an end, keeps the size, and changes no item of a run that was long
-  enough. It leaves no short run, unless that's the whole list.
-- The tree stays balanced, and is never deeper than 2 log2(r) + 1.
-
-The proofs are checked for lists of Int, and for the demo's calls on Bools and a variant. They don't
-hold for floats, whose `==` isn't exact (see NOTES.md), and they cover only calls that return.
+Nothing about a RunList is proved at present. Its rules are written as `tested claim`s, since the
+tree was rewritten for speed and they haven't been proved of the new one. What's still proved is
+about the plain lists that those claims are stated in, such as that absorbing one of a plain list's
+runs keeps its size and leaves it fewer runs.
 
 **Checked at run time:** a position outside the list, a negative count, zipping lists of different
 sizes, or an edit that makes a list longer than an Int can count is the caller's mistake, and panics.
 But `get` and `run_at` return none for such a position, and `of_runs` fails with `TooLong`.
 
-**Only tested:** that other calls never panic, the times above, printing, how often `map` and `zip`
-call their function, and that they pass on its failures. tests/model.tests compares the package with
-a plain list through generated edits.
+**Only tested:**
+- After each edit, the list holds exactly what a plain list would, and each way of making or reading
+  one agrees with that. So does `==`.
+- The runs that `runs()` returns expand to those items. None is empty, and no two neighbors are equal.
+- `map` and `zip` give what they would item by item, call their function as often as the table says,
+  and pass on its failures.
+- `longest_run` returns a whole run of the list. None is longer, and no earlier one is as long.
+- A run is absorbed into its longer neighbor, the earlier on a tie, and the shortest goes first.
+  Absorbing short runs comes to an end, keeps the size, and changes no item of a run that was long
+  enough. It leaves no short run, unless that's the whole list.
+- The tree stays balanced, and is never deeper than log2(r).
+- Other calls never panic, lists print as shown, and calls take the times above.
+
+tests/model.tests compares the package with a plain list through generated edits. test/compare.stet
+compares the optimized package with a plain list of runs, on lists of tens of thousands of runs. It
+uses floats, for which the claims don't hold, as their `==` isn't exact (see NOTES.md).
