@@ -104,6 +104,6 @@ But `get` and `run_at` return none for such a position, and `of_runs` fails with
 - The tree stays balanced, and is never deeper than log2(r).
 - Other calls never panic, lists print as shown, and calls take the times above.
 
-tests/model.tests compares the package with a plain list through generated edits. test/compare.stet
+tests/model.tests compares the package with a plain list through generated edits. test/floats.sh
 compares the optimized package with a plain list of runs, on lists of tens of thousands of runs. It
 uses floats, for which the claims don't hold, as their `==` isn't exact (see NOTES.md).

@@ -1,7 +1,7 @@
 // A plain version of the package, on one flat list of runs, which calls nothing of the package's.
 // Unlike a list of items, it can stand for long runs, and it tells 0.0 from -0.0 and splits NaNs
 // just as a RunList has to.
-import runlist { Run, Span }
+import local/runlist { Run, Span }
 
 pub type Plain { pub readonly runs: List<Run<F64>> = [] }
 

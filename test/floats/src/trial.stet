@@ -1,6 +1,6 @@
 // Makes the same random calls on a RunList and on the plain version, and compares every answer.
 import random { Rng }
-import runlist { Run, RunList, Span }
+import local/runlist { Run, RunList, Span }
 import ./plain { Plain }
 
 pub data Mismatch { check: Text }

@@ -1,8 +1,10 @@
-// Compares the optimized package with the plain version, on long lists of floats. Floats are only
-// tried here, since a test would also try the tested claims on them, and those don't hold for a
-// NaN.
-import runlist { RunList }
-import ../tests/trial { Lengths, Trial, check }
+// A program that imports the package for lists of floats, which test/floats.sh tests, releases and
+// runs. It compares the optimized package with a plain version, on long lists.
+//
+// It's a project of its own because the package's claims are proved for every item type that its
+// project uses, and they don't hold for a NaN. An importer doesn't have to prove them.
+import local/runlist { RunList }
+import ./trial { Lengths, Trial, check }
 
 // A run is absorbed into a neighbor whose value isn't equal to itself.
 fn absorb_into_nan() {

@@ -1,0 +1,13 @@
+import local/runlist { RunList }
+import ./trial { Lengths, Trial }
+
+test "0.0 and -0.0 share a run, and NaNs don't" {
+  list = RunList.of([-0.0, 0.0, 0.0 / 0.0, 0.0 / 0.0])
+  expect list.runs().map(run => Int(run.count)) == [2, 1, 1]
+  expect list.get(1)?.bits() == F64(-0.0).bits()
+}
+
+test "a list of floats agrees with the plain version" {
+  var trial = Trial.new(1, each(Lengths.all), 300)
+  for _ in 0..50 { expect trial.step() succeeds }
+}
