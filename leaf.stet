@@ -32,6 +32,10 @@ fn Leaf.halved(take self) -> Tree<T> {
 
 // Removes the items from `start` up to `end`, which can't be all of them.
 simd fn Leaf.remove(edit self, start: Int, end: Int) {
+  spec before = (old self).items()
+  proved require 0 <= start <= end <= @summary.size, end - start < @summary.size, not @is_full()
+  claim @items() == before[..start] + before[end..]
+
   cut = @bounds.cut(start, end, @values.size)
   merges = cut.kept > 0 and cut.next < @values.size and @values[cut.kept - 1] == @values[cut.next]
   @close(cut, none, 0, merges)
@@ -39,6 +43,11 @@ simd fn Leaf.remove(edit self, start: Int, end: Int) {
 
 // Puts `count` copies of a value in place of the items from `start` up to `end`.
 simd fn Leaf.fill(edit self, start: Int, end: Int, take value: T, count: Int) {
+  spec before = (old self).items()
+  proved require 0 <= start <= end <= @summary.size, count > 0, not @is_full()
+  proved require @summary.size - (end - start) + count <= @bounds.max_size()
+  claim @items() == before[..start] + repeated(value, count) + before[end..]
+
   cut = @bounds.cut(start, end, @values.size)
   merges_earlier = cut.kept > 0 and @values[cut.kept - 1] == value
   merges_later = cut.next < @values.size and value == @values[cut.next]
@@ -48,35 +57,48 @@ simd fn Leaf.fill(edit self, start: Int, end: Int, take value: T, count: Int) {
 // Puts `count` items in a cut. They start a run if there's a value for one, and otherwise lengthen
 // the run before. The run after them may merge into that too, since the earlier value is kept.
 inline fn Leaf.close(edit self, cut: Cut, take value: T?, count: Int, merges_later: Bool) {
-  shift = count - (cut.end - cut.start)
-  size = @summary.size + shift
+  spec before = old self
+  proved require @can_close(cut, value, count, merges_later)
+  claim @items()
+    == before.items()[..cut.start]
+      + repeated(before.filler(cut, value), count)
+      + before.items()[cut.end..]
+
+  size = @summary.size + (count - (cut.end - cut.start))
 
   // The later runs move from the number `next` to the number `to`.
   next = cut.next + Int(merges_later)
   to = cut.kept + Int(value is not none)
-  later_start = max(@bounds.start_of(next), cut.end) + shift
 
-  @replace_values(cut.kept, next, value)
-  @bounds.shift_ends(next, cut.end, cut.start + count)
-  @bounds.renumber(next, to)
-  @bounds.set_start(cut.kept, cut.start)
-  @bounds.set_start(to, later_start)
+  spec given = value
+  replace_values(edit @values, cut.kept, next, value)
+  @bounds.close(cut, count, next, to)
+  proof before.closing_is_sound(cut, given, count, merges_later, @values, @bounds.slots())
   (shortest, longest) = @bounds.extremes()
   @summary = Summary { size, run_count: @values.size, shortest, longest }
+  proof before.closing_splices(cut, given, count, merges_later, self)
 }
 
 // Leaves the values before `kept`, then any new one, and then those from `next` on. If `next` is
 // below `kept`, a run is being split, and its value is in both groups.
-inline fn Leaf.replace_values(edit self, kept: Int, next: Int, take value: T?) {
+inline fn replace_values<T: Owned + Copy>(
+  edit values: List<T>,
+  kept: Int,
+  next: Int,
+  take value: T?,
+) {
+  proved require 0 <= kept <= values.size <= narrow_runs, max(kept - 1, 0) <= next <= values.size
+  claim values == replaced(old values, kept, next, value)
+
   // A list would otherwise double its room, and most of these lists are soon copied or split.
-  @values.reserve_exact(max(kept + Int(value is not none) - next, 0))
-  if next < kept { @values.insert(kept, @values[next]) }
+  values.reserve_exact(max(kept + Int(value is not none) - next, 0))
+  if next < kept { values.insert(kept, values[next]) }
 
   var first_gone = kept
   if take value is some(new) {
-    if kept < next { @values[kept] = new } else { @values.insert(kept, new) }
+    if kept < next { values[kept] = new } else { values.insert(kept, new) }
     first_gone += 1
   }
 
-  if first_gone < next { @values.remove_range(first_gone, next) }
+  if first_gone < next { values.remove_range(first_gone, next) }
 }

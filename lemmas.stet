@@ -32,8 +32,5 @@ proof fn absorbing_removes_a_run<T: Exact>(items: [T], at: Int) {
   count_runs_in_parts(items[..start] + filler, items[end..])
 }
 
-// No tree is deeper than about 2 log2(r), which is what keeps lookups and edits quick. No test can
-// call this, so `checked_height` in runlist.tests expects the same.
-pub proof fn RunList.is_shallow(self) {
-  tested claim 1 << (@tree.height() / 2) <= max(@run_count(), 1)
-}
+// No tree is deeper than about 2 log2(r), which is what keeps lookups and edits quick.
+pub proof fn RunList.is_shallow(self) { claim 1 << (@tree.height() / 2) <= max(@run_count(), 1) }

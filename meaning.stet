@@ -26,7 +26,7 @@ spec fn Flat.runs(self) -> [Run<T>] {
 spec fn Tree.items(self) -> [T] {
   match self {
     :empty => []
-    :leaf(leaf) => expanded(leaf.runs())
+    :leaf(leaf) => leaf.items()
     :branch(node) => items_of(node.children)
   }
 }

@@ -8,6 +8,7 @@
 pub module
 
 part tree, bounds, leaf, branch, edits, splice, flat, tail, bulk, absorb, meaning, lemmas
+part proofs/edges
 
 // A number of items.
 pub type Count = Int where it >= 0
@@ -28,12 +29,12 @@ TooLong is Shown {
 // Copying a RunList takes constant time, and editing the copy leaves the original as it was. The
 // two share the tree, and each has its own tail, of up to `max_tail_runs` runs.
 pub type RunList<T: Owned + Equal + Copy> { tree: Tree<T>, tail: Flat<T> }
-  tested claim @is_sound()
+  claim @is_sound()
 
 // Lists with the same items have the same runs, though their trees may differ in shape.
 RunList<T> is Equal {
   fn equals(self, other: Self) -> Bool {
-    tested claim result == (@items() == other.items())
+    claim result == (@items() == other.items())
 
     @size() == other.size() and @run_count() == other.run_count() and @runs() == other.runs()
   }
@@ -47,14 +48,14 @@ pub RunList<T: Shown> is Shown {
 }
 
 pub fn RunList.new() -> RunList<T> {
-  tested claim result.items().is_empty()
+  claim result.items().is_empty()
 
   RunList { tree: :empty, tail: Flat {} }
 }
 
 // Makes a list that holds one value `count` times.
 pub fn RunList.filled(count: Count, take value: T) -> RunList<T> {
-  tested claim result.items() == repeated(old value, count)
+  claim result.items() == repeated(old value, count)
 
   var list = RunList<T>.new()
   list.push(value, count)
@@ -63,7 +64,7 @@ pub fn RunList.filled(count: Count, take value: T) -> RunList<T> {
 
 // Makes a list of these items.
 pub fn RunList.of(items: [T]) -> RunList<T> {
-  tested claim result.items() == items
+  claim result.items() == items
 
   var list = RunList<T>.new()
   for value in items {
@@ -77,8 +78,8 @@ pub fn RunList.of(items: [T]) -> RunList<T> {
 
 // Makes a list from runs, in O(r). Empty runs are dropped, and equal neighbors are merged.
 pub fn RunList.of_runs(runs: [Run<T>]) -> RunList<T> fails TooLong {
-  tested claim fails == (expanded(runs).size > Int.max_value())
-  tested claim if succeeds { result.items() == expanded(runs) }
+  claim fails == (expanded(runs).size > Int.max_value())
+  claim if succeeds { result.items() == expanded(runs) }
 
   var list = RunList<T>.new()
   for run in runs {
@@ -92,34 +93,34 @@ pub fn RunList.of_runs(runs: [Run<T>]) -> RunList<T> fails TooLong {
 
 // The number of items.
 pub fn RunList.size(self) -> Count {
-  tested claim result == @items().size
+  claim result == @items().size
 
   @tail.end
 }
 
 pub fn RunList.is_empty(self) -> Bool {
-  tested claim result == @items().is_empty()
+  claim result == @items().is_empty()
 
   @size() == 0
 }
 
 pub fn RunList.run_count(self) -> Count {
-  tested claim result == count_runs(@items())
+  claim result == count_runs(@items())
 
   @tree.summary().run_count + @tail.values.size
 }
 
 // Returns the item at an index, or none if that's outside the list, in O(log r).
 pub fn RunList.get(self, index: Int) -> read T? {
-  tested claim result == @items().get(index)
+  claim result == @items().get(index)
 
   if 0 <= index < @size() { @item(index) } else { none }
 }
 
 // Returns the whole run that holds an item, or none if the index is outside the list, in O(log r).
 pub fn RunList.run_at(self, index: Int) -> Span<T>? {
-  tested claim (result is none) == (@items().get(index) is none)
-  tested claim if result is some(span) {
+  claim (result is none) == (@items().get(index) is none)
+  claim if result is some(span) {
     is_run(@items(), span.start, span.end)
       and span.start <= index < span.end
       and span.value == @items()[index]
@@ -130,8 +131,8 @@ pub fn RunList.run_at(self, index: Int) -> Span<T>? {
 
 // Returns the longest run, the earliest on a tie, or none if the list is empty, in O(log r).
 pub fn RunList.longest_run(self) -> Span<T>? {
-  tested claim (result is none) == @items().is_empty()
-  tested claim if result is some(span) {
+  claim (result is none) == @items().is_empty()
+  claim if result is some(span) {
     length = span.end - span.start
     is_run(@items(), span.start, span.end)
       and span.value == @items()[span.start]
@@ -153,8 +154,8 @@ pub fn RunList.longest_run(self) -> Span<T>? {
 
 // Returns the runs in order, in O(r).
 pub fn RunList.runs(self) -> List<Run<T>> {
-  tested claim is_merged(result) and expanded(result) == @items()
-  tested claim result.size == @run_count()
+  claim is_merged(result) and expanded(result) == @items()
+  claim result.size == @run_count()
 
   var runs = List<Run<T>>()
   runs.reserve_exact(@run_count())
@@ -164,7 +165,7 @@ pub fn RunList.runs(self) -> List<Run<T>> {
 
 // Expands the runs into a plain list, which takes time and memory for every item.
 pub fn RunList.to_list(self) -> List<T> {
-  tested claim result == @items()
+  claim result == @items()
 
   var items = List<T>()
   for run in @runs() { items.grow_by(run.count, run.value) }
@@ -174,7 +175,7 @@ pub fn RunList.to_list(self) -> List<T> {
 // Returns the items from `start` up to `end` as a list of their own, in O(log r).
 pub fn RunList.slice(self, start: Int, end: Int) -> RunList<T> {
   require 0 <= start <= end <= @size()
-  tested claim result.items() == @items()[start..end]
+  claim result.items() == @items()[start..end]
 
   tree = if end <= @tail.start() { @tree.slice(start, end) } else { @whole().slice(start, end) }
   RunList { tree, tail: Flat { end: end - start } }
@@ -186,7 +187,7 @@ pub fn RunList.splice(edit self, start: Int, end: Int, other: RunList<T>) {
   require 0 <= start <= end <= @size()
   require other.size() - (end - start) <= Int.max_value() - @size()
   spec before = (old self).items()
-  tested claim @items() == before[..start] + other.items() + before[end..]
+  claim @items() == before[..start] + other.items() + before[end..]
 
   @flush()
   @tree.splice(start, end, :tree(other.whole()))
@@ -198,7 +199,7 @@ pub fn RunList.insert(edit self, at: Int, take value: T, count: Count = 1) {
   require 0 <= at <= @size()
   require @size() <= Int.max_value() - count
   spec before = (old self).items()
-  tested claim @items() == before[..at] + repeated(old value, count) + before[at..]
+  claim @items() == before[..at] + repeated(old value, count) + before[at..]
 
   @flush()
   @tree.splice(at, at, Middle.filled(count, value))
@@ -208,7 +209,7 @@ pub fn RunList.insert(edit self, at: Int, take value: T, count: Count = 1) {
 // Adds `count` copies of a value at the end.
 pub inline fn RunList.push(edit self, take value: T, count: Count = 1) {
   require @size() <= Int.max_value() - count
-  tested claim @items() == (old self).items() + repeated(old value, count)
+  claim @items() == (old self).items() + repeated(old value, count)
 
   if @tail.ends_with(value) { @tail.end += count } else { @push_other(value, count) }
 }
@@ -216,7 +217,7 @@ pub inline fn RunList.push(edit self, take value: T, count: Count = 1) {
 // Adds the items of another list at the end.
 pub fn RunList.append(edit self, other: RunList<T>) {
   require other.size() <= Int.max_value() - @size()
-  tested claim @items() == (old self).items() + other.items()
+  claim @items() == (old self).items() + other.items()
 
   @splice(@size(), @size(), other)
 }
@@ -225,7 +226,7 @@ pub fn RunList.append(edit self, other: RunList<T>) {
 pub fn RunList.fill(edit self, start: Int, end: Int, take value: T) {
   require 0 <= start <= end <= @size()
   spec before = (old self).items()
-  tested claim @items() == before[..start] + repeated(old value, end - start) + before[end..]
+  claim @items() == before[..start] + repeated(old value, end - start) + before[end..]
 
   @flush()
   @tree.splice(start, end, Middle.filled(end - start, value))
@@ -234,7 +235,7 @@ pub fn RunList.fill(edit self, start: Int, end: Int, take value: T) {
 // Overwrites one item.
 pub fn RunList.set(edit self, at: Int, take value: T) {
   require 0 <= at < @size()
-  tested claim @items() == (old self).items().with_item_at(at, old value)
+  claim @items() == (old self).items().with_item_at(at, old value)
 
   @fill(at, at + 1, value)
 }
@@ -243,7 +244,7 @@ pub fn RunList.set(edit self, at: Int, take value: T) {
 pub fn RunList.remove_range(edit self, start: Int, end: Int) {
   require 0 <= start <= end <= @size()
   spec before = (old self).items()
-  tested claim @items() == before[..start] + before[end..]
+  claim @items() == before[..start] + before[end..]
 
   @flush()
   @tree.splice(start, end, :nothing)
@@ -254,7 +255,7 @@ pub fn RunList.remove_range(edit self, start: Int, end: Int) {
 pub fn RunList.remove(edit self, at: Int) -> ignorable T {
   require 0 <= at < @size()
   spec before = (old self).items()
-  tested claim result == before[at] and @items() == before.without(at)
+  claim result == before[at] and @items() == before.without(at)
 
   removed = copy @item(at)
   @remove_range(at, at + 1)
@@ -265,7 +266,7 @@ pub fn RunList.remove(edit self, at: Int) -> ignorable T {
 // order, and runs that come out equal are merged.
 pub fn RunList.map<T, U: Owned + Equal + Copy, E>(self, change: fn(T) -> U fails E) -> RunList<U>
     fails E {
-  tested claim if succeeds {
+  claim if succeeds {
     result.size() == @size() and every i in 0..@size() { result.items()[i] == change(@items()[i]) }
   }
 
@@ -280,7 +281,7 @@ pub fn RunList.zip<T, U: Owned + Equal + Copy, V: Owned + Equal + Copy, E>(
   combine: fn(T, U) -> V fails E,
 ) -> RunList<V> fails E {
   require other.size() == @size()
-  tested claim if succeeds {
+  claim if succeeds {
     result.size() == @size()
       and every i in 0..@size() { result.items()[i] == combine(@items()[i], other.items()[i]) }
   }
@@ -292,7 +293,7 @@ pub fn RunList.zip<T, U: Owned + Equal + Copy, V: Owned + Equal + Copy, E>(
 // O(log r). A run that is the whole list has no neighbor, and stays as it is.
 pub fn RunList.absorb_run_at(edit self, at: Int) {
   require 0 <= at < @size()
-  tested claim @items() == absorbed((old self).items(), at)
+  claim @items() == absorbed((old self).items(), at)
 
   @flush()
   Found { start, end, .. } = @tree.run_at(at)
@@ -317,10 +318,10 @@ pub fn RunList.absorb_run_at(edit self, at: Int) {
 // short run that grows to `min_count` before its turn is kept.
 pub fn RunList.absorb_short_runs(edit self, min_count: Int) {
   spec before = (old self).items()
-  tested claim @items() == smoothed(before, min_count)
-  tested claim @size() == before.size
-  tested claim @run_count() <= 1 or every at in 0..@size() { run_length(@items(), at) >= min_count }
-  tested claim every at in 0..before.size {
+  claim @items() == smoothed(before, min_count)
+  claim @size() == before.size
+  claim @run_count() <= 1 or every at in 0..@size() { run_length(@items(), at) >= min_count }
+  claim every at in 0..before.size {
     if run_length(before, at) >= min_count { @items()[at] == before[at] }
   }
 

@@ -26,6 +26,9 @@ type Summary {
 }
 
 type Leaf<T: Owned + Equal + Copy> { values: List<T>, summary: Summary, bounds: Bounds }
+  claim is_padded(@bounds.slots(), @values.size) and neighbors_differ(@values)
+  claim @summary.run_count == @values.size and @summary.size == @bounds.slots()[@values.size]
+  claim are_extremes(@bounds.slots(), @summary.shortest, @summary.longest)
 
 type Branch<T: Owned + Equal + Copy> {
   children: List<Tree<T>> = [],
