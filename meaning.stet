@@ -1,7 +1,4 @@
 // The terms that the claims are written in. None of this is compiled.
-//
-// Helpers state what they need as a claim's condition, and never as a `proved require`. Every
-// importer would have to prove one for its own item type, which can't be done for floats.
 
 part of runlist
 
@@ -21,64 +18,6 @@ spec fn RunList.is_sound(self) -> Bool {
 
 spec fn Flat.runs(self) -> [Run<T>] {
   range_list(0, @values.size).map(run => Run { value: @values[run], count: @run(run).length() })
-}
-
-spec fn Tree.items(self) -> [T] {
-  match self {
-    :empty => []
-    :leaf(leaf) => leaf.items()
-    :branch(node) => items_of(node.children)
-  }
-}
-
-spec fn items_of<T: Owned + Equal + Copy>(trees: [Tree<T>]) -> [T] {
-  last = trees.last() else return []
-  items_of(trees[..trees.size - 1]) + last.items()
-}
-
-spec fn Leaf.runs(self) -> [Run<T>] {
-  range_list(0, @values.size).map(run => Run { value: @values[run], count: @length_of(run) })
-}
-
-// Every node's bounds and summary are right, its runs are merged, and the tree is balanced.
-spec fn Tree.is_sound(self) -> Bool {
-  match self {
-    :empty => true
-    :leaf(leaf) => leaf.is_sound()
-    :branch(node) => node.is_sound()
-  }
-}
-
-spec fn Leaf.is_sound(self) -> Bool {
-  count = @values.size
-  0 < count <= @bounds.max_runs()
-    and @summary.run_count == count
-    and @bounds.start_of(0) == 0
-    and (every slot in count..=@bounds.max_runs() { @bounds.start_of(slot) == @summary.size })
-    and (every run in 0..count { 0 <= @bounds.start_of(run) < @bounds.start_of(run + 1) })
-    and is_merged(@runs())
-    and @runs().map(run => run.count).min() == @summary.shortest
-    and @runs().map(run => run.count).max() == @summary.longest
-}
-
-spec fn Branch.is_sound(self) -> Bool {
-  count = @children.size
-  2 <= count <= max_children
-    and @bounds.size == count + 1
-    and @bounds[0] == 0
-    and @bounds[count] == @summary.size
-    and (every child in @children {
-      child.height() + 1 == @height and not child.is_underfull() and child.is_sound()
-    })
-    and (every at in 0..count { @bounds[at + 1] - @bounds[at] == @children[at].size() })
-    and (every at in 1..count { @item_before(at) != @children[at].item(0) })
-    and @children.sum(child => child.summary().run_count) == @summary.run_count
-    and @children.map(child => child.summary().shortest).min() == @summary.shortest
-    and @children.map(child => child.summary().longest).max() == @summary.longest
-}
-
-spec fn Branch.item_before(self, child: Int) -> T {
-  @children[child - 1].item(@children[child - 1].size() - 1)
 }
 
 pub spec fn repeated<T: Exact>(value: T, count: Int) -> [T] {
@@ -140,7 +79,7 @@ pub spec fn run_length<T: Exact>(items: [T], at: Int) -> Int {
 
 // The number of runs in a plain list.
 pub spec fn count_runs<T: Exact>(items: [T]) -> Int {
-  claim result >= 0 and (result == 0) == items.is_empty()
+  claim 0 <= result <= items.size and (result == 0) == items.is_empty()
 
   last = items.last() else return 0
   earlier = items[..items.size - 1]

@@ -7,8 +7,8 @@
 
 pub module
 
-part tree, bounds, leaf, branch, edits, splice, flat, tail, bulk, absorb, meaning, lemmas
-part proofs/edges
+part tree, bounds, leaf, branch, edits, splice, flat, tail, bulk, absorb, meaning
+part proofs/lists, proofs/edges, proofs/trees
 
 // A number of items.
 pub type Count = Int where it >= 0
@@ -149,7 +149,7 @@ pub fn RunList.longest_run(self) -> Span<T>? {
   }
 
   if in_tail is some(run) { return @tail.run(run).span() }
-  @tree.first_extreme(summary => summary.longest).span()
+  @tree.first_extreme(longest).span()
 }
 
 // Returns the runs in order, in O(r).
@@ -332,6 +332,6 @@ pub fn RunList.absorb_short_runs(edit self, min_count: Int) {
   }
 
   while @run_count() > 1 and @tree.summary().shortest < min_count {
-    @absorb_run_at(@tree.first_extreme(summary => summary.shortest).start)
+    @absorb_run_at(@tree.first_extreme(@tree.summary().shortest).start)
   }
 }

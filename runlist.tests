@@ -300,7 +300,7 @@ test "a sweep gives what absorbing the shortest run each time does" {
   var swept = RunList.of_runs(runs), slow = copy swept
   swept.tree = swept.tree.swept(min_count)
   while slow.run_count() > 1 and slow.tree.summary().shortest < min_count {
-    slow.absorb_run_at(slow.tree.first_extreme(summary => summary.shortest).start)
+    slow.absorb_run_at(slow.tree.first_extreme(slow.tree.summary().shortest).start)
   }
 
   expect swept == slow

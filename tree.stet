@@ -73,13 +73,21 @@ fn Tree.is_underfull(self) -> Bool {
   }
 }
 
-fn Leaf.length_of(self, run: Int) -> Int { @bounds.start_of(run + 1) - @bounds.start_of(run) }
+fn Leaf.length_of(self, run: Int) -> Int {
+  proved require 0 <= run < @values.size
+
+  @bounds.start_of(run + 1) - @bounds.start_of(run)
+}
 
 // The number of the child that holds an item, or of the nearest if it's outside the branch.
 inline fn Branch.child_at(self, index: Int) -> Int {
+  proved require @is_tallied(), @children.size > 0, fit_under(@children, @height), index >= -1
+  claim @is_child_at(result, index)
+
   // Children tend to be of similar sizes, so this first looks around where the item would then be.
   // That reads one part of the bounds, where a search would wait for several in turn.
   count = @children.size
+  proof bounds_add_up(@bounds, @children)
   if count > guess_window {
     guess = index / (@summary.size / count)
     @children.prefetch(guess)
@@ -87,7 +95,13 @@ inline fn Branch.child_at(self, index: Int) -> Int {
     near = @bounds[first..first + guess_window + 1]
     if (near[0] <= index) & (index < near[guess_window]) {
       var child = first
-      for slot in 1..guess_window { child += Int(near[slot] <= index) }
+      for slot in 1..guess_window {
+        invariant first <= child < first + slot and @bounds[child] <= index
+        invariant child == first + slot - 1 or index < @bounds[child + 1]
+
+        child += Int(near[slot] <= index)
+      }
+
       return child
     }
   }
@@ -97,8 +111,15 @@ inline fn Branch.child_at(self, index: Int) -> Int {
 
 // A binary search, with no branch that depends on the bounds.
 fn Branch.search(self, index: Int) -> Int {
+  proved require @bounds.size == @children.size + 1, @children.size > 0, never_falls(@bounds)
+  claim @is_child_at(result, index)
+
   var first = 0, count = @children.size
   while count > 1 {
+    invariant first >= 0 and 1 <= count <= @children.size - first
+    invariant first == 0 or @bounds[first] <= index
+    invariant first + count == @children.size or index < @bounds[first + count]
+
     half = count / 2
     first += half * Int(@bounds[first + half] <= index)
     count -= half
@@ -118,6 +139,8 @@ fn Found.span(self) -> Span<T> { Span { value: @value, start: @start, end: @end 
 type Placed<T: Owned + Equal + Copy> { leaf: read Leaf<T>, start: Int }
 
 fn Placed.run(self, run: Int) -> Found<T> {
+  proved require 0 <= run < @leaf.values.size, 0 <= @start <= Int.max_value() - @leaf.summary.size
+
   Found {
     value: @leaf.values[run],
     start: @start + @leaf.bounds.start_of(run),
@@ -125,13 +148,24 @@ fn Placed.run(self, run: Int) -> Found<T> {
   }
 }
 
-// Goes down to a leaf. At each branch, `choose` is told where that starts, and picks a child.
-inline fn Tree.descend(self, choose: fn(Branch<T>, Int) -> Int) -> Placed<T> {
-  from self
+fn Tree.leaf_at(self, index: Int) -> Placed<T> {
+  proved require @is_sound(), 0 <= index < @size()
+  claim is_part(@items(), result.start, result.leaf.items())
+  claim result.start <= index < result.start + result.leaf.summary.size
 
   var tree: read Tree<T> = self, start = 0
   while tree is :branch(node) {
-    child = choose(node, start)
+    invariant tree.is_sound() and is_part(@items(), start, tree.items())
+    invariant start <= index < start + tree.size()
+    decreases tree.height()
+
+    child = node.child_at(index - start)
+    proof {
+      bounds_add_up(node.bounds, node.children)
+      tree.has_child(node, child)
+      part_has_part(@items(), start, tree.items(), node.bounds[child], node.children[child].items())
+    }
+
     start += node.bounds[child]
     tree = node.children[child]
   }
@@ -140,33 +174,89 @@ inline fn Tree.descend(self, choose: fn(Branch<T>, Int) -> Int) -> Placed<T> {
   Placed { leaf, start }
 }
 
-fn Tree.leaf_at(self, index: Int) -> Placed<T> {
-  @descend((node, start) => node.child_at(index - start))
-}
-
 fn Tree.item(self, index: Int) -> read T {
+  proved require @is_sound(), 0 <= index < @size()
+  claim result == @items()[index]
+
   place = @leaf_at(index)
-  place.leaf.values[place.leaf.bounds.run_at(index - place.start)]
+  run = place.leaf.bounds.run_at(index - place.start)
+  proof place.leaf.holds_at(run, index - place.start)
+  place.leaf.values[run]
 }
 
 fn Tree.run_at(self, index: Int) -> Found<T> {
+  proved require @is_sound(), 0 <= index < @size()
+  claim result.is_run_of(@items()) and result.start <= index < result.end
+
   place = @leaf_at(index)
-  place.run(place.leaf.bounds.run_at(index - place.start))
+  run = place.leaf.bounds.run_at(index - place.start)
+  proof {
+    place.leaf.has_run(run)
+    part_has_run(
+      @items(),
+      place.start,
+      place.leaf.items(),
+      place.leaf.edges()[run],
+      place.leaf.edges()[run + 1],
+    )
+  }
+
+  place.run(run)
 }
 
-// The earliest run that's as long as any, or as short, as `extreme` picks from a summary.
-fn Tree.first_extreme(self, extreme: fn(Summary) -> Int) -> Found<T> {
-  from self
+fn Summary.has_extreme(self, length: Int) -> Bool { @shortest == length or @longest == length }
 
-  length = extreme(@summary())
-  place = @descend((node, _) => {
-    node.children.find_where(child => extreme(child.summary()) == length)
-      else panic("a branch's summary comes from its children")
-  })
+// The earliest run of a length, which has to be that of the shortest run or the longest.
+fn Tree.first_extreme(self, length: Int) -> Found<T> {
+  proved require @is_sound(), self is not :empty, @summary().has_extreme(length)
+  claim result.is_run_of(@items()) and result.end - result.start == length
+  claim every at in 0..result.start { run_length(@items(), at) != length }
+  decreases @height()
+
+  match self {
+    :empty => panic("an empty tree has no runs")
+    :leaf(leaf) => leaf.first_run_of(length)
+    :branch(node) => {
+      proof extremes_are_a_childs(node.children)
+      child = node.children.find_where(child => child.summary().has_extreme(length))
+        else panic("a branch's summary comes from its children")
+      Found { value, start, end } = node.children[child].first_extreme(length)
+      proof {
+        @has_child(node, child)
+        @lacks_length(node, child, length)
+        part_has_run(@items(), node.bounds[child], node.children[child].items(), start, end)
+        part_keeps_runs(@items(), node.bounds[child], node.bounds[child + 1])
+      }
+
+      Found { value, start: node.bounds[child] + start, end: node.bounds[child] + end }
+    }
+  }
+}
+
+fn Leaf.first_run_of(self, length: Int) -> Found<T> {
+  proved require @summary.has_extreme(length)
+  claim result.is_run_of(@items()) and result.end - result.start == length
+  claim every at in 0..result.start { run_length(@items(), at) != length }
 
   var run = 0
-  while place.leaf.length_of(run) != length { run += 1 }
-  place.run(run)
+  while @length_of(run) != length {
+    invariant run >= 0 and any later in run..@values.size {
+      @bounds.slots()[later + 1] - @bounds.slots()[later] == length
+    }
+
+    invariant every at in 0..@edges()[run] { run_length(@items(), at) != length }
+    decreases @values.size - run
+
+    proof @has_run(run)
+    prove every at in @edges()[run]..@edges()[run + 1] { run_length(@items(), at) != length } by {
+      run_is_unique(@items(), @edges()[run], @edges()[run + 1], at)
+    }
+
+    run += 1
+  }
+
+  proof @has_run(run)
+  Placed { leaf: self, start: 0 }.run(run)
 }
 
 // Adds a borrow of each leaf to a list, in order.

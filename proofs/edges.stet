@@ -43,6 +43,74 @@ proof fn spread_at<T: Exact>(values: [T], edges: [Int], run: Int, position: Int)
   unfold spread(values, edges)
 }
 
+// Runs of these values can have these edges, and none of them would merge.
+spec fn are_runs<T: Exact>(values: [T], edges: [Int]) -> Bool {
+  edges.size == values.size + 1 and is_rising(edges) and neighbors_differ(values)
+}
+
+proof fn spread_in_parts<T: Exact>(values: [T], edges: [Int], run: Int) {
+  require are_runs(values, edges), 0 <= run <= values.size
+
+  spec earlier = spread(values[..run], edges[..run + 1])
+  spec later = spread(values[run..], edges[run..])
+  claim spread(values, edges) == earlier + later and stay_apart(earlier, later)
+
+  items = spread(values, edges)
+  prove every at in 0..earlier.size { items[at] == earlier[at] } by {
+    holder = run_holding(edges[..run + 1], edges[0] + at)
+    spread_at(values, edges, holder, edges[0] + at)
+    spread_at(values[..run], edges[..run + 1], holder, edges[0] + at)
+  }
+
+  prove every at in 0..later.size { items[earlier.size + at] == later[at] } by {
+    holder = run_holding(edges[run..], edges[run] + at)
+    spread_at(values, edges, run + holder, edges[run] + at)
+    spread_at(values[run..], edges[run..], holder, edges[run] + at)
+  }
+
+  if 0 < run < values.size {
+    spread_at(values, edges, run - 1, edges[run] - 1)
+    spread_at(values, edges, run, edges[run])
+  }
+}
+
+// Each stored run is a whole run of the items.
+proof fn spread_has_run<T: Exact>(values: [T], edges: [Int], run: Int) {
+  require are_runs(values, edges), 0 <= run < values.size
+
+  spec items = spread(values, edges)
+  spec start = edges[run] - edges[0]
+  spec end = edges[run + 1] - edges[0]
+  claim is_run(items, start, end) and items[start] == values[run]
+
+  prove every at in start..end { at < items.size and items[at] == values[run] } by {
+    spread_at(values, edges, run, edges[0] + at)
+  }
+
+  if run > 0 { spread_at(values, edges, run - 1, edges[run] - 1) }
+  if run + 1 < values.size { spread_at(values, edges, run + 1, edges[run + 1]) }
+}
+
+proof fn spread_is_measured<T: Exact>(values: [T], edges: [Int]) {
+  require are_runs(values, edges), edges[values.size] - edges[0] <= Int.max_value()
+
+  spec totals = measured(spread(values, edges))
+  claim totals.run_count == values.size
+  claim if values.size > 0 { are_extremes(edges, totals.shortest, totals.longest) }
+
+  if values.size > 0 {
+    last = values.size - 1
+    spread_is_measured(values[..last], edges[..last + 1])
+    spread_in_parts(values, edges, last)
+    spread_has_run(values[last..], edges[last..], 0)
+    measured_run(spread(values[last..], edges[last..]))
+    measured_in_parts(
+      spread(values[..last], edges[..last + 1]),
+      spread(values[last..], edges[last..]),
+    )
+  }
+}
+
 // The lengths of the shortest run and the longest. An edge may be repeated, which makes no run.
 spec fn are_extremes(edges: [Int], shortest: Int, longest: Int) -> Bool {
   shortest > 0
@@ -231,4 +299,21 @@ proof fn Leaf.closing_splices(
     prove run >= cut.next
     after.holds_at(run - next + to, at + shift)
   }
+}
+
+proof fn Leaf.is_measured(self) {
+  claim @summary.totals() == measured(@items())
+
+  totals = measured(@items())
+  spread_is_measured(@values, @edges())
+  prove are_extremes(@bounds.slots(), totals.shortest, totals.longest)
+}
+
+// Each of a leaf's runs is a whole run of its items.
+proof fn Leaf.has_run(self, run: Int) {
+  require 0 <= run < @values.size
+  claim is_run(@items(), @edges()[run], @edges()[run + 1])
+    and @items()[@edges()[run]] == @values[run]
+
+  spread_has_run(@values, @edges(), run)
 }
