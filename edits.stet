@@ -64,6 +64,17 @@ fn Tree.bridged(
     return Tree.join(Tree.join(left.slice(0, start), middle), right.slice(end, right.size()))
   }
 
+  Tree.gathered(left, start, middle, right, end)
+}
+
+// The same, for trees that are no more than leaves.
+fn Tree.gathered(left: Tree<T>, start: Int, middle: Tree<T>, right: Tree<T>, end: Int) -> Tree<T> {
+  proved require left is not :branch(_), middle is not :branch(_), right is not :branch(_)
+  proved require 0 <= start <= left.size(), 0 <= end <= right.size()
+  proved require start + middle.size() + (right.size() - end) <= Int.max_value()
+  claim result.is_sound() and result.height() <= 1
+  claim result.items() == left.items()[..start] + middle.items() + right.items()[end..]
+
   var runs = Flat<T> {}
   runs.add_tree(left, 0, start)
   runs.add_tree(middle, 0, middle.size())

@@ -8,7 +8,7 @@
 pub module
 
 part tree, bounds, leaf, branch, edits, splice, flat, tail, bulk, absorb, meaning
-part proofs/lists, proofs/edges, proofs/trees
+part proofs/lists, proofs/edges, proofs/trees, proofs/branches
 
 // A number of items.
 pub type Count = Int where it >= 0
