@@ -35,6 +35,10 @@ fn Tree.slice(self, start: Int, end: Int) -> Tree<T> {
 // Adds the items from `start` up to `end` of a tree that's no more than a leaf.
 fn Flat.add_tree(edit self, tree: Tree<T>, start: Int, end: Int) {
   require tree is not :branch(_)
+  spec before = old self
+  proved require 0 <= start <= end <= tree.size(), end - start <= Int.max_value() - @end
+  claim @items() == before.items() + tree.items()[start..end]
+  claim @start() == before.start() and @values.size <= before.values.size + narrow_runs
 
   if tree is :leaf(leaf) { @add_part(leaf, start, end) }
 }

@@ -24,9 +24,13 @@ inline fn Tree.prefetch(self) {
 
 // The same runs, in two leaves.
 fn Leaf.halved(take self) -> Tree<T> {
+  proved require @is_full()
+  claim result.is_sound() and result.items() == @items() and result.height() == 1
+
   var starts = List<Int>()
   @bounds.add_starts(0, @values.size, 0, edit starts)
   end = @summary.size
+  prove starts + [end] == @edges()
   Flat { values: take @values, starts, end }.into_halves()
 }
 

@@ -3,22 +3,7 @@
 part of runlist
 
 // The plain list that a RunList stands for.
-pub spec fn RunList.items(self) -> [T] { @tree.items() + expanded(@tail.runs()) }
-
-// The tail starts where the tree ends, and its runs don't merge with each other or the tree's.
-spec fn RunList.is_sound(self) -> Bool {
-  @tree.is_sound()
-    and @tail.starts.size == @tail.values.size <= max_tail_runs
-    and @tail.start() == @tree.size()
-    and (every start in @tail.starts { 0 <= start < @tail.end })
-    and @tail.starts.is_sorted()
-    and is_merged(@tail.runs())
-    and (@tree is :empty or @tail.is_empty() or @tree.item(@tree.size() - 1) != @tail.values[0])
-}
-
-spec fn Flat.runs(self) -> [Run<T>] {
-  range_list(0, @values.size).map(run => Run { value: @values[run], count: @run(run).length() })
-}
+pub spec fn RunList.items(self) -> [T] { @tree.items() + @tail.items() }
 
 pub spec fn repeated<T: Exact>(value: T, count: Int) -> [T] {
   claim result.size == max(count, 0)

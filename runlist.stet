@@ -8,7 +8,7 @@
 pub module
 
 part tree, bounds, leaf, branch, edits, splice, flat, tail, bulk, absorb, meaning
-part proofs/lists, proofs/edges, proofs/trees, proofs/branches
+part proofs/lists, proofs/edges, proofs/trees, proofs/branches, proofs/flats
 
 // A number of items.
 pub type Count = Int where it >= 0
@@ -29,7 +29,9 @@ TooLong is Shown {
 // Copying a RunList takes constant time, and editing the copy leaves the original as it was. The
 // two share the tree, and each has its own tail, of up to `max_tail_runs` runs.
 pub type RunList<T: Owned + Equal + Copy> { tree: Tree<T>, tail: Flat<T> }
-  claim @is_sound()
+  claim @tree.is_sound() and @tail.values.size <= max_tail_runs
+  // The tail starts where the tree ends, and its first run doesn't merge with the tree's last.
+  claim @tail.start() == @tree.size() and stay_apart(@tree.items(), @tail.items())
 
 // Lists with the same items have the same runs, though their trees may differ in shape.
 RunList<T> is Equal {
