@@ -4,6 +4,10 @@ part of runlist
 
 // The items from `start` up to `end`.
 fn Tree.slice(self, start: Int, end: Int) -> Tree<T> {
+  proved require @is_sound(), 0 <= start <= end <= @size()
+  claim result.is_sound() and result.items() == @items()[start..end]
+  decreases @height()
+
   if start == end { return :empty }
   if end - start == @size() { return self }
 
@@ -14,6 +18,12 @@ fn Tree.slice(self, start: Int, end: Int) -> Tree<T> {
   }
 
   (first, last) = (node.child_at(start), node.child_at(end - 1))
+  proof {
+    bounds_add_up(node.bounds, node.children)
+    @has_child(node, first)
+    @has_child(node, last)
+  }
+
   (left, right) = (node.children[first], node.children[last])
   (left_start, right_end) = (start - node.bounds[first], end - node.bounds[last])
   left.prefetch()
@@ -21,6 +31,7 @@ fn Tree.slice(self, start: Int, end: Int) -> Tree<T> {
 
   // A short slice is made as one leaf, even if it comes from two.
   right.prefetch()
+  proof @has_children(node, first + 1, last)
   if node.height == 1 and last == first + 1 {
     var runs = Flat<T> {}
     runs.add_tree(left, left_start, left.size())
@@ -45,6 +56,10 @@ fn Flat.add_tree(edit self, tree: Tree<T>, start: Int, end: Int) {
 
 // Puts one tree after another, and merges the runs that meet if they hold equal values.
 fn Tree.join(take left: Tree<T>, take right: Tree<T>) -> Tree<T> {
+  proved require left.is_sound(), right.is_sound(), left.size() + right.size() <= Int.max_value()
+  claim result.is_sound() and result.items() == left.items() + right.items()
+  decreases (left.size() + right.size(), 10)
+
   size = left.size()
   if left is :empty or right is :empty or left.item(size - 1) != right.item(0) {
     return Tree.concat(left, right)
@@ -64,6 +79,16 @@ fn Tree.bridged(
   right: Tree<T>,
   end: Int,
 ) -> Tree<T> {
+  proved require left.is_sound(), middle.is_sound(), right.is_sound()
+  proved require 0 <= start <= left.size(), 0 <= end <= right.size()
+  proved require start + middle.size() + (right.size() - end) <= Int.max_value()
+  claim result.is_sound()
+    and result.items() == left.items()[..start] + middle.items() + right.items()[end..]
+  decreases (
+    start + middle.size() + (right.size() - end),
+    if left.height() > 0 or middle.height() > 0 or right.height() > 0 { 11 } else { 0 },
+  )
+
   if left.height() > 0 or middle.height() > 0 or right.height() > 0 {
     return Tree.join(Tree.join(left.slice(0, start), middle), right.slice(end, right.size()))
   }

@@ -8,7 +8,7 @@
 pub module
 
 part tree, bounds, leaf, branch, edits, splice, flat, tail, bulk, absorb, meaning
-part proofs/lists, proofs/edges, proofs/trees, proofs/branches, proofs/flats
+part proofs/lists, proofs/edges, proofs/trees, proofs/branches, proofs/flats, proofs/splices
 
 // A number of items.
 pub type Count = Int where it >= 0
