@@ -8,7 +8,13 @@
 pub module
 
 part tree, bounds, leaf, branch, edits, splice, flat, tail, bulk, absorb, meaning
-part proofs/lists, proofs/edges, proofs/trees, proofs/branches, proofs/flats, proofs/splices
+part proofs/lists
+part proofs/edges
+part proofs/trees
+part proofs/branches
+part proofs/flats
+part proofs/splices
+part proofs/tails
 
 // A number of items.
 pub type Count = Int where it >= 0
@@ -69,9 +75,11 @@ pub fn RunList.of(items: [T]) -> RunList<T> {
   claim result.items() == items
 
   var list = RunList<T>.new()
-  for value in items {
+  for done, value in items {
+    invariant list.items() == items[..done]
+
     // Unlike `push`, this only copies the first item of each run.
-    if list.tail.ends_with(value) { list.tail.end += 1 } else { list.push_other(value, 1) }
+    if list.tail.ends_with(value) { list.tail.lengthen(1) } else { list.push_other(value, 1) }
   }
 
   list.flush()
@@ -84,7 +92,10 @@ pub fn RunList.of_runs(runs: [Run<T>]) -> RunList<T> fails TooLong {
   claim if succeeds { result.items() == expanded(runs) }
 
   var list = RunList<T>.new()
-  for run in runs {
+  for done, run in runs {
+    invariant list.items() == expanded(runs[..done])
+
+    proof expanded_in_parts(runs, done + 1)
     if run.count > Int.max_value() - list.size() { fail TooLong {} }
     list.push(run.value, run.count)
   }
@@ -108,6 +119,11 @@ pub fn RunList.is_empty(self) -> Bool {
 
 pub fn RunList.run_count(self) -> Count {
   claim result == count_runs(@items())
+
+  proof {
+    count_runs_in_parts(@tree.items(), @tail.items())
+    spread_is_measured(@tail.values, @tail.edges())
+  }
 
   @tree.summary().run_count + @tail.values.size
 }
@@ -144,13 +160,30 @@ pub fn RunList.longest_run(self) -> Span<T>? {
 
   if @is_empty() { return none }
 
+  proof @has_runs_of_both()
   var longest = @tree.summary().longest, in_tail: Int? = none
   for run in 0..@tail.values.size {
+    spec edges = @tail.edges()
+
+    invariant every at in 0..edges[run] { run_length(@items(), at) <= longest }
+    invariant if in_tail is some(best) {
+      0 <= best < run
+        and edges[best + 1] - edges[best] == longest
+        and every at in 0..edges[best] { run_length(@items(), at) < longest }
+    } else {
+      longest == @tree.summary().longest and (run == 0 or longest > 0)
+    }
+
+    proof @has_tail_run(run)
     length = @tail.run(run).length()
     if length > longest { (longest, in_tail) = (length, run) }
   }
 
-  if in_tail is some(run) { return @tail.run(run).span() }
+  if in_tail is some(run) {
+    proof @has_tail_run(run)
+    return @tail.run(run).span()
+  }
+
   @tree.first_extreme(longest).span()
 }
 
@@ -213,7 +246,7 @@ pub inline fn RunList.push(edit self, take value: T, count: Count = 1) {
   require @size() <= Int.max_value() - count
   claim @items() == (old self).items() + repeated(old value, count)
 
-  if @tail.ends_with(value) { @tail.end += count } else { @push_other(value, count) }
+  if @tail.ends_with(value) { @tail.lengthen(count) } else { @push_other(value, count) }
 }
 
 // Adds the items of another list at the end.
@@ -299,10 +332,16 @@ pub fn RunList.absorb_run_at(edit self, at: Int) {
 
   @flush()
   Found { start, end, .. } = @tree.run_at(at)
+  proof run_is_unique(@items(), start, end, at)
   if start == 0 and end == @size() { return }
 
   earlier_start = if start > 0 { @tree.run_at(start - 1).start } else { start }
   later_end = if end < @size() { @tree.run_at(end).end } else { end }
+
+  proof {
+    if start > 0 { run_is_unique(@items(), earlier_start, start, start - 1) }
+    if end < @size() { run_is_unique(@items(), end, later_end, end) }
+  }
 
   // The fill covers the neighbor too, so that the two become one run even if its value isn't equal
   // to itself, as a NaN isn't. Otherwise `absorb_short_runs` would never end.

@@ -8,17 +8,24 @@ const max_tail_runs = narrow_runs - 8
 
 // A tree of all the runs, including the tail's.
 fn RunList.whole(self) -> Tree<T> {
+  claim result.is_sound() and result.items() == @items()
+
   if @tail.is_empty() { @tree } else { Tree.concat(@tree, @tail.into_tree()) }
 }
 
 inline fn RunList.flush(edit self) {
+  claim @items() == (old self).items() and @tail.is_empty()
+
   if not @tail.is_empty() { @move_tail_to_tree() }
 }
 
 fn RunList.move_tail_to_tree(edit self) {
+  claim @items() == (old self).items() and @tail.is_empty()
+
   start = @tail.start()
   if @tail.values.size == 1 and start > 0 {
     // Pushes may take turns with other edits, so this is done without making a leaf.
+    proof spread_has_run(@tail.values, @tail.edges(), 0)
     @tail.starts.clear()
     @tree.splice(start, start, :run(@tail.values.remove(0), @tail.end - start))
   } else {
@@ -29,7 +36,8 @@ fn RunList.move_tail_to_tree(edit self) {
 
 // Pushes a value that the tail doesn't end with.
 fn RunList.push_other(edit self, take value: T, count: Count) {
-  require not @tail.ends_with(value)
+  proved require stay_apart(@tail.items(), [value]), count <= Int.max_value() - @size()
+  claim @items() == (old self).items() + repeated(value, count)
 
   if count == 0 { return }
 
@@ -38,7 +46,7 @@ fn RunList.push_other(edit self, take value: T, count: Count) {
     @tail.reserve(max_tail_runs)
   } else if @tail.is_empty() and @size() > 0 and @tree.item(@size() - 1) == value {
     @reopen_last_run()
-    @tail.end += count
+    @tail.lengthen(count)
     return
   }
 
@@ -47,7 +55,8 @@ fn RunList.push_other(edit self, take value: T, count: Count) {
 
 // Moves the tree's last run to the empty tail, so that pushes can lengthen it.
 fn RunList.reopen_last_run(edit self) {
-  require @tail.is_empty(), @size() > 0
+  proved require @tail.is_empty(), @size() > 0
+  claim @items() == (old self).items() and not @tail.is_empty()
 
   Span { value, start, end } = @tree.run_at(@size() - 1).span()
   @tree.splice(start, end, :nothing)
@@ -56,9 +65,25 @@ fn RunList.reopen_last_run(edit self) {
 }
 
 fn RunList.item(self, index: Int) -> read T {
+  proved require 0 <= index < @size()
+  claim result == @items()[index]
+
   if index < @tail.start() { @tree.item(index) } else { @tail.run_at(index).value }
 }
 
 fn RunList.run_around(self, index: Int) -> Found<T> {
-  if index < @tail.start() { @tree.run_at(index) } else { @tail.run_at(index) }
+  proved require 0 <= index < @size()
+  claim result.is_run_of(@items()) and result.start <= index < result.end
+
+  if index < @tail.start() { return @tree.run_at(index) }
+
+  found = @tail.run_at(index)
+  proof part_has_run(
+    @items(),
+    @tail.start(),
+    @tail.items(),
+    found.start - @tail.start(),
+    found.end - @tail.start(),
+  )
+  found
 }

@@ -165,3 +165,10 @@ proof fn measured_run<T: Exact>(items: [T]) {
 
   unfold measured(items)
 }
+
+proof fn expanded_in_parts<T: Owned>(runs: [Run<T>], at: Int) {
+  require 0 <= at <= runs.size
+  claim expanded(runs) == expanded(runs[..at]) + expanded(runs[at..])
+
+  if at < runs.size { expanded_in_parts(runs[..runs.size - 1], at) }
+}

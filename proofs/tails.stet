@@ -1,0 +1,37 @@
+// Facts about a whole list, which is its tree and then its tail.
+
+part of runlist
+
+// The tree's runs and the tail's are those of the list.
+proof fn RunList.has_runs_of_both(self) {
+  claim every at in 0..@tree.size() {
+    run_length(@items(), at) == run_length(@tree.items(), at) <= @tree.summary().longest
+  }
+
+  claim is_part(@items(), 0, @tree.items()) and is_part(@items(), @tail.start(), @tail.items())
+
+  part_keeps_runs(@items(), 0, @tree.size())
+  prove @items()[0..@tree.size()] == @tree.items()
+  measures_every_run(@tree.items())
+}
+
+proof fn RunList.has_tail_run(self, run: Int) {
+  require 0 <= run < @tail.values.size
+
+  spec start = @tail.edges()[run]
+  spec end = @tail.edges()[run + 1]
+  claim is_run(@items(), start, end) and @items()[start] == @tail.values[run]
+  claim every at in start..end { run_length(@items(), at) == end - start } by {
+    run_is_unique(@items(), start, end, at)
+  }
+
+  spread_has_run(@tail.values, @tail.edges(), run)
+  part_has_run(@items(), @tail.start(), @tail.items(), start - @tail.start(), end - @tail.start())
+}
+
+// No tree is deeper than log2(r), which is what keeps lookups and edits quick.
+pub proof fn RunList.is_shallow(self) {
+  claim 1 << @tree.height() <= max(@run_count(), 1)
+
+  @tree.is_shallow()
+}
