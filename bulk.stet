@@ -101,16 +101,35 @@ fn Tree.zip<T, U: Owned + Equal + Copy, V: Owned + Equal + Copy, E>(
 }
 
 simd fn Tree.add_runs(self, edit runs: List<Run<T>>) {
+  proved require @is_sound(), runs.is_empty()
+  claim is_merged(runs) and expanded(runs) == @items() and runs.size == @summary().run_count
+
   leaves = @leaves()
   for number in 0..leaves.size {
-    leaf = read_in_order(leaves, number)
-    match leaf.bounds {
-      :narrow(slots) => for run, value in leaf.values {
-        runs.push(Run { value, count: slots[run + 1] - slots[run] })
-      }
-      :wide(slots) => for run, value in leaf.values {
-        runs.push(Run { value, count: slots[run + 1] - slots[run] })
-      }
+    invariant are_stretches(runs, stretches_in(leaves[..number]))
+
+    read_in_order(leaves, number).add_runs(edit runs)
+  }
+
+  proof expands_alike(runs, stretches_in(leaves))
+}
+
+inline fn Leaf.add_runs(self, edit runs: List<Run<T>>) {
+  spec before = old runs
+  claim before.is_prefix_of(runs) and are_stretches(runs[before.size..], @stretches())
+
+  match @bounds {
+    :narrow(slots) => for run, value in @values {
+      invariant before.is_prefix_of(runs)
+        and are_stretches(runs[before.size..], @stretches()[..run])
+
+      runs.push(Run { value, count: slots[run + 1] - slots[run] })
+    }
+    :wide(slots) => for run, value in @values {
+      invariant before.is_prefix_of(runs)
+        and are_stretches(runs[before.size..], @stretches()[..run])
+
+      runs.push(Run { value, count: slots[run + 1] - slots[run] })
     }
   }
 }
@@ -120,6 +139,9 @@ inline fn read_in_order<T: Owned + Equal + Copy>(
   leaves: [read Leaf<T>],
   number: Int,
 ) -> read Leaf<T> {
+  proved require 0 <= number < leaves.size
+  claim identical(result, leaves[number])
+
   if leaves.get(number + 2) is some(leaf) { leaf.prefetch() }
   leaves[number]
 }

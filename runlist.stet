@@ -15,6 +15,7 @@ part proofs/branches
 part proofs/flats
 part proofs/splices
 part proofs/tails
+part proofs/leaves, proofs/stretches
 
 // A number of items.
 pub type Count = Int where it >= 0
@@ -44,6 +45,7 @@ RunList<T> is Equal {
   fn equals(self, other: Self) -> Bool {
     claim result == (@items() == other.items())
 
+    proof if @items() == other.items() { runs_are_unique(@runs(), other.runs()) }
     @size() == other.size() and @run_count() == other.run_count() and @runs() == other.runs()
   }
 }
@@ -203,7 +205,13 @@ pub fn RunList.to_list(self) -> List<T> {
   claim result == @items()
 
   var items = List<T>()
-  for run in @runs() { items.grow_by(run.count, run.value) }
+  runs = @runs()
+  for done, run in runs {
+    invariant items == expanded(runs[..done])
+
+    items.grow_by(run.count, run.value)
+  }
+
   items
 }
 

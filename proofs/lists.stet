@@ -172,3 +172,24 @@ proof fn expanded_in_parts<T: Owned>(runs: [Run<T>], at: Int) {
 
   if at < runs.size { expanded_in_parts(runs[..runs.size - 1], at) }
 }
+
+proof fn last_run_is_whole<T: Owned>(runs: [Run<T>]) {
+  require runs.size > 0, is_merged(runs)
+
+  spec items = expanded(runs)
+  spec last = runs[runs.size - 1]
+  claim is_run(items, items.size - last.count, items.size) and items[items.size - 1] == last.value
+}
+
+// A list can only be cut into merged runs in one way.
+proof fn runs_are_unique<T: Owned>(runs: [Run<T>], others: [Run<T>]) {
+  require is_merged(runs), is_merged(others), expanded(runs) == expanded(others)
+  claim runs == others
+
+  if runs.size > 0 and others.size > 0 {
+    last_run_is_whole(runs)
+    last_run_is_whole(others)
+    prove runs[runs.size - 1] == others[others.size - 1]
+    runs_are_unique(runs[..runs.size - 1], others[..others.size - 1])
+  }
+}

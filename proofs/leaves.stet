@@ -1,0 +1,55 @@
+// Facts about reading a tree a leaf at a time.
+
+part of runlist
+
+spec fn items_in<T: Owned + Equal + Copy>(leaves: [read Leaf<T>]) -> [T] {
+  last = leaves.last() else return []
+  items_in(leaves[..leaves.size - 1]) + last.items()
+}
+
+spec fn Leaf.stretches(self) -> [Stretch<T>] {
+  opaque
+
+  claim result.size == @values.size
+  claim every run in 0..@values.size {
+    result[run].value == @values[run] and result[run].count == @edges()[run + 1] - @edges()[run]
+  }
+
+  range_list(0, @values.size)
+    .map(run => Stretch { value: @values[run], count: @edges()[run + 1] - @edges()[run] })
+}
+
+spec fn stretches_in<T: Owned + Equal + Copy>(leaves: [read Leaf<T>]) -> [Stretch<T>] {
+  last = leaves.last() else return []
+  stretches_in(leaves[..leaves.size - 1]) + last.stretches()
+}
+
+proof fn Leaf.unrolls(self, count: Int) {
+  require 0 <= count <= @values.size
+  claim unrolled(@stretches()[..count]) == @items()[..@edges()[count]]
+
+  if count > 0 {
+    @unrolls(count - 1)
+    @has_run(count - 1)
+  }
+}
+
+proof fn leaves_unroll<T: Owned + Equal + Copy>(leaves: [read Leaf<T>]) {
+  claim unrolled(stretches_in(leaves)) == items_in(leaves) and none_is_empty(stretches_in(leaves))
+
+  if leaves.last() is some(last) {
+    leaves_unroll(leaves[..leaves.size - 1])
+    last.unrolls(last.values.size)
+    prove last.stretches()[..last.values.size] == last.stretches()
+      and none_is_empty(last.stretches())
+    unrolled_in_parts(stretches_in(leaves[..leaves.size - 1]), last.stretches())
+  }
+}
+
+proof fn leaves_in_parts<T: Owned + Equal + Copy>(leaves: [read Leaf<T>], at: Int) {
+  require 0 <= at <= leaves.size
+  claim items_in(leaves) == items_in(leaves[..at]) + items_in(leaves[at..])
+  claim stretches_in(leaves) == stretches_in(leaves[..at]) + stretches_in(leaves[at..])
+
+  if at < leaves.size { leaves_in_parts(leaves[..leaves.size - 1], at) }
+}
