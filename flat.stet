@@ -51,19 +51,11 @@ fn Flat.start_run(edit self, take value: T, count: Int) {
   claim @items() == before.items() + repeated(value, count)
   claim @start() == before.start() and @values.size == before.values.size + 1
 
-  spec added = value
   proof @has_ends()
   @values.push(value)
   @starts.push(@end)
   @end += count
-  proof {
-    spread_in_parts(@values, @edges(), before.values.size)
-    spread_has_run([added], [before.end, @end], 0)
-    prove @values[..before.values.size] == before.values
-      and @edges()[..@values.size] == before.edges()
-    prove @values[before.values.size..] == [added]
-      and @edges()[before.values.size..] == [before.end, @end]
-  }
+  proof spread_grows(before.values, before.edges(), @values, @starts + [@end])
 }
 
 // Adds items to the last run.

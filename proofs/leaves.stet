@@ -53,3 +53,14 @@ proof fn leaves_in_parts<T: Owned + Equal + Copy>(leaves: [read Leaf<T>], at: In
 
   if at < leaves.size { leaves_in_parts(leaves[..leaves.size - 1], at) }
 }
+
+proof fn leaf_comes_next<T: Owned + Equal + Copy>(leaves: [read Leaf<T>], number: Int) {
+  require 0 <= number < leaves.size
+
+  spec start = items_in(leaves[..number]).size
+  spec end = items_in(leaves[..number + 1]).size
+  claim start + leaves[number].summary.size == end <= items_in(leaves).size
+  claim items_in(leaves)[start..end] == leaves[number].items()
+
+  leaves_in_parts(leaves, number + 1)
+}
