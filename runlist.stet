@@ -15,7 +15,7 @@ part proofs/branches
 part proofs/flats
 part proofs/splices
 part proofs/tails
-part proofs/leaves, proofs/stretches, proofs/merging
+part proofs/leaves, proofs/stretches, proofs/merging, proofs/absorbing
 
 // A number of items.
 pub type Count = Int where it >= 0

@@ -1,0 +1,328 @@
+// Absorbing, in terms of runs, and why a run that's due can be absorbed before its turn.
+
+part of runlist
+
+spec fn Stretch.longer(self, count: Int) -> Stretch<T> {
+  Stretch { value: @value, count: @count + count }
+}
+
+// Whether a run's two neighbors merge once it's absorbed.
+spec fn is_bridge<T: Owned>(runs: [Stretch<T>], run: Int) -> Bool {
+  0 < run < runs.size - 1 and runs[run - 1].value == runs[run + 1].value
+}
+
+// Absorbing a run makes one of those from `first_joined` up to `end_joined`.
+spec fn first_joined<T: Owned>(runs: [Stretch<T>], run: Int) -> Int {
+  require 0 <= run < runs.size
+
+  goes_earlier = run > 0 and (run == runs.size - 1 or runs[run - 1].count >= runs[run + 1].count)
+  if goes_earlier or is_bridge(runs, run) { run - 1 } else { run }
+}
+
+spec fn end_joined<T: Owned>(runs: [Stretch<T>], run: Int) -> Int {
+  require 0 <= run < runs.size
+
+  first_joined(runs, run) + if is_bridge(runs, run) { 3 } else { 2 }
+}
+
+spec fn joined<T: Owned>(runs: [Stretch<T>], run: Int) -> Stretch<T> {
+  require 0 <= run < runs.size, runs.size > 1
+
+  if is_bridge(runs, run) {
+    return runs[run - 1].longer(runs[run].count + runs[run + 1].count)
+  }
+
+  runs[if first_joined(runs, run) < run { run - 1 } else { run + 1 }].longer(runs[run].count)
+}
+
+// The runs, once the one with this number has been absorbed.
+spec fn without_run<T: Owned>(runs: [Stretch<T>], run: Int) -> [Stretch<T>] {
+  require 0 <= run < runs.size, runs.size > 1
+
+  runs[..first_joined(runs, run)] + [joined(runs, run)] + runs[end_joined(runs, run)..]
+}
+
+// Whether a run is short, and its turn comes before that of the two runs on each side.
+spec fn is_due<T: Owned>(runs: [Stretch<T>], run: Int, min_count: Int) -> Bool {
+  0 <= run < runs.size
+    and runs.size > 1
+    and runs[run].count < min_count
+    and (run < 1 or runs[run].count < runs[run - 1].count)
+    and (run < 2 or runs[run].count < runs[run - 2].count)
+    and (run + 1 >= runs.size or runs[run].count <= runs[run + 1].count)
+    and (run + 2 >= runs.size or runs[run].count <= runs[run + 2].count)
+}
+
+proof fn unrolled_in_three<T: Owned>(runs: [Stretch<T>], first: Int, end: Int) {
+  require 0 <= first <= end <= runs.size
+  claim unrolled(runs)
+    == unrolled(runs[..first]) + unrolled(runs[first..end]) + unrolled(runs[end..])
+
+  prove identical(runs, runs[..first] + runs[first..end] + runs[end..])
+
+  unrolled_in_parts(runs[..first], runs[first..end])
+  unrolled_in_parts(runs[..first] + runs[first..end], runs[end..])
+}
+
+proof fn unrolled_around<T: Owned>(runs: [Stretch<T>], run: Int) {
+  require 0 <= run < runs.size
+  claim unrolled(runs)
+    == unrolled(runs[..run])
+      + repeated(runs[run].value, runs[run].count)
+      + unrolled(runs[run + 1..])
+
+  unrolled_in_three(runs, run, run + 1)
+  prove unrolled(runs[run..run + 1]) == repeated(runs[run].value, runs[run].count)
+}
+
+// Where the run with this number starts.
+spec fn start_in<T: Owned>(runs: [Stretch<T>], run: Int) -> Int {
+  require 0 <= run <= runs.size
+
+  unrolled(runs[..run]).size
+}
+
+// Each of some merged runs is a whole run of their items.
+proof fn unrolled_has_run<T: Owned>(runs: [Stretch<T>], run: Int) {
+  require are_merged(runs), 0 <= run < runs.size
+
+  spec items = unrolled(runs)
+  spec start = start_in(runs, run)
+  spec end = start_in(runs, run + 1)
+  claim end == start + runs[run].count
+    and is_run(items, start, end)
+    and items[start] == runs[run].value
+  claim (start == 0) == (run == 0) and (end == items.size) == (run == runs.size - 1)
+
+  unrolled_around(runs, run)
+  prove end == start + runs[run].count
+  prove every at in start..end { items[at] == runs[run].value }
+  if run > 0 { prove start > 0 and items[start - 1] == runs[run - 1].value }
+  if run + 1 < runs.size {
+    unrolled_around(runs, run + 1)
+    prove end < items.size and items[end] == runs[run + 1].value
+  }
+}
+
+proof fn unrolled_at<T: Owned>(runs: [Stretch<T>], run: Int, at: Int) {
+  require are_merged(runs),
+    0 <= run < runs.size,
+    start_in(runs, run) <= at < start_in(runs, run + 1)
+  claim at < unrolled(runs).size and unrolled(runs)[at] == runs[run].value
+  claim run_length(unrolled(runs), at) == runs[run].count
+
+  unrolled_has_run(runs, run)
+  run_is_unique(unrolled(runs), start_in(runs, run), start_in(runs, run + 1), at)
+}
+
+// The number of the run that holds an item.
+spec fn number_at<T: Owned>(runs: [Stretch<T>], at: Int, end: Int) -> Int {
+  require 0 <= end <= runs.size, 0 <= at < start_in(runs, end)
+  claim 0 <= result < end and start_in(runs, result) <= at < start_in(runs, result + 1)
+
+  if start_in(runs, end - 1) <= at { end - 1 } else { number_at(runs, at, end - 1) }
+}
+
+proof fn stays_merged<T: Owned>(runs: [Stretch<T>], run: Int) {
+  require are_merged(runs), 0 <= run < runs.size, runs.size > 1
+  claim are_merged(without_run(runs, run)) and without_run(runs, run).size < runs.size
+}
+
+// Putting one run in place of some others fills their items with its value.
+proof fn joining_fills<T: Owned>(runs: [Stretch<T>], first: Int, end: Int, one: Stretch<T>) {
+  require 0 <= first <= end <= runs.size
+
+  spec items = unrolled(runs)
+  claim start_in(runs, first) <= items.size and start_in(runs, end) <= items.size
+  claim unrolled(runs[..first] + [one] + runs[end..])
+    == items[..start_in(runs, first)]
+      + repeated(one.value, one.count)
+      + items[start_in(runs, end)..]
+
+  prove identical(runs, runs[..first] + runs[first..])
+    and identical(runs, runs[..end] + runs[end..])
+  unrolled_in_parts(runs[..first], runs[first..])
+  unrolled_in_parts(runs[..end], runs[end..])
+  unrolled_in_parts(runs[..first] + [one], runs[end..])
+  prove unrolled(runs[..first] + [one]) == unrolled(runs[..first]) + repeated(one.value, one.count)
+}
+
+// A fill can be widened over items that already have its value.
+proof fn fill_widens<T: Exact>(items: [T], from: Int, start: Int, end: Int, to: Int, value: T) {
+  require 0 <= from <= start <= end <= to <= items.size
+  require every at in from..start { items[at] == value }
+  require every at in end..to { items[at] == value }
+  claim items[..from] + repeated(value, to - from) + items[to..]
+    == items[..start] + repeated(value, end - start) + items[end..]
+}
+
+// `without_run` does to the runs what `absorbed` does to their items.
+proof fn without_run_absorbs<T: Owned>(runs: [Stretch<T>], run: Int, at: Int) {
+  require are_merged(runs), 0 <= run < runs.size, runs.size > 1
+  require start_in(runs, run) <= at < start_in(runs, run + 1)
+  claim at < unrolled(runs).size
+    and unrolled(without_run(runs, run)) == absorbed(unrolled(runs), at)
+
+  items = unrolled(runs)
+  (start, end) = (start_in(runs, run), start_in(runs, run + 1))
+  (from, to) = (start_in(runs, first_joined(runs, run)), start_in(runs, end_joined(runs, run)))
+  one = joined(runs, run)
+  unrolled_has_run(runs, run)
+  run_is_unique(items, start, end, at)
+  if run > 0 {
+    unrolled_has_run(runs, run - 1)
+    unrolled_at(runs, run - 1, start - 1)
+  }
+
+  if run + 1 < runs.size {
+    unrolled_has_run(runs, run + 1)
+    unrolled_at(runs, run + 1, end)
+  }
+
+  prove one.count == to - from
+  prove one.value
+    == items[if run_length(items, start - 1) >= run_length(items, end) { start - 1 } else { end }]
+  prove absorbed(items, at) == items[..start] + repeated(one.value, end - start) + items[end..]
+  fill_widens(items, from, start, end, to, one.value)
+  joining_fills(runs, first_joined(runs, run), end_joined(runs, run), one)
+}
+
+// The number of the run whose turn it is, by the rule in `smoothed`.
+spec fn next_in_turn<T: Owned>(runs: [Stretch<T>]) -> Int {
+  opaque
+
+  require unrolled(runs).size > 0
+  claim 0 <= result < runs.size
+  claim start_in(runs, result)
+    <= in_shortest_run(unrolled(runs), unrolled(runs).size)
+    < start_in(runs, result + 1)
+
+  prove identical(runs[..runs.size], runs)
+
+  number_at(runs, in_shortest_run(unrolled(runs), unrolled(runs).size), runs.size)
+}
+
+proof fn next_is_shortest<T: Owned>(runs: [Stretch<T>]) {
+  require are_merged(runs), runs.size > 0
+
+  spec next = next_in_turn(runs)
+  claim every run in 0..runs.size { runs[next].count + Int(run < next) <= runs[run].count } by {
+    unrolled_has_run(runs, run)
+    unrolled_at(runs, run, start_in(runs, run))
+    unrolled_at(runs, next, in_shortest_run(unrolled(runs), unrolled(runs).size))
+    if run < next { starts_rise(runs, run + 1, next) }
+  }
+}
+
+proof fn starts_rise<T: Owned>(runs: [Stretch<T>], run: Int, later: Int) {
+  require 0 <= run <= later <= runs.size
+  claim start_in(runs, run) <= start_in(runs, later)
+
+  if run < later { starts_rise(runs, run, later - 1) }
+}
+
+// What the rule makes of the items of some runs.
+spec fn outcome<T: Owned>(runs: [Stretch<T>], min_count: Int) -> [T] {
+  opaque
+
+  smoothed(unrolled(runs), min_count)
+}
+
+// The rule absorbs a run that's due, or else stops because none is.
+proof fn takes_a_turn<T: Owned>(runs: [Stretch<T>], min_count: Int) {
+  require are_merged(runs), runs.size > 1
+
+  spec next = next_in_turn(runs)
+  claim if is_due(runs, next, min_count) {
+    outcome(runs, min_count) == outcome(without_run(runs, next), min_count)
+  } else {
+    outcome(runs, min_count) == unrolled(runs) and every run in runs { run.count >= min_count }
+  }
+
+  first = in_shortest_run(unrolled(runs), unrolled(runs).size)
+  fewest_are_merged(runs)
+  next_is_shortest(runs)
+  unrolled_at(runs, next, first)
+  prove is_due(runs, next, min_count) == (run_length(unrolled(runs), first) < min_count)
+  without_run_absorbs(runs, next, first)
+  unfold outcome(runs, min_count)
+  unfold outcome(without_run(runs, next), min_count)
+}
+
+// Two runs that are due are too far apart to affect each other. Each is still due once the other
+// has gone, and it doesn't matter which goes first.
+proof fn due_runs_commute<T: Owned>(runs: [Stretch<T>], early: Int, late: Int, min_count: Int) {
+  require none_is_empty(runs),
+    is_due(runs, early, min_count),
+    is_due(runs, late, min_count),
+    early < late
+
+  spec no_early = without_run(runs, early)
+  spec no_late = without_run(runs, late)
+  spec moved = late - (runs.size - no_early.size)
+  claim is_due(no_early, moved, min_count) and is_due(no_late, early, min_count)
+  claim without_run(no_early, moved) == without_run(no_late, early)
+
+  prove early + 3 <= late
+  prove is_due(no_early, moved, min_count)
+  prove is_due(no_late, early, min_count)
+  prove first_joined(no_late, early) == first_joined(runs, early)
+    and end_joined(no_late, early) == end_joined(runs, early)
+    and joined(no_late, early) == joined(runs, early)
+  prove first_joined(no_early, moved) - moved == first_joined(runs, late) - late
+    and end_joined(no_early, moved) - moved == end_joined(runs, late) - late
+    and joined(no_early, moved) == joined(runs, late)
+}
+
+// Absorbing any run that's due leads to what the rule does. If it's another run's turn, the two
+// commute, and the same holds of the fewer runs that are left once that one has gone.
+proof fn due_run_can_go<T: Owned>(runs: [Stretch<T>], run: Int, min_count: Int) {
+  require are_merged(runs), is_due(runs, run, min_count)
+  claim outcome(without_run(runs, run), min_count) == outcome(runs, min_count)
+  decreases runs.size
+
+  next = next_in_turn(runs)
+  takes_a_turn(runs, min_count)
+  if next != run {
+    (early, late) = (min(run, next), max(run, next))
+    (no_early, no_late) = (without_run(runs, early), without_run(runs, late))
+    due_runs_commute(runs, early, late, min_count)
+    stays_merged(runs, early)
+    stays_merged(runs, late)
+    due_run_can_go(no_early, late - (runs.size - no_early.size), min_count)
+    due_run_can_go(no_late, early, min_count)
+  }
+}
+
+// The items of a longer run stay as they were, in a run that's no shorter.
+proof fn absorbing_spares_longer_runs<T: Exact>(items: [T], at: Int) {
+  require 0 <= at < items.size
+
+  spec after = absorbed(items, at)
+  claim every other in 0..items.size {
+    if run_length(items, other) > run_length(items, at) {
+      after[other] == items[other] and run_length(after, other) >= run_length(items, other)
+    }
+  }
+}
+
+// The rule keeps the size, leaves no short run, and spares the runs that were long enough.
+proof fn smoothing_is_safe<T: Exact>(items: [T], min_count: Int) {
+  spec after = smoothed(items, min_count)
+  claim after.size == items.size
+  claim count_runs(after) <= 1 or every at in 0..after.size { run_length(after, at) >= min_count }
+  claim every at in 0..items.size {
+    if run_length(items, at) >= min_count { after[at] == items[at] }
+  }
+
+  decreases count_runs(items)
+
+  if count_runs(items) > 1 {
+    first = in_shortest_run(items, items.size)
+    if run_length(items, first) < min_count {
+      absorbing_removes_a_run(items, first)
+      absorbing_spares_longer_runs(items, first)
+      smoothing_is_safe(absorbed(items, first), min_count)
+    }
+  }
+}
