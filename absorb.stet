@@ -3,6 +3,7 @@
 // What happens to a run depends only on its two neighbors, and each of those changes only when it
 // or the run beyond it is absorbed. Runs only get longer. So if a run's turn comes before that of
 // the two runs on each side, nothing around it can change first, and it may as well go now.
+// `due_run_can_go` proves that.
 
 part of runlist
 
@@ -46,10 +47,37 @@ fn sweep<T: Owned + Equal + Copy>(
   first: Int,
   waiting: Int,
   min_count: Int,
+  outside: ProofOnly<Outside<T>>,
 ) -> (Int, Int) {
+  spec done = outside.earlier.size
+  spec before = outside.around(old pieces, [])
+  proved require 0 <= first <= pieces.size,
+    waiting == reach or (waiting == 0 and outside.later.is_empty())
+  proved require is_swept(before, done, done + first, min_count),
+    outcome(before, min_count).size <= Int.max_value()
+  claim 0 <= result.0 <= result.1 <= pieces.size <= result.1 + waiting
+  claim is_swept(
+    outside.around(pieces[..result.0], pieces[result.1..]),
+    done,
+    done + result.0,
+    min_count,
+  )
+  claim outcome(outside.around(pieces[..result.0], pieces[result.1..]), min_count)
+    == outcome(before, min_count)
+
+  prove identical(outside.around(pieces[..first], pieces[first..]), before)
+
   // Absorbed runs leave a gap, from `passed` up to `next`.
   var passed = first, next = first
   while next + waiting < pieces.size {
+    spec runs = outside.around(pieces[..passed], pieces[next..])
+    spec run = done + passed
+
+    invariant 0 <= passed <= next <= pieces.size
+    invariant is_swept(runs, done, run, min_count)
+    invariant outcome(runs, min_count) == outcome(before, min_count)
+    decreases (pieces.size - (next - passed), pieces.size - next)
+
     piece = pieces[next]
 
     // A run that's missing at an end of the list, like a long one, is never absorbed first.
@@ -57,16 +85,20 @@ fn sweep<T: Owned + Equal + Copy>(
     later = pieces.get(next + 1)?.count else min_count
     first_earlier = min(earlier, pieces.get(passed - 2)?.count else min_count)
     first_later = min(later, pieces.get(next + 2)?.count else min_count)
-    is_due = (piece.count < min(min_count, first_earlier)) & (piece.count <= first_later)
+    is_first = (piece.count < min(min_count, first_earlier)) & (piece.count <= first_later)
 
     next += 1
     (has_earlier, has_later) = (passed > 0, next < pieces.size)
-    if not is_due or not (has_earlier or has_later) {
+    prove is_due(runs, run, min_count) == (is_first and (has_earlier or has_later))
+    if not is_first or not (has_earlier or has_later) {
       pieces[passed] = piece
       passed += 1
+      prove identical(outside.around(pieces[..passed], pieces[next..]), runs)
       continue
     }
 
+    proof sweep_absorbs(runs, done, run, min_count)
+    prove has_earlier == (run > 0) and has_later == (run + 1 < runs.size)
     if has_earlier and has_later and pieces[passed - 1].value == pieces[next].value {
       pieces[passed - 1].count += piece.count + later
       next += 1
@@ -75,8 +107,14 @@ fn sweep<T: Owned + Equal + Copy>(
       pieces[if goes_earlier { passed - 1 } else { next }].count += piece.count
     }
 
+    prove identical(outside.around(pieces[..passed], pieces[next..]), without_run(runs, run))
+
     // The run that grew, and those within reach of it, may now be due.
-    for _ in 0..min(passed, reach + 1) {
+    spec gap = next - passed
+    for back in 0..min(passed, reach + 1) {
+      invariant done + passed == run - back and next == passed + gap
+      invariant identical(outside.around(pieces[..passed], pieces[next..]), without_run(runs, run))
+
       (passed, next) = (passed - 1, next - 1)
       pieces[next] = pieces[passed]
     }
@@ -88,27 +126,105 @@ fn sweep<T: Owned + Equal + Copy>(
 // This tree, once its short runs have been absorbed. It's swept a leaf at a time, and the runs
 // that are final are passed on, so that the work stays in the cache.
 fn Tree.swept(self, min_count: Int) -> Tree<T> {
+  proved require @is_sound()
+  claim result.is_sound() and result.items() == smoothed(@items(), min_count)
+
   var swept = RunList<T>.new(), pieces = List<Piece<T>>()
   leaves = @leaves()
-  for number in 0..leaves.size {
-    leaf = read_in_order(leaves, number)
-    first = max(pieces.size - reach, 0)
-    for run, value in leaf.values { pieces.push(Piece { value, count: leaf.length_of(run) }) }
-    (passed, next) =
-      sweep(edit pieces, first, if number + 1 < leaves.size { reach } else { 0 }, min_count)
-    pieces.remove_range(passed, next)
-
-    // A long run can't change once there are only long runs before it and another after it.
-    var done = 0
-    while done + 1 < pieces.size and min(pieces[done].count, pieces[done + 1].count) >= min_count {
-      swept.push(pieces[done].value, pieces[done].count)
-      done += 1
-    }
-
-    pieces.remove_range(0, done)
+  spec var outside = Outside<T> { earlier: [], later: stretches_in(leaves) }
+  proof {
+    prove identical(outside.around(pieces, []), stretches_in(leaves))
+      and identical(leaves[0..], leaves)
+    smoothing_is_safe(@items(), min_count)
+    unfold outcome(stretches_in(leaves), min_count)
   }
 
-  for piece in pieces { swept.push(piece.value, piece.count) }
+  for number in 0..leaves.size {
+    spec runs = outside.around(pieces, [])
+    spec checked = if number < leaves.size { max(pieces.size - reach, 0) } else { pieces.size }
+
+    invariant swept.items() == unrolled(outside.earlier)
+      and outside.later == stretches_in(leaves[number..])
+    invariant is_swept(runs, outside.earlier.size, outside.earlier.size + checked, min_count)
+    invariant outcome(runs, min_count) == smoothed(@items(), min_count)
+
+    leaf = read_in_order(leaves, number)
+    first = max(pieces.size - reach, 0)
+    leaf.add_pieces(edit pieces)
+    spec outside = Outside { ..outside, later: stretches_in(leaves[number + 1..]) }
+    proof leaf_comes_first(leaves, number)
+    prove identical(outside.around(pieces, []), runs)
+
+    waiting = if number + 1 < leaves.size { reach } else { 0 }
+    (passed, next) = sweep(edit pieces, first, waiting, min_count, proof_only(outside))
+    spec left = outside.around(pieces[..passed], pieces[next..])
+    pieces.remove_range(passed, next)
+    prove identical(outside.around(pieces, []), left)
+
+    spec held = stretches_of(pieces)
+    proof {
+      outcome_keeps_size(left, min_count)
+      prove identical(left, outside.earlier + held + outside.later)
+      unrolled_in_parts(outside.earlier, held)
+      unrolled_in_parts(outside.earlier + held, outside.later)
+    }
+
+    done = swept.push_final(pieces, min_count)
+    pieces.remove_range(0, done)
+    proof unrolled_in_parts(outside.earlier, held[..done])
+    spec outside = Outside { ..outside, earlier: outside.earlier + held[..done] }
+    prove identical(outside.around(pieces, []), left)
+  }
+
+  spec last = stretches_of(pieces)
+  proof {
+    prove identical(outside.around(pieces, []), outside.earlier + last)
+    sweep_ends(outside.earlier + last, outside.earlier.size, min_count)
+    unrolled_in_parts(outside.earlier, last)
+  }
+
+  for done, piece in pieces {
+    invariant swept.items() == unrolled(outside.earlier) + unrolled(last[..done])
+
+    proof unrolled_around(last, done)
+    swept.push(piece.value, piece.count)
+  }
+
   swept.flush()
   take swept.tree
+}
+
+inline fn Leaf.add_pieces(self, edit pieces: List<Piece<T>>) {
+  from self
+  spec before = old pieces
+  claim stretches_of(pieces) == stretches_of(before) + @stretches()
+
+  for run, value in @values {
+    invariant stretches_of(pieces) == stretches_of(before) + @stretches()[..run]
+
+    pieces.push(Piece { value, count: @length_of(run) })
+  }
+}
+
+// Pushes the first pieces, as far as they're final, and returns how many that was. A long run can't
+// change once there are only long runs before it and another after it.
+inline fn RunList.push_final(edit self, pieces: [Piece<T>], min_count: Int) -> Int {
+  spec runs = stretches_of(pieces)
+  proved require none_is_empty(runs), @size() + unrolled(runs).size <= Int.max_value()
+  claim result == 0
+    or (0 < result < pieces.size and every run in 0..result + 1 { runs[run].count >= min_count })
+  claim @items() == (old self).items() + unrolled(runs[..result])
+
+  var done = 0
+  while done + 1 < pieces.size and min(pieces[done].count, pieces[done + 1].count) >= min_count {
+    invariant done == 0
+      or (0 < done < pieces.size and every run in 0..done + 1 { runs[run].count >= min_count })
+    invariant @items() == (old self).items() + unrolled(runs[..done])
+
+    proof unrolled_around(runs, done)
+    @push(pieces[done].value, pieces[done].count)
+    done += 1
+  }
+
+  done
 }

@@ -15,7 +15,8 @@ part proofs/branches
 part proofs/flats
 part proofs/splices
 part proofs/tails
-part proofs/leaves, proofs/stretches, proofs/merging, proofs/absorbing
+part proofs/leaves, proofs/stretches, proofs/merging
+part proofs/absorbing, proofs/sweeping
 
 // A number of items.
 pub type Count = Int where it >= 0
@@ -374,6 +375,9 @@ pub fn RunList.absorb_short_runs(edit self, min_count: Int) {
     if run_length(before, at) >= min_count { @items()[at] == before[at] }
   }
 
+  claim terminates
+
+  proof smoothing_is_safe(before, min_count)
   @flush()
   if @tree.is_worth_sweeping(min_count) {
     @tree = @tree.swept(min_count)
@@ -381,6 +385,20 @@ pub fn RunList.absorb_short_runs(edit self, min_count: Int) {
   }
 
   while @run_count() > 1 and @tree.summary().shortest < min_count {
-    @absorb_run_at(@tree.first_extreme(@tree.summary().shortest).start)
+    invariant @tail.is_empty() and smoothed(@items(), min_count) == smoothed(before, min_count)
+    decreases count_runs(@items())
+
+    start = @tree.first_extreme(@tree.summary().shortest).start
+    proof {
+      prove identical(@items(), @tree.items())
+      @tree.finds_shortest()
+      prove start == in_shortest_run(@items(), @size())
+      absorbing_removes_a_run(@items(), start)
+    }
+
+    @absorb_run_at(start)
   }
+
+  prove identical(@items(), @tree.items())
+  proof if not @is_empty() { @tree.finds_shortest() }
 }

@@ -64,3 +64,13 @@ proof fn leaf_comes_next<T: Owned + Equal + Copy>(leaves: [read Leaf<T>], number
 
   leaves_in_parts(leaves, number + 1)
 }
+
+proof fn leaf_comes_first<T: Owned + Equal + Copy>(leaves: [read Leaf<T>], number: Int) {
+  require 0 <= number < leaves.size
+  claim stretches_in(leaves[number..])
+    == leaves[number].stretches() + stretches_in(leaves[number + 1..])
+
+  leaves_in_parts(leaves[number..], 1)
+  prove identical(leaves[number..][1..], leaves[number + 1..])
+  prove stretches_in(leaves[number..][..1]) == leaves[number].stretches()
+}

@@ -234,3 +234,12 @@ proof fn Tree.lacks_length(self, node: Branch<T>, count: Int, length: Int) {
     prove @items()[node.bounds[count - 1]..node.bounds[count]] == child.items()
   }
 }
+
+// The tree picks the same run to absorb as `smoothed` does.
+proof fn Tree.finds_shortest(self) {
+  require @is_sound(), self is not :empty
+  claim run_length(@items(), in_shortest_run(@items(), @size())) == @summary().shortest
+
+  shortest_is_first(@items(), @size())
+  unfold measured(@items())
+}

@@ -1,0 +1,63 @@
+// What a sweep knows about the whole list, of which it only holds some pieces.
+
+part of runlist
+
+spec fn stretches_of<T: Owned + Equal + Copy>(pieces: [Piece<T>]) -> [Stretch<T>] {
+  opaque
+
+  claim result.size == pieces.size
+  claim every at in 0..pieces.size {
+    result[at].value == pieces[at].value and result[at].count == pieces[at].count
+  }
+
+  pieces.map(piece => Stretch<T> { value: piece.value, count: piece.count })
+}
+
+// The runs that a sweep has passed on, and those that it hasn't read yet.
+spec data Outside<T: Owned + Equal + Copy> { earlier: List<Stretch<T>>, later: List<Stretch<T>> }
+
+// All the runs, given the pieces on each side of the gap.
+spec fn Outside.around(self, passed: [Piece<T>], rest: [Piece<T>]) -> [Stretch<T>] {
+  @earlier + stretches_of(passed) + stretches_of(rest) + @later
+}
+
+// None of the runs before `checked` is due. The first `done` are long, and so is the one after
+// them.
+spec fn is_swept<T: Owned>(runs: [Stretch<T>], done: Int, checked: Int, min_count: Int) -> Bool {
+  are_merged(runs)
+    and (every run in 0..checked { not is_due(runs, run, min_count) })
+    and (done == 0
+      or (done < runs.size and every run in 0..done + 1 { runs[run].count >= min_count }))
+}
+
+// Absorbing a run that's due can only make those near it due.
+proof fn sweep_absorbs<T: Owned>(runs: [Stretch<T>], done: Int, run: Int, min_count: Int) {
+  require is_swept(runs, done, run, min_count), is_due(runs, run, min_count), done >= 0
+
+  spec after = without_run(runs, run)
+  claim is_swept(after, done, max(run - reach - 1, done), min_count)
+  claim outcome(after, min_count) == outcome(runs, min_count)
+  claim joined(runs, run).count <= outcome(runs, min_count).size
+
+  stays_merged(runs, run)
+  due_run_can_go(runs, run, min_count)
+  unrolled_around(after, first_joined(runs, run))
+  outcome_keeps_size(after, min_count)
+}
+
+proof fn outcome_keeps_size<T: Owned>(runs: [Stretch<T>], min_count: Int) {
+  claim outcome(runs, min_count).size == unrolled(runs).size
+
+  smoothing_is_safe(unrolled(runs), min_count)
+  unfold outcome(runs, min_count)
+}
+
+// If no run is due, the rule has nothing left to do.
+proof fn sweep_ends<T: Owned>(runs: [Stretch<T>], done: Int, min_count: Int) {
+  require is_swept(runs, done, runs.size, min_count)
+  claim outcome(runs, min_count) == unrolled(runs)
+
+  fewest_are_merged(runs)
+  if runs.size > 1 { takes_a_turn(runs, min_count) }
+  unfold outcome(runs, min_count)
+}
