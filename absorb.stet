@@ -12,13 +12,19 @@ const swept_per_absorbed = 128
 
 // Counts the runs of fewer than `min_count` items, but may stop once it has found `enough`.
 fn Tree.count_short_runs(self, min_count: Int, enough: Int) -> Int {
+  proved require @is_sound(), enough > 0
+  claim 0 <= result <= @size()
+
   if @summary().shortest >= min_count { return 0 }
 
   var found = 0
   if self is :leaf(leaf) {
     for run in 0..leaf.values.size { found += Int(leaf.length_of(run) < min_count) }
   } else if self is :branch(node) {
-    for child in node.children {
+    for done, child in node.children {
+      invariant 0 <= found < enough and found <= total_of(node.children[..done]).size
+
+      proof first_are_fewer(node.children, done + 1)
       found += child.count_short_runs(min_count, enough - found)
       if found >= enough { break }
     }
@@ -29,6 +35,8 @@ fn Tree.count_short_runs(self, min_count: Int, enough: Int) -> Int {
 
 // Whether a sweep would be quicker than absorbing the short runs one at a time.
 fn Tree.is_worth_sweeping(self, min_count: Int) -> Bool {
+  proved require @is_sound()
+
   enough = @summary().run_count / swept_per_absorbed + 1
   @count_short_runs(min_count, enough) >= enough
 }

@@ -87,7 +87,11 @@ inline fn Branch.child_at(self, index: Int) -> Int {
   // Children tend to be of similar sizes, so this first looks around where the item would then be.
   // That reads one part of the bounds, where a search would wait for several in turn.
   count = @children.size
-  proof bounds_add_up(@bounds, @children)
+  proof {
+    bounds_add_up(@bounds, @children)
+    each_has_an_item(@children, @height)
+  }
+
   if count > guess_window {
     guess = index / (@summary.size / count)
     @children.prefetch(guess)

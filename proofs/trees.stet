@@ -115,6 +115,13 @@ proof fn sizes_add_up<T: Owned + Equal + Copy>(trees: [Tree<T>]) {
   if trees.size > 0 { sizes_add_up(trees[..trees.size - 1]) }
 }
 
+proof fn each_has_an_item<T: Owned + Equal + Copy>(trees: [Tree<T>], height: Int) {
+  require fit_under(trees, height)
+  claim total_of(trees).size >= trees.size
+
+  if trees.size > 0 { each_has_an_item(trees[..trees.size - 1], height) }
+}
+
 proof fn bounds_add_up<T: Owned + Equal + Copy>(bounds: [Int], trees: [Tree<T>]) {
   require are_bounds(bounds, trees), are_sound(trees)
   claim never_falls(bounds) and bounds[trees.size] == total_of(trees).size
