@@ -212,24 +212,94 @@ test "every slice of a list is balanced" {
   }
 }
 
+// Runs this long fill a leaf with 32, so that a few thousand of them make three levels.
+const long_run = 1 << 32
+
+// A list of long runs, each of which holds its own number.
+fn numbered_runs(count: Int) -> RunList<Int> {
+  RunList.of_runs(List.filled_by(count, value => Run { value, count: long_run }))
+}
+
+fn expect_numbered_slice(list: RunList<Int>, start: Int, end: Int) {
+  part = list.slice(start, end)
+  expect checked_height(part.tree) == part.tree.height()
+
+  first = start / long_run
+  expect part.runs() == List.filled_by(end.ceil_div(long_run) - first, at => {
+    value = first + at
+    Run { value, count: min((value + 1) * long_run, end) - max(value * long_run, start) }
+  })
+}
+
+test "a slice from any run to any other, of several leaves, is right and balanced" {
+  list = numbered_runs(100)
+  expect list.tree is :branch(node) and node.children.size >= 4
+
+  for last in 0..100 {
+    for first in 0..=last {
+      expect_numbered_slice(list, first * long_run + last % 2, (last + 1) * long_run - first % 2)
+    }
+  }
+}
+
+test "a slice of three levels is right and balanced, however near it ends to a branch's edge" {
+  list = numbered_runs(6000)
+  :branch(root) = list.tree else panic("6000 runs don't fit in a leaf")
+  expect root.height == 2 and root.children.size >= 3
+
+  offsets = [-40 * long_run, -1, 0, 1, 40 * long_run]
+  cuts = root.bounds.flat_map(bound => offsets.map(offset => bound + offset))
+  for start in cuts {
+    for end in cuts {
+      if 0 <= start < end <= list.size() { expect_numbered_slice(list, start, end) }
+    }
+  }
+}
+
 type Place = front | middle | back | scattered
+
+fn Place.among(self, count: Int, step: Int) -> Int {
+  match self {
+    :front => 0
+    :middle => count / 2
+    :back => max(count - 1, 0)
+    :scattered => step * 7919 % max(count, 1)
+  }
+}
 
 test "the tree stays balanced wherever the edits fall" {
   place = each(Place.all)
   var list = RunList<Int>.new()
   for step in 0..1500 {
-    at = match place {
-      :front => 0
-      :middle => list.size() / 2
-      :back => max(list.size() - 1, 0)
-      :scattered => step * 7919 % max(list.size(), 1)
-    }
-
+    at = place.among(list.size(), step)
     if step < 1000 { list.insert(at, step) } else { list.remove(at) }
     if step % 10 == 0 { expect checked_height(list.tree) == list.tree.height() }
   }
 
   expect list.run_count() == 500
+}
+
+test "a tree grows to three levels and shrinks to none, a run at a time" {
+  place = each(Place.all)
+  var list = RunList<Int>.new(), plain = List<Int>()
+  for step in 0..8000 {
+    at = place.among(plain.size, step)
+    if step < 4000 {
+      list.insert(at * long_run, step, long_run)
+      plain.insert(at, step)
+    } else {
+      list.remove_range(at * long_run, (at + 1) * long_run)
+      plain.remove(at)
+    }
+
+    if step == 3999 { expect list.tree.height() == 2 }
+    if step % 100 == 0 {
+      expect checked_height(list.tree) == list.tree.height()
+      expect list.runs() == plain.map(value => Run { value, count: long_run })
+    }
+  }
+
+  expect list.tree is :empty
 }
 
 test "doubling a list 60 times shares its runs" {

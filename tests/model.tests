@@ -1,4 +1,5 @@
 // Compares a RunList with a plain list. The plain side calls nothing of the package's.
+import random
 import runlist { Run, RunList, Span }
 
 // With only three values, neighbors are often equal.
@@ -25,9 +26,11 @@ fn expect_same(list: RunList<Shift>, plain: [Shift]) {
 
   spans = plain_spans(plain)
   expect list.longest_run() == spans.min_by(span => (span.start - span.end, span.start))
-  for index in -1..=plain.size {
-    expect list.get(index) == plain.get(index)
-    expect list.run_at(index) == spans.first_where(span => span.start <= index < span.end)
+  for index in -1..=plain.size { expect list.get(index) == plain.get(index) }
+
+  expect list.run_at(-1) is none and list.run_at(plain.size) is none
+  for span in spans {
+    for index in span.start..span.end { expect list.run_at(index) == span }
   }
 }
 
@@ -36,12 +39,12 @@ test "a list holds the items that it was made of" (items: List<Shift>) {
 }
 
 // Turns two generated numbers into a range of a list.
-fn range_in(size: Size, a: u8, b: u8) -> (Int, Int) {
+fn range_in(size: Size, a: u16, b: u16) -> (Int, Int) {
   start = Int(a) % (size + 1)
   (start, start + Int(b) % (size - start + 1))
 }
 
-test "a slice holds the items of its range" (items: List<Shift>, a: u8, b: u8) {
+test "a slice holds the items of its range" (items: List<Shift>, a: u16, b: u16) {
   (start, end) = range_in(items.size, a, b)
   expect_same(RunList.of(items).slice(start, end), items[start..end])
 }
@@ -66,15 +69,15 @@ fn plain_absorb_short(edit items: List<Shift>, min_count: Int) {
 type Few = Int where 0 <= it <= 5
 
 type Edit =
-  | splice(u8, u8, List<Shift>)
-  | insert(u8, Shift, Few)
+  | splice(u16, u16, List<Shift>)
+  | insert(u16, Shift, Few)
   | push(Shift, Few)
   | append(List<Shift>)
-  | fill(u8, u8, Shift)
-  | set(u8, Shift)
-  | remove_range(u8, u8)
-  | remove(u8)
-  | absorb_run_at(u8)
+  | fill(u16, u16, Shift)
+  | set(u16, Shift)
+  | remove_range(u16, u16)
+  | remove(u16)
+  | absorb_run_at(u16)
   | absorb_short_runs(Few)
 
 fn apply_to_both(edit list: RunList<Shift>, edit plain: List<Shift>, change: Edit) {
@@ -139,6 +142,43 @@ test "it holds what a plain list does after the same edits" (
   }
 }
 
+// A generated list fits in one leaf, so this makes one of about 700 runs.
+fn long_roster(seed: u64) -> List<Shift> {
+  var rng = random.new(seed)
+  List.filled_by(1000, _ => Shift.all[rng.below(3)])
+}
+
+// Generated numbers lean toward 0, and these are spread over the whole list.
+fn any_edit(edit rng: random.Rng) -> Edit {
+  at = u16(rng.below(1 << 16))
+  length = u16(rng.below(1 << rng.below(10)))
+  value = Shift.all[rng.below(3)]
+  items = copy long_roster(u64(at))[..rng.below(1 << rng.below(10))]
+  match rng.below(9) {
+    0 => :splice(at, length, items)
+    1 => :insert(at, value, rng.below(6))
+    2 => :push(value, rng.below(6))
+    3 => :append(items)
+    4 => :fill(at, length, value)
+    5 => :set(at, value)
+    6 => :remove_range(at, length)
+    7 => :remove(at)
+    else => :absorb_run_at(at)
+  }
+}
+
+test "so does a list of many leaves" {
+  seed = u64(each(0..20))
+  var rng = random.new(seed), plain = long_roster(seed), list = RunList.of(plain)
+  for _ in 0..60 {
+    apply_to_both(edit list, edit plain, any_edit(edit rng))
+    expect_same(list, plain)
+  }
+
+  apply_to_both(edit list, edit plain, :absorb_short_runs(2 + rng.below(4)))
+  expect_same(list, plain)
+}
+
 fn without_nights(shift: Shift) -> Shift {
   if shift is :night { :day } else { shift }
 }
@@ -155,6 +195,23 @@ test "zipping runs gives what zipping each item does" (pairs: List<(Shift, Shift
   own = RunList.of(pairs.map(pair => pair.0))
   backup = RunList.of(pairs.map(pair => pair.1))
   expect_same(own.zip(backup, covered), pairs.map(pair => covered(pair.0, pair.1)))
+}
+
+test "lists of many leaves are sliced, mapped, zipped and compared as their items are" {
+  seed = u64(each(0..20))
+  (own, backup) = (long_roster(seed), long_roster(seed + 1))
+  var rng = random.new(seed), list = RunList<Shift>.new()
+  for item in own { list.push(item) }
+
+  (start, end) = (rng.below(500), 500 + rng.below(501))
+  expect_same(list.slice(start, end), own[start..end])
+  expect_same(list.map(without_nights), own.map(without_nights))
+  expect_same(
+    list.zip(RunList.of(backup), covered),
+    List.filled_by(own.size, at => covered(own[at], backup[at])),
+  )
+
+  expect list == RunList.of(own) and list != RunList.of(own.reversed())
 }
 
 test "lists are equal when their items are" (a: List<Shift>, b: List<Shift>) {
