@@ -1,6 +1,14 @@
 # Notes
 
 ## Open questions about the spec
+- **Do float items or the proofs come first, for an importer that proves claims of its own?** The
+  ticket asks for both, and we only have a part of that. A program with float items can be tested
+  and released if it has no claims, or only `tested claim`s. But once it has any proved claim, Stet
+  also proves our types' claims for its item type, and those don't hold for floats, so its release is
+  refused. It was refused at 8c4a625 too, but not while the proofs were gone. It can store each
+  float's `bits()` instead. To let it through, every type's claim and `proved require` here would
+  have to become a condition on function claims. Stet has no conditional `terminates` or
+  `never panics`, so the proofs that calls return would be lost.
 - **In what order are short runs absorbed?** Absorbing one run lengthens another, so the order
   changes the answer. We take the shortest first, and the earliest of equally short ones, and look at
   the lengths again after each. A run then never gives way to a shorter one. Going from left to
@@ -20,6 +28,7 @@
    list's length, or an item of a run that was long enough.
 6. What a call costs follows the number of runs and not the number of items, in whatever order I
    made my edits.
+7. A valid call returns, and doesn't panic.
 
 ## Other rules that a user would notice
 - Of two runs that tie for longest, `longest_run` returns the earlier.

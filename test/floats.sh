@@ -9,7 +9,8 @@ cp -R test/floats/package.stet test/floats/src "$app"
 cd "$app"
 
 stet add "$package" local/runlist
-stet test
+stet prove --thorough
+stet test --thorough
 stet release
 out/main
 out/strict

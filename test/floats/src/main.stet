@@ -2,7 +2,8 @@
 // runs. It compares the optimized package with a plain version, on long lists.
 //
 // It's a project of its own because the package's claims are proved for every item type that its
-// project uses, and they don't hold for a NaN. An importer doesn't have to prove them.
+// project uses, and they don't hold for a NaN. An importer with no proved claims of its own doesn't
+// have to prove them.
 import local/runlist { RunList }
 import ./trial { Lengths, Trial, check }
 

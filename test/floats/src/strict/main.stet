@@ -4,9 +4,16 @@ must only panic explicitly
 
 import local/runlist { RunList }
 
-fn main() {
-  var readings = RunList.of([0.5, 0.5, 0.0 / 0.0, 1.5, 1.5])
-  if readings.size() > 0 { readings.set(0, 1.5) }
-  readings.absorb_short_runs(2)
-  Console.print("{readings}")
+fn smoothed(readings: [F64]) -> RunList<F64> {
+  // A proved claim would have the package's proved too, and they don't hold for floats (NOTES.md).
+  tested claim result.size() == readings.size
+
+  var list = RunList.of(readings)
+  if list.size() > 0 { list.set(0, 1.5) }
+  list.absorb_short_runs(2)
+  list
 }
+
+expect smoothed([0.5, 0.5, 0.0 / 0.0, 1.5, 1.5]).to_list() == [0.5, 0.5, 0.5, 1.5, 1.5]
+
+fn main() { Console.print("{smoothed([0.5, 0.5, 0.0 / 0.0, 1.5, 1.5])}") }
