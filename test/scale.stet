@@ -1,5 +1,6 @@
 // Times each kind of call on a list of a million runs and half a trillion items. A call whose cost
-// followed the items, or an edit that visited every run, would never finish.
+// followed the items, or an edit that visited every run, would never finish. Each also has a limit,
+// as a multiple of the time that making the list took, which is some 30 times what it needs.
 import random
 import runlist { Run, RunList }
 
@@ -12,10 +13,15 @@ fn check(holds: Bool, name: Str) {
   if not holds { fail WrongAnswer { check: name } }
 }
 
-fn timed<E>(name: Str, repeats: Int, call: fn() fails E) fails E {
+// Prints and returns the mean time of a call, and fails if that's over the limit.
+fn timed<E>(name: Str, repeats: Int, limit: Duration, call: fn() fails E) -> ignorable Duration
+    fails E | WrongAnswer {
   start = Clock.monotonic()
   for _ in 0..repeats { call() }
-  Console.print("{name.pad_end(20)}{(Clock.monotonic() - start) / repeats}")
+  time = (Clock.monotonic() - start) / repeats
+  Console.print("{name.pad_end(20)}{time}")
+  check(time <= limit, "the time of {name}")
+  time
 }
 
 fn main() {
@@ -23,23 +29,29 @@ fn main() {
   source = List.filled_by(runs, number => Run { value: number, count: 1 + rng.below(1_000_000) })
   size = source.sum(run => Int(run.count))
 
-  timed("of_runs", 1, () => list = RunList.of_runs(source))
-  timed("get", calls, () => check(list.get(rng.below(size)) is not none, "get"))
-  timed("longest_run", calls, () => check(list.longest_run() is not none, "longest_run"))
-  timed("slice", calls, () => {
+  pass = timed("of_runs", 1, forever, () => list = RunList.of_runs(source))
+  (logarithmic, linear) = (pass / 20, pass * 100)
+  timed("get", calls, logarithmic, () => check(list.get(rng.below(size)) is not none, "get"))
+  timed(
+    "longest_run",
+    calls,
+    logarithmic,
+    () => check(list.longest_run() is not none, "longest_run"),
+  )
+  timed("slice", calls, logarithmic, () => {
     start = rng.below(size / 2)
     check(list.slice(start, start + size / 2).size() == size / 2, "slice")
   })
 
   var edited = copy list
-  timed("insert", calls, () => edited.insert(rng.below(size), -1))
-  timed("remove", calls, () => { edited.remove(rng.below(size)) })
-  timed("fill", calls, () => {
+  timed("insert", calls, logarithmic, () => edited.insert(rng.below(size), -1))
+  timed("remove", calls, logarithmic, () => { edited.remove(rng.below(size)) })
+  timed("fill", calls, logarithmic, () => {
     start = rng.below(size - 1_000_000)
     edited.fill(start, start + 1_000_000, -2)
   })
 
-  timed("rotate", calls, () => {
+  timed("rotate", calls, logarithmic, () => {
     cut = rng.below(size)
     edited.append(edited.slice(0, cut))
     edited.remove_range(0, cut)
@@ -48,8 +60,13 @@ fn main() {
   check(edited.size() == size, "the size after the edits")
   check(list.runs() == source, "the original after its copy was edited")
 
-  timed("map", 1, () => check(list.map(value => value / 2).run_count() == runs / 2, "map"))
-  timed("zip", 1, () => check(list.zip(edited, (a, b) => a + b).size() == size, "zip"))
-  timed("absorb_short_runs", 1, () => list.absorb_short_runs(500_000))
+  timed("map", 1, linear, () => check(list.map(value => value / 2).run_count() == runs / 2, "map"))
+  timed("zip", 1, linear, () => check(list.zip(edited, (a, b) => a + b).size() == size, "zip"))
+  timed("absorb_short_runs", 1, linear, () => list.absorb_short_runs(500_000))
   check(list.size() == size and list.runs().all(run => run.count >= 500_000), "absorb_short_runs")
+
+  // This is the sweep's worst case, as no run is due until it has read them all.
+  list = RunList.of_runs(List.filled_by(runs, at => Run { value: at, count: runs - at }))
+  timed("absorb, descending", 1, linear, () => list.absorb_short_runs(runs))
+  check(list.runs().all(run => run.count >= runs), "absorbing runs that get shorter")
 }

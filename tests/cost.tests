@@ -1,0 +1,131 @@
+// What a call costs follows the runs and not the items. These lists are so long that a call which
+// visited all that it shouldn't would run out of time or memory.
+import runlist { Run, RunList, Span }
+import sim
+import tasks
+
+// Repeats 1, 1, 2, 2, in 2^51 runs that share their memory.
+fn endless_runs() -> RunList<Int> {
+  var list = RunList.of([1, 1, 2, 2])
+  for _ in 0..50 { list.append(list) }
+  list
+}
+
+const endless_size = 1 << 52
+const places = [0, 4 * 123_456_789_012_345, endless_size / 2, endless_size - 8]
+
+test "no lookup visits every run" {
+  var list = endless_runs()
+  pushed = each(0, 3)
+  list.push(3, pushed)
+  expect list.size() == endless_size + pushed and not list.is_empty()
+  expect list.run_count() == endless_size / 2 + min(pushed, 1)
+  expect list.longest_run()?.start == if pushed > 0 { endless_size } else { 0 }
+
+  for at in places {
+    expect list.get(at + 2) == 2
+    expect list.run_at(at + 3) == Span { value: 2, start: at + 2, end: at + 4 }
+    expect list.slice(at + 1, list.size()).size() == list.size() - at - 1
+  }
+}
+
+test "the longest run is found without a visit to those before it" {
+  var list = endless_runs()
+  at = each(places)
+  list.insert(at, 3, 3)
+  expect list.longest_run() == Span { value: 3, start: at, end: at + 3 }
+}
+
+type Edit = splice | insert | push | append | fill | set | remove_range | remove | absorb_run_at
+
+// Makes an edit from `at` on, and returns how many runs that should add.
+fn make(edit list: RunList<Int>, change: Edit, at: Int) -> Int {
+  end = endless_size - 4
+  covered = (end - at) / 2
+  match change {
+    :splice => {
+      list.splice(at, end, endless_runs())
+      endless_size / 2 - covered
+    }
+    :insert => {
+      list.insert(at + 1, 9, endless_size)
+      2
+    }
+    :push => {
+      list.push(9, endless_size)
+      1
+    }
+    :append => {
+      list.append(endless_runs())
+      endless_size / 2
+    }
+    :fill => {
+      list.fill(at, end, 9)
+      1 - covered
+    }
+    :set => {
+      list.set(at, 9)
+      1
+    }
+    :remove_range => {
+      list.remove_range(at, end)
+      -covered
+    }
+    :remove => {
+      list.remove(at)
+      0
+    }
+    :absorb_run_at => {
+      list.absorb_run_at(at + 2)
+      -2
+    }
+  }
+}
+
+test "no edit visits every run, or every one that it adds or removes" {
+  var original = endless_runs()
+  original.push(3, each(0, 3))
+  change = each(Edit.all)
+  for at in places {
+    var list = copy original
+    added = make(edit list, change, at)
+    expect list.run_count() == original.run_count() + added
+  }
+}
+
+test "no call on whole runs visits every item" {
+  unit = 1 << 49
+  runs = List.filled_by(1024, at => Run { value: at, count: (1 + at % 2 * 2) * unit })
+  var list = RunList.of_runs(runs)
+  expect list.size() == 1 << 60 and list.runs() == runs and list == RunList.of_runs(runs)
+  expect "{list}".starts_with("[0 x {unit}, 1 x {3 * unit}, ")
+  expect list.map(value => value / 2).run_count() == 512
+  expect list.zip(RunList.filled(1 << 60, 0), (a, b) => a + b) == list
+
+  list.absorb_short_runs(2 * unit)
+  expect list.run_count() == 512
+}
+
+// Keeps 200 versions of a list, with one more edit in each.
+fn versions(take list: RunList<Int>, keep: fn(RunList<Int>) -> RunList<Int>) -> Int {
+  var kept = List<RunList<Int>>()
+  for step in 0..200 {
+    list.set(step * 7919 % list.size(), -1)
+    kept.push(keep(list))
+  }
+
+  kept.size
+}
+
+test "edited copies share their memory" {
+  list = RunList.of(List.filled_by(100_000, at => at))
+  limits = tasks.Limits { memory: 10_000_000 }
+  expect tasks.isolated(limits: limits, () => versions(list, same => copy same)) == 200
+
+  // Lists that share nothing don't fit.
+  sim.allow_panics(1)
+  expect tasks.isolated(
+    limits: limits,
+    () => versions(list, other => other.map(item => item)),
+  ) fails tasks.StopReport { .. }
+}
