@@ -82,28 +82,44 @@ bench/unusual.stet times other uses, such as tiny lists and a copy before every 
 benchmark with `stet build FILE` to time it.
 
 ## What's proved
-Nothing about a RunList is proved at present. Its rules are written as `tested claim`s, since the
-tree was rewritten for speed and they haven't been proved of the new one. What's still proved is
-about the plain lists that those claims are stated in, such as that absorbing one of a plain list's
-runs keeps its size and leaves it fewer runs.
+These are proved of the code that you call, for lists of any size. The claims are on each call in
+runlist.stet, in the terms of meaning.stet, and in proved.stet.
+- After each edit, the list holds exactly what a plain list would, and each way of making or reading
+  one agrees with that. So does `==`.
+- The runs that `runs()` returns expand to those items. None is empty, and no two neighbors are equal.
+- `map` and `zip` give what they would item by item, if your function has no effects and doesn't fail.
+- `longest_run` returns a whole run of the list. None is longer, and no earlier one is as long.
+- A run is absorbed into its longer neighbor, the earlier on a tie. `absorb_short_runs` gives what
+  absorbing the shortest run each time would, even when it sweeps over them in another order. It
+  comes to an end, keeps the size, and changes no item of a run that was long enough. It leaves no
+  short run, unless that's the whole list.
+- The tree stays balanced, and is never deeper than log2(r).
+- A valid call comes to an end and doesn't panic, unless it runs out of memory or stack. That leaves
+  out printing. It's proved for one item type, a record with a Text in it, and for one function each
+  of `map` and `zip`.
+
+**Where the proofs stop.** Stet proves generic code for the item types that it's used with. Here
+those include Int, a record with a Text in it, and the demo's and benchmarks' types. If your program
+has a proved claim of its own, its release proves the package's again for your types, which takes
+some minutes the first time.
+
+**Floats.** The claims don't hold for floats, or for items that hold one, as their `==` isn't exact.
+Such lists work, and your program can be tested and released, but **only if it has no proved claims
+of its own**. A `tested claim` and `must only panic explicitly` are fine. If you need proofs, store
+each float's `bits()`. NOTES.md has more.
 
 **Checked at run time:** a position outside the list, a negative count, zipping lists of different
 sizes, or an edit that makes a list longer than an Int can count is the caller's mistake, and panics.
 But `get` and `run_at` return none for such a position, and `of_runs` fails with `TooLong`.
 
 **Only tested:**
-- After each edit, the list holds exactly what a plain list would, and each way of making or reading
-  one agrees with that. So does `==`.
-- The runs that `runs()` returns expand to those items. None is empty, and no two neighbors are equal.
-- `map` and `zip` give what they would item by item, call their function as often as the table says,
-  and pass on its failures.
-- `longest_run` returns a whole run of the list. None is longer, and no earlier one is as long.
-- A run is absorbed into its longer neighbor, the earlier on a tie, and the shortest goes first.
-  Absorbing short runs comes to an end, keeps the size, and changes no item of a run that was long
-  enough. It leaves no short run, unless that's the whole list.
-- The tree stays balanced, and is never deeper than log2(r).
-- Other calls never panic, lists print as shown, and calls take the times above.
+- What calls cost. tests/cost.tests makes each O(log r) call on 2^51 runs, and each O(r) call on
+  2^60 items, so one that visited them all would never finish. It also limits the memory that copies
+  may take. test/scale.stet fails if a call's time grows much faster than the table says. The times
+  under "Speed and memory" are only measured.
+- `map` and `zip` call their function as often as the table says, in order, and pass on its failures.
+- Lists print as shown, and calls have enough stack.
+- All that lists of floats do. test/floats.sh releases a program that imports the package, and
+  compares it with a plain list of runs, on lists of tens of thousands of runs.
 
-tests/model.tests compares the package with a plain list through generated edits. test/floats.sh
-compares the optimized package with a plain list of runs, on lists of tens of thousands of runs. It
-uses floats, for which the claims don't hold, as their `==` isn't exact (see NOTES.md).
+tests/model.tests also compares the package with a plain list, which shares no code with the claims.
