@@ -1,6 +1,7 @@
 // Times each kind of call on a list of a million runs and half a trillion items. A call whose cost
 // followed the items, or an edit that visited every run, would never finish. Each also has a limit,
-// as a multiple of the time that making the list took, which is some 30 times what it needs.
+// of at least some 30 times what it needs. The limits are multiples of the time that sorting a
+// plain list takes, so they follow the machine's speed and not the package's.
 import random
 import runlist { Run, RunList }
 
@@ -29,8 +30,12 @@ fn main() {
   source = List.filled_by(runs, number => Run { value: number, count: 1 + rng.below(1_000_000) })
   size = source.sum(run => Int(run.count))
 
-  pass = timed("of_runs", 1, forever, () => list = RunList.of_runs(source))
-  (logarithmic, linear) = (pass / 20, pass * 100)
+  var sorted = copy source
+  pass = timed("a plain sort", 1, forever, () => sorted.sort_by(run => run.count))
+  check(sorted[0].count <= sorted[runs - 1].count, "a plain sort")
+  (logarithmic, linear) = (pass / 50, pass * 50)
+
+  timed("of_runs", 1, linear, () => list = RunList.of_runs(source))
   timed("get", calls, logarithmic, () => check(list.get(rng.below(size)) is not none, "get"))
   timed(
     "longest_run",
@@ -58,8 +63,10 @@ fn main() {
   })
 
   check(edited.size() == size, "the size after the edits")
-  check(list.runs() == source, "the original after its copy was edited")
+  timed("runs", 1, linear, () => check(list.runs() == source, "the original of an edited copy"))
 
+  same = RunList.of_runs(source)
+  timed("==", 1, linear, () => check(list == same, "=="))
   timed("map", 1, linear, () => check(list.map(value => value / 2).run_count() == runs / 2, "map"))
   timed("zip", 1, linear, () => check(list.zip(edited, (a, b) => a + b).size() == size, "zip"))
   timed("absorb_short_runs", 1, linear, () => list.absorb_short_runs(500_000))

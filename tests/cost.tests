@@ -93,6 +93,13 @@ test "no edit visits every run, or every one that it adds or removes" {
   }
 }
 
+// Pushes only reach the tree once enough have gathered, which a single push never shows.
+test "no push in a long series visits every run" {
+  var list = endless_runs()
+  for value in 3..1003 { list.push(value) }
+  expect list.run_count() == endless_size / 2 + 1000
+}
+
 test "no call on whole runs visits every item" {
   unit = 1 << 49
   runs = List.filled_by(1024, at => Run { value: at, count: (1 + at % 2 * 2) * unit })
