@@ -7,6 +7,13 @@ test "0.0 and -0.0 share a run, and NaNs don't" {
   expect list.get(1)?.bits() == F64(-0.0).bits()
 }
 
+test "an edit inside a run of NaNs splits it, even if it adds nothing" {
+  var list = RunList.filled(10, 0.0 / 0.0)
+  removed = each(0, 1)
+  list.remove_range(7, 7 + removed)
+  expect list.runs().map(run => Int(run.count)) == [7, 3 - removed]
+}
+
 test "a list of floats agrees with the plain version" {
   var trial = Trial.new(1, each(Lengths.all), 300)
   for _ in 0..50 { expect trial.step() succeeds }

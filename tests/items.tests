@@ -1,0 +1,80 @@
+// The other tests' items are simple. These own memory, or are optional, or have an `==` that looks
+// at less than all that they hold, which no proof covers.
+import parallel
+import random
+import runlist { RunList }
+
+// Makes the same random edits to a list and to its items, and returns whether they still agree.
+fn agrees_after_edits<T: Owned + Equal + Copy>(take list: RunList<T>, seed: u64) -> Bool {
+  values = list.to_list()
+  var rng = random.new(seed), plain = copy values
+  for _ in 0..500 {
+    value = values[rng.below(values.size)]
+    start = rng.below(plain.size + 1)
+    end = min(start + rng.below(4), plain.size)
+    match rng.below(5) {
+      0 => {
+        list.push(value)
+        plain.push(value)
+      }
+      1 => {
+        list.insert(start, value)
+        plain.insert(start, value)
+      }
+      2 => {
+        list.fill(start, end, value)
+        for at in start..end { plain[at] = value }
+      }
+      3 => {
+        list.remove_range(start, end)
+        plain.remove_range(start, end)
+      }
+      else => {
+        list.append(list.slice(start, end))
+        plain.append(copy plain[start..end])
+      }
+    }
+
+    if list.get(start) != plain.get(start) { return false }
+  }
+
+  runs = list.runs()
+  for at in 1..runs.size {
+    if runs[at - 1].value == runs[at].value { return false }
+  }
+
+  list.to_list() == plain and list.zip(list.map(item => item), (_, item) => item) == list
+}
+
+// A list of several leaves.
+fn mixture_of<T: Owned + Equal + Copy>(values: [T]) -> RunList<T> {
+  var rng = random.new(0)
+  RunList.of(List.filled_by(1000, _ => values[rng.below(values.size)]))
+}
+
+test "an item that's none isn't taken for a missing one" {
+  expect agrees_after_edits(mixture_of<Int?>([none, 1, 2]), 1)
+}
+
+test "items can be sets" {
+  crews: List<Set<Text>> = [Set.of(["Ann", "Bo"]), Set.of(["Bo", "Ann"]), Set()]
+  expect agrees_after_edits(mixture_of(crews), 1)
+}
+
+test "items can be RunLists" {
+  rows = [RunList.of([1, 1]), RunList.filled(2, 1), RunList.of([1, 2])]
+  expect agrees_after_edits(mixture_of(rows), 1)
+}
+
+test "equal items read back as the first of their run, even those outside an edit" {
+  var list = RunList.filled(3, Set.of([1, 2]))
+  list.set(0, Set.of([2, 1]))
+  expect list.get(2)?.keys() == [2, 1]
+}
+
+test "threads can edit their own copies of one list at the same time" {
+  original = mixture_of<Text>(["day", "night", "off"])
+  before = original.to_list()
+  expect parallel.filled_by(8, seed => agrees_after_edits(original, u64(seed))).all(ok => ok)
+  expect original.to_list() == before
+}
