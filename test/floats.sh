@@ -14,3 +14,4 @@ stet test --thorough
 stet release
 out/main
 out/strict
+out/bits
