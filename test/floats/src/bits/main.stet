@@ -4,6 +4,8 @@ import local/runlist { RunList }
 
 fn smoothed(readings: [F64]) -> RunList<u64> {
   claim result.size() == readings.size
+  claim never panics except ["deep recursion"]
+  claim terminates
 
   var list = RunList.of(readings.map(reading => reading.bits()))
   list.absorb_short_runs(2)
