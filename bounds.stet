@@ -102,6 +102,7 @@ inline fn count_ended<N: Number, n>(slots: [N; n], position: N) -> Int {
 
   var count: u16 = 0
   for run in 0..n - 1 {
+    // The slots never fall, so those that were counted are the first ones.
     invariant count <= run and (count == 0 or slots[count] <= position)
     invariant count == run or position < slots[Int(count) + 1]
 
@@ -150,7 +151,7 @@ inline fn extreme_gaps<N: Number, n>(slots: [N; n]) -> (N, N) {
   size = slots[n - 1]
   var shortest = size, longest: N = 0
   for run in 0..n - 1 {
-    invariant shortest > 0 and longest >= 0
+    // Every run so far lies between the two. A gap of 0 is an unused slot.
     invariant every i in 0..run {
       slots[i + 1] == slots[i] or shortest <= slots[i + 1] - slots[i] <= longest
     }

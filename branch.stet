@@ -66,7 +66,6 @@ fn Branch.remove(edit self, first: Int, last: Int) -> ignorable List<Tree<T>> {
 
   proof {
     bounds_add_up(@bounds, @children)
-    sizes_add_up(before)
     totals_with(before, first, last, [])
   }
 
@@ -74,6 +73,8 @@ fn Branch.remove(edit self, first: Int, last: Int) -> ignorable List<Tree<T>> {
   removed.reserve_exact(last - first)
   for at in first..last {
     invariant @children.size == before.size and identical(removed, before[first..at])
+
+    // Only the children that were taken have been emptied.
     invariant every i in 0..before.size { first <= i < at or identical(@children[i], before[i]) }
     invariant total.totals() == total_of(removed) and total.size == @bounds[at] - @bounds[first]
     invariant 0 <= total.run_count <= total.size
@@ -85,10 +86,7 @@ fn Branch.remove(edit self, first: Int, last: Int) -> ignorable List<Tree<T>> {
   @children.remove_range(first, last)
   @bounds.remove_range(first, last)
   shift_all(edit @bounds[first..], -total.size)
-  proof {
-    prove identical(@children, before[..first] + before[last..])
-    sizes_add_up(@children)
-  }
+  prove identical(@children, before[..first] + before[last..])
 
   @update_summary(total, Summary {})
   removed
@@ -159,8 +157,6 @@ fn Branch.into_tree(take self) -> Tree<T> {
   proof {
     @divides(count / 2)
     apart_in_parts(@children, count / 2)
-    sizes_add_up(@children[count / 2..])
-    @children[0].is_shallow()
   }
 
   height = @height
@@ -222,7 +218,6 @@ fn Branch.with_inserted(take self, at: Int, take piece: Tree<T>) -> Tree<T> {
   if piece.height() > @height {
     proof sizes_add_up(children[at..])
     later = Branch.of(@height, @remove(at, @children.size))
-    prove identical(@children, children[..at])
     return Tree.concat(Tree.concat(@into_tree(), piece), later.into_tree())
   }
 
@@ -231,10 +226,7 @@ fn Branch.with_inserted(take self, at: Int, take piece: Tree<T>) -> Tree<T> {
     proof row_with(children, at, node.children, @height)
     @insert(at, node.into_owned().children)
   } else if piece.height() == @height - 1 and not piece.is_underfull() {
-    proof {
-      one_adds_up(piece)
-      row_with(children, at, [piece], @height)
-    }
+    proof row_with(children, at, [piece], @height)
 
     @insert(at, [piece])
   } else if at > 0 {
@@ -243,7 +235,6 @@ fn Branch.with_inserted(take self, at: Int, take piece: Tree<T>) -> Tree<T> {
     proof {
       row_without(children, at - 1, at, @children, @height)
       last_apart(children[..at], @height)
-      prove identical(children[..at][..at - 1], children[..at - 1])
     }
 
     return @with_inserted(at - 1, Tree.concat(earlier, piece))
@@ -252,7 +243,6 @@ fn Branch.with_inserted(take self, at: Int, take piece: Tree<T>) -> Tree<T> {
     proof {
       row_without(children, 0, 1, @children, @height)
       first_apart(children, @height)
-      prove identical(children[0..], children)
     }
 
     return @with_inserted(0, Tree.concat(piece, later))
@@ -278,12 +268,10 @@ fn Tree.concat(take left: Tree<T>, take right: Tree<T>) -> Tree<T> {
 
   if left.height() < right.height() {
     :branch(node) = take right else panic("only a branch is taller than a leaf")
-    prove identical(node.children[0..], node.children)
     node.into_owned().with_inserted(0, left)
   } else if left.height() > 0 {
     :branch(node) = take left else panic("only a branch is taller than a leaf")
     count = node.children.size
-    prove identical(node.children[..count], node.children)
     node.into_owned().with_inserted(count, right)
   } else if left.is_underfull() or right.is_underfull() {
     proof count_runs_in_parts(left.items(), right.items())

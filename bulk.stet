@@ -252,15 +252,9 @@ inline fn Leaf.add_runs(self, edit runs: List<Run<T>>) {
 
   match @bounds {
     :narrow(slots) => for run, value in @values {
-      invariant before.is_prefix_of(runs)
-        and are_stretches(runs[before.size..], @stretches()[..run])
-
       runs.push(Run { value, count: slots[run + 1] - slots[run] })
     }
     :wide(slots) => for run, value in @values {
-      invariant before.is_prefix_of(runs)
-        and are_stretches(runs[before.size..], @stretches()[..run])
-
       runs.push(Run { value, count: slots[run + 1] - slots[run] })
     }
   }

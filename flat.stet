@@ -16,7 +16,6 @@ fn Flat.start(self) -> Int { @starts.first() else @end }
 fn Flat.ends_with(self, value: T) -> Bool {
   claim result == not stay_apart(@items(), [value])
 
-  proof @has_ends()
   @values.last() is some(last) and last == value
 }
 
@@ -32,7 +31,6 @@ fn Flat.run_at(self, index: Int) -> Found<T> {
   claim result.value == @items()[result.start - @start()] and result.start <= index < result.end
 
   run = @starts.partition_point(start => start <= index) - 1
-  proof spread_has_run(@values, @edges(), run)
   @run(run)
 }
 
@@ -51,11 +49,9 @@ fn Flat.start_run(edit self, take value: T, count: Int) {
   claim @items() == before.items() + repeated(value, count)
   claim @start() == before.start() and @values.size == before.values.size + 1
 
-  proof @has_ends()
   @values.push(value)
   @starts.push(@end)
   @end += count
-  proof spread_grows(before.values, before.edges(), @values, @starts + [@end])
 }
 
 // Adds items to the last run.
@@ -66,7 +62,6 @@ inline fn Flat.lengthen(edit self, count: Int) {
   claim @start() == before.start() and @values.size == before.values.size
 
   @end += count
-  proof before.lengthens_to(self)
 }
 
 fn Flat.push(edit self, take value: T, count: Int) {
@@ -108,7 +103,6 @@ fn Flat.split_off(edit self, run: Int) -> Flat<T> {
   proved require 0 <= run < @values.size
   claim (old self).splits_into(self, result) and @values.size == run
 
-  proof @splits_at(run)
   end = replace(edit @end, @starts[run])
   Flat { values: @values.split_off(run), starts: @starts.split_off(run), end }
 }
@@ -118,7 +112,6 @@ fn Flat.take_first(edit self, run: Int) -> Flat<T> {
   proved require 0 <= run < @values.size
   claim (old self).splits_into(result, self) and result.values.size == run
 
-  proof @splits_at(run)
   first = Flat { values: copy @values[..run], starts: copy @starts[..run], end: @starts[run] }
   @values.remove_range(0, run)
   @starts.remove_range(0, run)
@@ -154,7 +147,6 @@ fn Flat.into_halves(take self) -> Tree<T> {
 
   var leaves = List<Tree<T>>()
   @add_halves(edit leaves)
-  proof sizes_add_up(leaves)
   Branch.of(1, leaves).into_tree()
 }
 
@@ -178,11 +170,6 @@ fn Flat.add_leaves(take self, edit leaves: List<Tree<T>>) {
   if not @fits_in_leaf() { return @add_halves(edit leaves) }
 
   leaf = @into_leaf()
-  proof {
-    one_adds_up(leaf)
-    prove identical(leaves[..leaves.size], leaves)
-    row_with(leaves, leaves.size, [leaf], 1)
-  }
 
   leaves.push(leaf)
 }

@@ -30,7 +30,6 @@ fn Leaf.halved(take self) -> Tree<T> {
   var starts = List<Int>()
   @bounds.add_starts(0, @values.size, 0, edit starts)
   end = @summary.size
-  prove starts + [end] == @edges()
   Flat { values: take @values, starts, end }.into_halves()
 }
 

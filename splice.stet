@@ -20,7 +20,6 @@ fn Middle.into_tree(take self) -> Tree<T> {
   match take self {
     :nothing => :empty
     :run(value, count) => {
-      proof spread_has_run([value], [0, count], 0)
       Flat { values: [value], starts: [0], end: count }.into_leaf()
     }
     :tree(tree) => tree

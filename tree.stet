@@ -120,6 +120,7 @@ fn Branch.search(self, index: Int) -> Int {
 
   var first = 0, count = @children.size
   while count > 1 {
+    // The child is one of the `count` from `first` on.
     invariant first >= 0 and 1 <= count <= @children.size - first
     invariant first == 0 or @bounds[first] <= index
     invariant first + count == @children.size or index < @bounds[first + count]
@@ -167,7 +168,6 @@ fn Tree.leaf_at(self, index: Int) -> Placed<T> {
     proof {
       bounds_add_up(node.bounds, node.children)
       tree.has_child(node, child)
-      part_has_part(@items(), start, tree.items(), node.bounds[child], node.children[child].items())
     }
 
     start += node.bounds[child]
@@ -194,16 +194,7 @@ fn Tree.run_at(self, index: Int) -> Found<T> {
 
   place = @leaf_at(index)
   run = place.leaf.bounds.run_at(index - place.start)
-  proof {
-    place.leaf.has_run(run)
-    part_has_run(
-      @items(),
-      place.start,
-      place.leaf.items(),
-      place.leaf.edges()[run],
-      place.leaf.edges()[run + 1],
-    )
-  }
+  proof place.leaf.has_run(run)
 
   place.run(run)
 }

@@ -53,26 +53,12 @@ spec fn is_due<T: Owned>(runs: [Stretch<T>], run: Int, min_count: Int) -> Bool {
     and (run + 2 >= runs.size or runs[run].count <= runs[run + 2].count)
 }
 
-proof fn unrolled_in_three<T: Owned>(runs: [Stretch<T>], first: Int, end: Int) {
-  require 0 <= first <= end <= runs.size
-  claim unrolled(runs)
-    == unrolled(runs[..first]) + unrolled(runs[first..end]) + unrolled(runs[end..])
-
-  prove identical(runs, runs[..first] + runs[first..end] + runs[end..])
-
-  unrolled_in_parts(runs[..first], runs[first..end])
-  unrolled_in_parts(runs[..first] + runs[first..end], runs[end..])
-}
-
 proof fn unrolled_around<T: Owned>(runs: [Stretch<T>], run: Int) {
   require 0 <= run < runs.size
   claim unrolled(runs)
     == unrolled(runs[..run])
       + repeated(runs[run].value, runs[run].count)
       + unrolled(runs[run + 1..])
-
-  unrolled_in_three(runs, run, run + 1)
-  prove unrolled(runs[run..run + 1]) == repeated(runs[run].value, runs[run].count)
 }
 
 // Where the run with this number starts.
@@ -93,15 +79,6 @@ proof fn unrolled_has_run<T: Owned>(runs: [Stretch<T>], run: Int) {
     and is_run(items, start, end)
     and items[start] == runs[run].value
   claim (start == 0) == (run == 0) and (end == items.size) == (run == runs.size - 1)
-
-  unrolled_around(runs, run)
-  prove end == start + runs[run].count
-  prove every at in start..end { items[at] == runs[run].value }
-  if run > 0 { prove start > 0 and items[start - 1] == runs[run - 1].value }
-  if run + 1 < runs.size {
-    unrolled_around(runs, run + 1)
-    prove end < items.size and items[end] == runs[run + 1].value
-  }
 }
 
 proof fn unrolled_at<T: Owned>(runs: [Stretch<T>], run: Int, at: Int) {
@@ -112,7 +89,6 @@ proof fn unrolled_at<T: Owned>(runs: [Stretch<T>], run: Int, at: Int) {
   claim run_length(unrolled(runs), at) == runs[run].count
 
   unrolled_has_run(runs, run)
-  run_is_unique(unrolled(runs), start_in(runs, run), start_in(runs, run + 1), at)
 }
 
 // The number of the run that holds an item.
@@ -121,11 +97,6 @@ spec fn number_at<T: Owned>(runs: [Stretch<T>], at: Int, end: Int) -> Int {
   claim 0 <= result < end and start_in(runs, result) <= at < start_in(runs, result + 1)
 
   if start_in(runs, end - 1) <= at { end - 1 } else { number_at(runs, at, end - 1) }
-}
-
-proof fn stays_merged<T: Owned>(runs: [Stretch<T>], run: Int) {
-  require are_merged(runs), 0 <= run < runs.size, runs.size > 1
-  claim are_merged(without_run(runs, run)) and without_run(runs, run).size < runs.size
 }
 
 // Putting one run in place of some others fills their items with its value.
@@ -139,12 +110,9 @@ proof fn joining_fills<T: Owned>(runs: [Stretch<T>], first: Int, end: Int, one: 
       + repeated(one.value, one.count)
       + items[start_in(runs, end)..]
 
-  prove identical(runs, runs[..first] + runs[first..])
-    and identical(runs, runs[..end] + runs[end..])
   unrolled_in_parts(runs[..first], runs[first..])
   unrolled_in_parts(runs[..end], runs[end..])
   unrolled_in_parts(runs[..first] + [one], runs[end..])
-  prove unrolled(runs[..first] + [one]) == unrolled(runs[..first]) + repeated(one.value, one.count)
 }
 
 // A fill can be widened over items that already have its value.
@@ -179,10 +147,6 @@ proof fn without_run_absorbs<T: Owned>(runs: [Stretch<T>], run: Int, at: Int) {
     unrolled_at(runs, run + 1, end)
   }
 
-  prove one.count == to - from
-  prove one.value
-    == items[if run_length(items, start - 1) >= run_length(items, end) { start - 1 } else { end }]
-  prove absorbed(items, at) == items[..start] + repeated(one.value, end - start) + items[end..]
   fill_widens(items, from, start, end, to, one.value)
   joining_fills(runs, first_joined(runs, run), end_joined(runs, run), one)
 }
@@ -243,10 +207,7 @@ proof fn takes_a_turn<T: Owned>(runs: [Stretch<T>], min_count: Int) {
   fewest_are_merged(runs)
   next_is_shortest(runs)
   unrolled_at(runs, next, first)
-  prove is_due(runs, next, min_count) == (run_length(unrolled(runs), first) < min_count)
   without_run_absorbs(runs, next, first)
-  unfold outcome(runs, min_count)
-  unfold outcome(without_run(runs, next), min_count)
 }
 
 // Two runs that are due are too far apart to affect each other. Each is still due once the other
@@ -263,15 +224,8 @@ proof fn due_runs_commute<T: Owned>(runs: [Stretch<T>], early: Int, late: Int, m
   claim is_due(no_early, moved, min_count) and is_due(no_late, early, min_count)
   claim without_run(no_early, moved) == without_run(no_late, early)
 
+  // Two runs that are due can't be within reach of each other.
   prove early + 3 <= late
-  prove is_due(no_early, moved, min_count)
-  prove is_due(no_late, early, min_count)
-  prove first_joined(no_late, early) == first_joined(runs, early)
-    and end_joined(no_late, early) == end_joined(runs, early)
-    and joined(no_late, early) == joined(runs, early)
-  prove first_joined(no_early, moved) - moved == first_joined(runs, late) - late
-    and end_joined(no_early, moved) - moved == end_joined(runs, late) - late
-    and joined(no_early, moved) == joined(runs, late)
 }
 
 // Absorbing any run that's due leads to what the rule does. If it's another run's turn, the two
@@ -287,8 +241,6 @@ proof fn due_run_can_go<T: Owned>(runs: [Stretch<T>], run: Int, min_count: Int) 
     (early, late) = (min(run, next), max(run, next))
     (no_early, no_late) = (without_run(runs, early), without_run(runs, late))
     due_runs_commute(runs, early, late, min_count)
-    stays_merged(runs, early)
-    stays_merged(runs, late)
     due_run_can_go(no_early, late - (runs.size - no_early.size), min_count)
     due_run_can_go(no_late, early, min_count)
   }

@@ -29,11 +29,6 @@ spec fn is_change(before: Totals, removed: Totals, added: Totals, after: Totals)
     and (removed.longest == before.longest or after.longest >= before.longest)
 }
 
-proof fn one_adds_up<T: Owned + Equal + Copy>(tree: Tree<T>) {
-  require tree.is_sound()
-  claim items_of([tree]) == tree.items() and total_of([tree]) == tree.summary().totals()
-}
-
 proof fn pair_adds_up<T: Owned + Equal + Copy>(left: Tree<T>, right: Tree<T>) {
   claim items_of([left, right]) == left.items() + right.items()
   claim total_of([left, right]).size == left.size() + right.size()
@@ -45,10 +40,6 @@ proof fn first_are_fewer<T: Owned + Equal + Copy>(trees: [Tree<T>], count: Int) 
   spec first = total_of(trees[..count])
   claim 0 <= first.run_count <= first.size <= total_of(trees).size
   claim first.shortest >= total_of(trees).shortest and first.longest <= total_of(trees).longest
-
-  trees_in_parts(trees, count)
-  sizes_add_up(trees[..count])
-  sizes_add_up(trees[count..])
 }
 
 proof fn trees_in_three<T: Owned + Equal + Copy>(
@@ -60,12 +51,7 @@ proof fn trees_in_three<T: Owned + Equal + Copy>(
   claim items_of(all) == items_of(earlier) + items_of(middle) + items_of(later)
   claim total_of(all) == total_of(earlier).plus(total_of(middle)).plus(total_of(later))
 
-  trees_in_parts(all, earlier.size + middle.size)
-  prove identical(all[..earlier.size + middle.size], earlier + middle)
-    and identical(all[earlier.size + middle.size..], later)
   trees_in_parts(earlier + middle, earlier.size)
-  prove identical((earlier + middle)[..earlier.size], earlier)
-    and identical((earlier + middle)[earlier.size..], middle)
 }
 
 // What happens to the totals when `added` takes the place of the trees from `first` up to `last`.
@@ -80,7 +66,6 @@ proof fn totals_with<T: Owned + Equal + Copy>(
   spec after = trees[..first] + added + trees[last..]
   claim is_change(total_of(trees), total_of(trees[first..last]), total_of(added), total_of(after))
 
-  prove identical(trees, trees[..first] + trees[first..last] + trees[last..])
   trees_in_three(trees[..first], trees[first..last], trees[last..])
   trees_in_three(trees[..first], added, trees[last..])
   sizes_add_up(trees[..first])
@@ -106,8 +91,6 @@ proof fn apart_in_three<T: Owned + Equal + Copy>(
       and stay_apart(items_of(middle), items_of(later)))
 
   rest = middle + later
-  prove identical(all[..earlier.size], earlier) and identical(all[earlier.size..], rest)
-  prove identical(rest[..middle.size], middle) and identical(rest[middle.size..], later)
   apart_in_parts(all, earlier.size)
   apart_in_parts(rest, middle.size)
   trees_in_parts(rest, middle.size)
@@ -156,9 +139,7 @@ proof fn first_apart<T: Owned + Equal + Copy>(trees: [Tree<T>], height: Int) {
   claim items_of(trees) == trees[0].items() + items_of(trees[1..])
   claim stand_apart(trees[1..]) and stay_apart(trees[0].items(), items_of(trees[1..]))
 
-  trees_in_parts(trees, 1)
   apart_in_parts(trees, 1)
-  prove items_of(trees[..1]) == trees[0].items()
 }
 
 proof fn last_apart<T: Owned + Equal + Copy>(trees: [Tree<T>], height: Int) {
@@ -168,9 +149,6 @@ proof fn last_apart<T: Owned + Equal + Copy>(trees: [Tree<T>], height: Int) {
   spec last = trees[trees.size - 1]
   claim items_of(trees) == items_of(earlier) + last.items()
   claim stand_apart(earlier) and stay_apart(items_of(earlier), last.items())
-
-  apart_in_parts(trees, trees.size - 1)
-  prove items_of(trees[trees.size - 1..]) == last.items()
 }
 
 // Each level at least doubles the runs.

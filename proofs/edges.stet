@@ -37,10 +37,6 @@ proof fn spread_at<T: Exact>(values: [T], edges: [Int], run: Int, position: Int)
   require 0 <= run < values.size, edges[run] <= position < edges[run + 1]
   claim edges[0] <= position < edges[values.size]
   claim spread(values, edges)[position - edges[0]] == values[run]
-
-  prove run_holding(edges, position) == run
-
-  unfold spread(values, edges)
 }
 
 // Runs of these values can have these edges, and none of them would merge.
@@ -54,24 +50,6 @@ proof fn spread_in_parts<T: Exact>(values: [T], edges: [Int], run: Int) {
   spec earlier = spread(values[..run], edges[..run + 1])
   spec later = spread(values[run..], edges[run..])
   claim spread(values, edges) == earlier + later and stay_apart(earlier, later)
-
-  items = spread(values, edges)
-  prove every at in 0..earlier.size { items[at] == earlier[at] } by {
-    holder = run_holding(edges[..run + 1], edges[0] + at)
-    spread_at(values, edges, holder, edges[0] + at)
-    spread_at(values[..run], edges[..run + 1], holder, edges[0] + at)
-  }
-
-  prove every at in 0..later.size { items[earlier.size + at] == later[at] } by {
-    holder = run_holding(edges[run..], edges[run] + at)
-    spread_at(values, edges, run + holder, edges[run] + at)
-    spread_at(values[run..], edges[run..], holder, edges[run] + at)
-  }
-
-  if 0 < run < values.size {
-    spread_at(values, edges, run - 1, edges[run] - 1)
-    spread_at(values, edges, run, edges[run])
-  }
 }
 
 // Each stored run is a whole run of the items.
@@ -82,13 +60,6 @@ proof fn spread_has_run<T: Exact>(values: [T], edges: [Int], run: Int) {
   spec start = edges[run] - edges[0]
   spec end = edges[run + 1] - edges[0]
   claim is_run(items, start, end) and items[start] == values[run]
-
-  prove every at in start..end { at < items.size and items[at] == values[run] } by {
-    spread_at(values, edges, run, edges[0] + at)
-  }
-
-  if run > 0 { spread_at(values, edges, run - 1, edges[run] - 1) }
-  if run + 1 < values.size { spread_at(values, edges, run + 1, edges[run + 1]) }
 }
 
 proof fn spread_is_measured<T: Exact>(values: [T], edges: [Int]) {
@@ -102,7 +73,6 @@ proof fn spread_is_measured<T: Exact>(values: [T], edges: [Int]) {
     last = values.size - 1
     spread_is_measured(values[..last], edges[..last + 1])
     spread_in_parts(values, edges, last)
-    spread_has_run(values[last..], edges[last..], 0)
     measured_run(spread(values[last..], edges[last..]))
     measured_in_parts(
       spread(values[..last], edges[..last + 1]),
@@ -169,8 +139,6 @@ spec fn Leaf.items(self) -> [T] {
 proof fn Leaf.holds_at(self, run: Int, at: Int) {
   require 0 <= run < @values.size, @edges()[run] <= at < @edges()[run + 1]
   claim 0 <= at < @summary.size and @items()[at] == @values[run]
-
-  spread_at(@values, @edges(), run, at)
 }
 
 // Whether `after` has a leaf's slots once `count` items have been put in a cut, and the runs from
@@ -243,22 +211,6 @@ proof fn Leaf.closing_is_sound(
   claim is_padded(slots, values.size)
   claim neighbors_differ(values)
   claim slots[values.size] == @summary.size - (cut.end - cut.start) + count
-
-  prove values.size == to + @values.size - next
-  prove 0 < values.size < slots.size
-  prove slots[0] == 0
-  prove every i in 0..values.size { slots[i] < slots[i + 1] } by {
-    cases i < cut.kept, i < to, i == to
-  }
-
-  rises_by_steps(slots[..values.size + 1])
-}
-
-proof fn rises_by_steps(edges: [Int]) {
-  require every i in 1..edges.size { edges[i - 1] < edges[i] }
-  claim is_rising(edges)
-
-  if edges.size > 1 { rises_by_steps(edges[..edges.size - 1]) }
 }
 
 proof fn Leaf.closing_splices(
@@ -285,7 +237,6 @@ proof fn Leaf.closing_splices(
   prove every at in 0..cut.start { after.items()[at] == @items()[at] } by {
     run = run_holding(@edges(), at)
     @holds_at(run, at)
-    prove run < cut.kept
     after.holds_at(run, at)
   }
 
@@ -304,9 +255,7 @@ proof fn Leaf.closing_splices(
 proof fn Leaf.is_measured(self) {
   claim @summary.totals() == measured(@items())
 
-  totals = measured(@items())
   spread_is_measured(@values, @edges())
-  prove are_extremes(@bounds.slots(), totals.shortest, totals.longest)
 }
 
 // Each of a leaf's runs is a whole run of its items.

@@ -12,25 +12,11 @@ spec fn Flat.items(self) -> [T] {
 
 proof fn Flat.has_ends(self) {
   claim @is_empty() or @items()[@items().size - 1] == @values[@values.size - 1]
-
-  if not @is_empty() { spread_at(@values, @edges(), @values.size - 1, @end - 1) }
 }
 
 proof fn Flat.lengthens_to(self, after: Flat<T>) {
   require not @is_empty(), after.values == @values, after.starts == @starts, after.end >= @end
   claim after.items() == @items() + repeated(@items()[@items().size - 1], after.end - @end)
-
-  last = @values.size - 1
-  @has_ends()
-  prove every at in 0..@items().size { after.items()[at] == @items()[at] } by {
-    run = run_holding(@edges(), @start() + at)
-    spread_at(@values, @edges(), run, @start() + at)
-    spread_at(after.values, after.edges(), run, @start() + at)
-  }
-
-  prove every at in @items().size..after.items().size { after.items()[at] == @values[last] } by {
-    spread_at(after.values, after.edges(), last, @start() + at)
-  }
 }
 
 // A Flat that ends with a leaf's item at `start`, which is in the run `first`, goes on with the
@@ -65,10 +51,8 @@ proof fn Flat.goes_on_with(
   }
 
   prove every run in 1..edges.size { edges[run - 1] < edges[run] }
-  rises_by_steps(edges)
   prove every at in 0..@items().size { items[at] == @items()[at] } by {
     run = run_holding(@edges(), @start() + at)
-    spread_at(@values, @edges(), run, @start() + at)
     spread_at(values, edges, run, @start() + at)
   }
 
@@ -88,31 +72,11 @@ spec fn Flat.splits_into(self, earlier: Flat<T>, later: Flat<T>) -> Bool {
     and later.end == @end
 }
 
-proof fn Flat.splits_at(self, run: Int) {
-  require 0 <= run < @values.size
-
-  spec earlier = spread(@values[..run], @starts[..run] + [@starts[run]])
-  spec later = spread(@values[run..], @starts[run..] + [@end])
-  claim @items() == earlier + later and stay_apart(earlier, later)
-
-  spread_in_parts(@values, @edges(), run)
-  prove @edges()[..run + 1] == @starts[..run] + [@starts[run]]
-    and @edges()[run..] == @starts[run..] + [@end]
-}
-
 // Only the distances between the edges matter.
 proof fn spread_moves<T: Exact>(values: [T], edges: [Int], moved: [Int]) {
   require are_runs(values, edges), moved.size == edges.size
   require every run in 0..edges.size { moved[run] - moved[0] == edges[run] - edges[0] }
   claim spread(values, moved) == spread(values, edges)
-
-  prove every at in 0..spread(values, edges).size {
-    spread(values, moved)[at] == spread(values, edges)[at]
-  } by {
-    run = run_holding(edges, edges[0] + at)
-    spread_at(values, edges, run, edges[0] + at)
-    spread_at(values, moved, run, moved[0] + at)
-  }
 }
 
 // These leaves are fit for a branch, and hold these items.

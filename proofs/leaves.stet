@@ -40,18 +40,8 @@ proof fn leaves_unroll<T: Owned + Equal + Copy>(leaves: [read Leaf<T>]) {
   if leaves.last() is some(last) {
     leaves_unroll(leaves[..leaves.size - 1])
     last.unrolls(last.values.size)
-    prove last.stretches()[..last.values.size] == last.stretches()
-      and none_is_empty(last.stretches())
     unrolled_in_parts(stretches_in(leaves[..leaves.size - 1]), last.stretches())
   }
-}
-
-proof fn leaves_in_parts<T: Owned + Equal + Copy>(leaves: [read Leaf<T>], at: Int) {
-  require 0 <= at <= leaves.size
-  claim items_in(leaves) == items_in(leaves[..at]) + items_in(leaves[at..])
-  claim stretches_in(leaves) == stretches_in(leaves[..at]) + stretches_in(leaves[at..])
-
-  if at < leaves.size { leaves_in_parts(leaves[..leaves.size - 1], at) }
 }
 
 proof fn leaf_comes_next<T: Owned + Equal + Copy>(leaves: [read Leaf<T>], number: Int) {
@@ -61,16 +51,10 @@ proof fn leaf_comes_next<T: Owned + Equal + Copy>(leaves: [read Leaf<T>], number
   spec end = items_in(leaves[..number + 1]).size
   claim start + leaves[number].summary.size == end <= items_in(leaves).size
   claim items_in(leaves)[start..end] == leaves[number].items()
-
-  leaves_in_parts(leaves, number + 1)
 }
 
 proof fn leaf_comes_first<T: Owned + Equal + Copy>(leaves: [read Leaf<T>], number: Int) {
   require 0 <= number < leaves.size
   claim stretches_in(leaves[number..])
     == leaves[number].stretches() + stretches_in(leaves[number + 1..])
-
-  leaves_in_parts(leaves[number..], 1)
-  prove identical(leaves[number..][1..], leaves[number + 1..])
-  prove stretches_in(leaves[number..][..1]) == leaves[number].stretches()
 }

@@ -43,10 +43,6 @@ proof fn part_keeps_runs<T: Exact>(items: [T], start: Int, end: Int) {
   require 0 <= start <= end <= items.size, is_seam(items, start), is_seam(items, end)
   claim every at in start..end {
     run_length(items, at) == run_length(items[start..end], at - start)
-  } by {
-    first = run_start(items[start..end], at - start)
-    last = run_end(items[start..end], at - start)
-    run_is_unique(items, start + first, start + last, at)
   }
 }
 
@@ -111,7 +107,6 @@ proof fn measures_every_run<T: Exact>(items: [T]) {
   }
 
   extremes_before(items, items.size)
-  unfold measured(items)
 }
 
 proof fn extremes_before<T: Exact>(items: [T], end: Int) {
@@ -129,13 +124,8 @@ proof fn measured_in_parts<T: Exact>(left: [T], right: [T]) {
   both = left + right
   count_runs_in_parts(left, right)
   part_keeps_runs(both, 0, left.size)
-  part_keeps_runs(both, left.size, both.size)
   prove both[..left.size] == left and both[left.size..] == right
-  extremes_go_on(both, 0, left, left.size)
   extremes_go_on(both, left.size, right, right.size)
-  unfold measured(both)
-  unfold measured(left)
-  unfold measured(right)
 }
 
 proof fn extremes_go_on<T: Exact>(items: [T], start: Int, part: [T], end: Int) {
@@ -155,15 +145,7 @@ proof fn measured_run<T: Exact>(items: [T]) {
     == Totals { size: items.size, run_count: 1, shortest: items.size, longest: items.size }
 
   one_run(items)
-  prove every at in 0..items.size { run_length(items, at) == items.size } by {
-    run_is_unique(items, 0, items.size, at)
-  }
-
-  prove every end in 1..items.size + 1 {
-    shortest_before(items, end) == items.size and longest_before(items, end) == items.size
-  }
-
-  unfold measured(items)
+  prove every at in 0..items.size { run_length(items, at) == items.size }
 }
 
 proof fn expanded_in_parts<T: Owned>(runs: [Run<T>], at: Int) {
@@ -188,8 +170,6 @@ proof fn runs_are_unique<T: Owned>(runs: [Run<T>], others: [Run<T>]) {
 
   if runs.size > 0 and others.size > 0 {
     last_run_is_whole(runs)
-    last_run_is_whole(others)
-    prove runs[runs.size - 1] == others[others.size - 1]
     runs_are_unique(runs[..runs.size - 1], others[..others.size - 1])
   }
 }

@@ -48,12 +48,6 @@ proof fn spread_goes_on<T: Exact>(values: [T], edges: [Int], run: Int) {
   spec items = spread(values, edges)
   claim items[..edges[run + 1] - edges[0]]
     == items[..edges[run] - edges[0]] + repeated(values[run], edges[run + 1] - edges[run])
-
-  prove every at in edges[run] - edges[0]..edges[run + 1] - edges[0] {
-    items[at] == values[run]
-  } by {
-    spread_at(values, edges, run, edges[0] + at)
-  }
 }
 
 // One more run adds its items.
@@ -69,16 +63,6 @@ proof fn spread_grows<T: Exact>(values: [T], edges: [Int], more_values: [T], mor
   claim is_rising(more_edges)
   claim spread(more_values, more_edges)
     == spread(values, edges) + repeated(more_values[last], more_edges[last + 1] - edges[last])
-
-  prove is_rising(more_edges)
-  spread_goes_on(more_values, more_edges, last)
-  prove every at in 0..edges[last] - edges[0] {
-    spread(more_values, more_edges)[at] == spread(values, edges)[at]
-  } by {
-    run = run_holding(edges, edges[0] + at)
-    spread_at(values, edges, run, edges[0] + at)
-    spread_at(more_values, more_edges, run, edges[0] + at)
-  }
 }
 
 spec fn is_filled<T: Exact>(items: [T], start: Int, end: Int, value: T) -> Bool {

@@ -65,8 +65,6 @@ proof fn Tree.has_children(self, node: Branch<T>, first: Int, last: Int) {
   apart_in_parts(node.children, last)
   sizes_add_up(children)
   trees_in_parts(node.children[..last], first)
-  prove identical(node.children[..last][..first], node.children[..first])
-    and identical(node.children[..last][first..], children)
 }
 
 proof fn Tree.child_is_smaller(self, node: Branch<T>, at: Int) {
@@ -77,8 +75,6 @@ proof fn Tree.child_is_smaller(self, node: Branch<T>, at: Int) {
   claim never_falls(node.bounds) and node.bounds[node.children.size] == @size()
 
   bounds_add_up(node.bounds, node.children)
-  other = if at == 0 { 1 } else { 0 }
-  prove node.bounds[other] < node.bounds[other + 1]
 }
 
 // A piece that's made from the children that hold a range can go in their place. It begins and ends
@@ -112,7 +108,6 @@ proof fn Tree.splices_children(
   @has_child(node, last)
   node.divides(first)
   node.divides(last + 1)
-  prove earlier == @items()[..node.bounds[first]] and later == @items()[node.bounds[last + 1]..]
   prove piece == @items()[node.bounds[first]..start] + middle + @items()[end..node.bounds[last + 1]]
 }
 
@@ -129,11 +124,8 @@ proof fn Branch.replaces_child(self, at: Int, child: Tree<T>, after: [Tree<T>]) 
   claim items_of(after) == items_of(@children[..at]) + child.items() + items_of(@children[at + 1..])
   claim items_of([child]) == child.items()
 
-  prove identical(after, @children[..at] + [child] + @children[at + 1..])
   prove identical(@children[at..at + 1], [@children[at]])
 
-  one_adds_up(child)
-  one_adds_up(@children[at])
   totals_with(@children, at, at + 1, [child])
   trees_in_three(@children[..at], [child], @children[at + 1..])
 }

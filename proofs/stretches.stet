@@ -39,8 +39,6 @@ proof fn fewest_are_merged<T: Owned>(runs: [Stretch<T>]) {
     fewest_are_merged(earlier)
     one_run(repeated(last.value, last.count))
     count_runs_in_parts(unrolled(earlier), repeated(last.value, last.count))
-    prove stay_apart(unrolled(earlier), repeated(last.value, last.count))
-      == (earlier.size == 0 or earlier[earlier.size - 1].value != last.value)
   }
 }
 

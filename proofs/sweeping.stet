@@ -39,7 +39,6 @@ proof fn sweep_absorbs<T: Owned>(runs: [Stretch<T>], done: Int, run: Int, min_co
   claim outcome(after, min_count) == outcome(runs, min_count)
   claim joined(runs, run).count <= outcome(runs, min_count).size
 
-  stays_merged(runs, run)
   due_run_can_go(runs, run, min_count)
   unrolled_around(after, first_joined(runs, run))
   outcome_keeps_size(after, min_count)
@@ -49,7 +48,6 @@ proof fn outcome_keeps_size<T: Owned>(runs: [Stretch<T>], min_count: Int) {
   claim outcome(runs, min_count).size == unrolled(runs).size
 
   smoothing_is_safe(unrolled(runs), min_count)
-  unfold outcome(runs, min_count)
 }
 
 // If no run is due, the rule has nothing left to do.
@@ -59,5 +57,4 @@ proof fn sweep_ends<T: Owned>(runs: [Stretch<T>], done: Int, min_count: Int) {
 
   fewest_are_merged(runs)
   if runs.size > 1 { takes_a_turn(runs, min_count) }
-  unfold outcome(runs, min_count)
 }

@@ -10,8 +10,6 @@ proof fn RunList.has_runs_of_both(self) {
 
   claim is_part(@items(), 0, @tree.items()) and is_part(@items(), @tail.start(), @tail.items())
 
-  part_keeps_runs(@items(), 0, @tree.size())
-  prove @items()[0..@tree.size()] == @tree.items()
   measures_every_run(@tree.items())
 }
 
@@ -21,12 +19,7 @@ proof fn RunList.has_tail_run(self, run: Int) {
   spec start = @tail.edges()[run]
   spec end = @tail.edges()[run + 1]
   claim is_run(@items(), start, end) and @items()[start] == @tail.values[run]
-  claim every at in start..end { run_length(@items(), at) == end - start } by {
-    run_is_unique(@items(), start, end, at)
-  }
-
-  spread_has_run(@tail.values, @tail.edges(), run)
-  part_has_run(@items(), @tail.start(), @tail.items(), start - @tail.start(), end - @tail.start())
+  claim every at in start..end { run_length(@items(), at) == end - start }
 }
 
 // No tree is deeper than log2(r), which is what keeps lookups and edits quick.

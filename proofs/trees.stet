@@ -154,7 +154,6 @@ proof fn apart_in_parts<T: Owned + Equal + Copy>(trees: [Tree<T>], at: Int) {
 
   if 0 < at < trees.size {
     trees_in_parts(later, 1)
-    prove items_of(later[..1]) == trees[at].items()
     prove stay_apart(items_of(earlier), items_of(later))
       == stay_apart(trees[at - 1].items(), trees[at].items())
   }
@@ -180,7 +179,6 @@ proof fn Tree.has_child(self, node: Branch<T>, at: Int) {
   node.divides(at + 1)
   apart_in_parts(node.children, at)
   apart_in_parts(node.children, at + 1)
-  prove items_of(node.children[..at + 1]) == items_of(node.children[..at]) + child.items()
 }
 
 // Some child has a branch's shortest run, and some child its longest.
@@ -213,13 +211,6 @@ spec fn Branch.is_child_at(self, child: Int, index: Int) -> Bool {
 proof fn part_has_run<T: Exact>(items: [T], start: Int, part: [T], first: Int, last: Int) {
   require is_part(items, start, part), is_run(part, first, last)
   claim is_run(items, start + first, start + last) and items[start + first] == part[first]
-
-  prove every at in start + first..start + last { items[at] == part[at - start] }
-}
-
-proof fn part_has_part<T: Exact>(items: [T], start: Int, part: [T], offset: Int, inner: [T]) {
-  require is_part(items, start, part), is_part(part, offset, inner)
-  claim is_part(items, start + offset, inner)
 }
 
 // If the first children's summaries lack an extreme length, then so do their runs.
@@ -238,7 +229,6 @@ proof fn Tree.lacks_length(self, node: Branch<T>, count: Int, length: Int) {
     extremes_are_a_childs(node.children)
     part_keeps_runs(@items(), node.bounds[count - 1], node.bounds[count])
     measures_every_run(child.items())
-    prove @items()[node.bounds[count - 1]..node.bounds[count]] == child.items()
   }
 }
 
@@ -248,5 +238,4 @@ proof fn Tree.finds_shortest(self) {
   claim run_length(@items(), in_shortest_run(@items(), @size())) == @summary().shortest
 
   shortest_is_first(@items(), @size())
-  unfold measured(@items())
 }
