@@ -1,14 +1,20 @@
 # Notes
 
 ## Open questions about the spec
-- **Do float items or the proofs come first, for an importer that proves claims of its own?** The
-  ticket asks for both, and we only have a part of that. A program with float items can be tested
-  and released if it has no claims, or only `tested claim`s. But once it has any proved claim, Stet
-  also proves our types' claims for its item type, and those don't hold for floats, so its release is
-  refused. It was refused at 8c4a625 too, but not while the proofs were gone. It can store each
-  float's `bits()` instead. To let it through, every type's claim and `proved require` here would
-  have to become a condition on function claims. Stet has no conditional `terminates` or
-  `never panics`, so the proofs that calls return would be lost.
+- **Do all item types or the proofs come first, for an importer that proves claims of its own?** Once
+  a program has any proved claim, Stet also proves our types' claims and `proved require`s for its
+  item type. That fails if `==` is loose, as it is for floats and Sets (README.md has the list), so
+  the release is refused, after minutes of searching. A roster with a Set of people on each shift is
+  such a list. We keep the proofs, and the importer has to store bits or sorted Lists. One alternative
+  is to make nearly every claim and proof step here conditional on the item type, which is a rewrite
+  of the proofs that may not succeed. The other is to ship a second copy with no proofs.
+- **Should a program that says `must terminate` or `must not panic` be able to import this?** Its
+  release is refused, and it has to write claims instead (README.md). Adding `claim terminates` to our
+  functions doesn't help. The alternative is to rewrite the tree's loops and recursions with limits
+  that Stet can see without claims.
+- **Which rule gives way when equal items can be told apart?** A plain list keeps `-0.0` beside `0.0`,
+  but neighboring runs mustn't be equal. We go by `==`, as the last two lines below say. The
+  alternative is to let the caller say when two items are the same.
 - **In what order are short runs absorbed?** Absorbing one run lengthens another, so the order
   changes the answer. We take the shortest first, and the earliest of equally short ones, and look at
   the lengths again after each. A run then never gives way to a shorter one. Going from left to
@@ -35,5 +41,7 @@
 - A short run at an end of the list is absorbed into its only neighbor.
 - A short run that has grown to the minimum by its turn is kept.
 - `of_runs` drops empty runs and merges equal neighbors, and doesn't refuse them.
-- Items are equal if `==` says so. A `0.0` beside a `-0.0` shares its run, and both read back as the
-  earlier. A NaN equals nothing, so neighboring runs of NaNs aren't merged.
+- Items are equal if `==` says so, and all of a run read back as its first. So setting the first of
+  some `0.0`s to `-0.0` changes them all, and the same goes for the order of equal Sets' entries.
+- A NaN equals nothing, so neighboring runs of NaNs aren't merged. An edit inside such a run splits it
+  for good, even one that only removes items or changes none, and each part may then count as short.

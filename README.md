@@ -98,15 +98,22 @@ runlist.stet, in the terms of meaning.stet, and in proved.stet.
   out printing. It's proved for one item type, a record with a Text in it, and for one function each
   of `map` and `zip`.
 
-**Where the proofs stop.** Stet proves generic code for the item types that it's used with. Here
-those include Int, a record with a Text in it, and the demo's and benchmarks' types. If your program
-has a proved claim of its own, its release proves the package's again for your types, which takes
-some minutes the first time.
+**Where the proofs stop.** Stet proves generic code for the item types and functions that it's used
+with. Here those include Int, a record with a Text in it, and the demo's and benchmarks' types and
+functions. If your program has a proved claim of its own, its release proves the package's again for
+yours, which takes a minute or so the first time.
 
-**Floats.** The claims don't hold for floats, or for items that hold one, as their `==` isn't exact.
-Such lists work, and your program can be tested and released, but **only if it has no proved claims
-of its own**. A `tested claim` and `must only panic explicitly` are fine. If you need proofs, store
-each float's `bits()`. NOTES.md has more.
+**Floats, Sets and other items with a loose `==`.** The proofs need `==` to be true just of identical
+items. That isn't so of a float, a Set, a Map, a Deque or a type with its own `equals`, such as a
+RunList, or of an item that holds one. Such lists work, and your program can be tested and released,
+but **only if it has no proved claims of its own**, even about something else. A `tested claim` and
+`must only panic explicitly` are fine. If you need proofs, store a float's `bits()`, or a Set's items
+as a sorted List. NOTES.md has more.
+
+**`must terminate` and `must not panic`** get a program that edits a RunList refused, whatever its
+items, since Stet doesn't use these proofs for them. Write `claim terminates` and
+`claim never panics except ["deep recursion"]` on your own function instead, as
+test/floats/src/bits/main.stet does.
 
 **Checked at run time:** a position outside the list, a negative count, zipping lists of different
 sizes, or an edit that makes a list longer than an Int can count is the caller's mistake, and panics.
@@ -115,11 +122,13 @@ But `get` and `run_at` return none for such a position, and `of_runs` fails with
 **Only tested:**
 - What calls cost. tests/cost.tests makes each O(log r) call on 2^51 runs, and each O(r) call on
   2^60 items, so one that visited them all would never finish. It also limits the memory that copies
-  may take. test/scale.stet fails if a call's time grows much faster than the table says. The times
-  under "Speed and memory" are only measured.
+  may take. test/scale.stet gives the main calls loose time limits on a million runs, which only a
+  far slower call would break. The times under "Speed and memory" are only measured.
 - `map` and `zip` call their function as often as the table says, in order, and pass on its failures.
 - Lists print as shown, and calls have enough stack.
 - All that lists of floats do. test/floats.sh releases a program that imports the package, and
   compares it with a plain list of runs, on lists of tens of thousands of runs.
+- Edits, maps and zips of lists of Sets and of RunLists, and threads editing their own copies of one
+  list, in tests/items.tests.
 
 tests/model.tests also compares the package with a plain list, which shares no code with the claims.
