@@ -25,13 +25,15 @@ fn Flat.run(self, run: Int) -> Found<T> {
   Found { value: @values[run], start: @starts[run], end: @starts.get(run + 1) else @end }
 }
 
+// The number of the run that holds an item.
+fn Flat.number_at(self, index: Int) -> Int { @starts.partition_point(start => start <= index) - 1 }
+
 fn Flat.run_at(self, index: Int) -> Found<T> {
   proved require @start() <= index < @end
   claim is_run(@items(), result.start - @start(), result.end - @start())
   claim result.value == @items()[result.start - @start()] and result.start <= index < result.end
 
-  run = @starts.partition_point(start => start <= index) - 1
-  @run(run)
+  @run(@number_at(index))
 }
 
 fn Flat.reserve(edit self, run_count: Int) {

@@ -8,6 +8,7 @@
 pub module
 
 part tree, bounds, leaf, branch, edits, splice, flat, tail, bulk, absorb, meaning
+part finger, questions
 part proofs/lists
 part proofs/edges
 part proofs/trees

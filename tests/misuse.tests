@@ -19,7 +19,7 @@ fn panics(call: concurrent fn()) -> Bool {
   false
 }
 
-type RangeCall = slice | splice | fill | remove_range
+type RangeCall = slice | splice | fill | remove_range | count
 
 fn RangeCall.make(self, take list: RunList<Int>, start: Int, end: Int) {
   match self {
@@ -27,6 +27,7 @@ fn RangeCall.make(self, take list: RunList<Int>, start: Int, end: Int) {
     :splice => list.splice(start, end, RunList.of([9]))
     :fill => list.fill(start, end, 9)
     :remove_range => list.remove_range(start, end)
+    :count => _ = list.count(start, end, item => item == 1)
   }
 }
 

@@ -34,6 +34,34 @@ fn expect_same(list: RunList<Shift>, plain: [Shift]) {
   }
 }
 
+// The values of the runs that have an item in a range.
+fn plain_values(items: [Shift]) -> List<Shift> { plain_runs(items).map(run => run.value) }
+
+// A test that passes some values, and notes what it's asked.
+type Asker { passing: List<Shift>, asked: List<Shift> = [] }
+
+fn Asker.ask(edit self, shift: Shift) -> Bool {
+  @asked.push(shift)
+  @passing.has(shift)
+}
+
+// What was asked since the last call.
+fn Asker.take_asked(edit self) -> List<Shift> { replace(edit @asked, []) }
+
+fn expect_same_answers(
+  list: RunList<Shift>,
+  plain: [Shift],
+  start: Int,
+  end: Int,
+  passing: [Shift],
+) {
+  var asker = Asker { passing: copy passing }
+  values = plain_values(plain[start..end])
+  count = plain[start..end].count(shift => passing.has(shift))
+  expect list.count(start, end, shift => asker.ask(shift)) == count
+  expect asker.take_asked() == values
+}
+
 test "a list holds the items that it was made of" (items: List<Shift>) {
   expect_same(RunList.of(items), items)
 }
@@ -177,6 +205,34 @@ test "so does a list of many leaves" {
 
   apply_to_both(edit list, edit plain, :absorb_short_runs(2 + rng.below(4)))
   expect_same(list, plain)
+}
+
+test "questions get a plain list's answers after any edits" (
+  items: List<Shift>,
+  edits: List<Edit>,
+  a: u16,
+  b: u16,
+  passing: List<Shift>,
+) {
+  var list = RunList.of(items), plain = copy items
+  for change in edits { apply_to_both(edit list, edit plain, change) }
+  (start, end) = range_in(plain.size, a, b)
+  expect_same_answers(list, plain, start, end, passing)
+}
+
+test "so do those about a list of many leaves, some of whose runs were pushed" {
+  seed = u64(each(0..20))
+  var rng = random.new(seed), plain = long_roster(seed), list = RunList.of(plain)
+  for _ in 0..30 {
+    apply_to_both(edit list, edit plain, any_edit(edit rng))
+    for _ in 0..rng.below(40) {
+      apply_to_both(edit list, edit plain, :push(Shift.all[rng.below(3)], 1))
+    }
+
+    start = rng.below(plain.size + 1)
+    end = min(start + rng.below(1 << rng.below(13)), plain.size)
+    expect_same_answers(list, plain, start, end, Shift.all.filter(_ => rng.below(2) == 0))
+  }
 }
 
 fn without_nights(shift: Shift) -> Shift {
