@@ -19,7 +19,15 @@ fn panics(call: concurrent fn()) -> Bool {
   false
 }
 
-type RangeCall = slice | splice | fill | remove_range | count
+type RangeCall =
+  | slice
+  | splice
+  | fill
+  | remove_range
+  | count
+  | all_matches
+  | first_match
+  | longest_match
 
 fn RangeCall.make(self, take list: RunList<Int>, start: Int, end: Int) {
   match self {
@@ -28,6 +36,9 @@ fn RangeCall.make(self, take list: RunList<Int>, start: Int, end: Int) {
     :fill => list.fill(start, end, 9)
     :remove_range => list.remove_range(start, end)
     :count => _ = list.count(start, end, item => item == 1)
+    :all_matches => _ = list.all_matches(start, end, item => item == 1)
+    :first_match => _ = list.first_match(start, end, item => item == 1)
+    :longest_match => _ = list.longest_match(start, end, item => item == 1)
   }
 }
 

@@ -1,6 +1,6 @@
 // Compares a RunList with a plain list. The plain side calls nothing of the package's.
 import random
-import runlist { Run, RunList, Span }
+import runlist { Match, Run, RunList, Span }
 
 // With only three values, neighbors are often equal.
 type Shift = day | night | off
@@ -48,18 +48,59 @@ fn Asker.ask(edit self, shift: Shift) -> Bool {
 // What was asked since the last call.
 fn Asker.take_asked(edit self) -> List<Shift> { replace(edit @asked, []) }
 
-fn expect_same_answers(
-  list: RunList<Shift>,
-  plain: [Shift],
-  start: Int,
-  end: Int,
-  passing: [Shift],
-) {
-  var asker = Asker { passing: copy passing }
-  values = plain_values(plain[start..end])
-  count = plain[start..end].count(shift => passing.has(shift))
-  expect list.count(start, end, shift => asker.ask(shift)) == count
-  expect asker.take_asked() == values
+// A range, the values that pass a test, and a minimum length.
+type Question { start: Int, end: Int, passing: List<Shift>, min_length: Int }
+
+fn plain_matches(items: [Shift], question: Question) -> List<Match> {
+  var matches = List<Match>()
+  for at in question.start..question.end {
+    if not question.passing.has(items[at]) { continue }
+    if edit matches.last() is some(last) and last.end == at {
+      last.end += 1
+    } else {
+      matches.push(Match { start: at, end: at + 1 })
+    }
+  }
+
+  matches
+}
+
+// How many of some items have to be read to know their first match, or that there's none.
+fn plain_needed(items: [Shift], question: Question) -> Int {
+  min_length = max(question.min_length, 1)
+  var passed = 0
+  for at, item in items {
+    if passed + (items.size - at) < min_length { return at }
+    if question.passing.has(item) {
+      passed += 1
+    } else {
+      if passed >= min_length { return at + 1 }
+      passed = 0
+    }
+  }
+
+  items.size
+}
+
+fn expect_same_answers(list: RunList<Shift>, plain: [Shift], question: Question) {
+  Question { start, end, passing, min_length } = question
+  items = plain[start..end]
+  matches = plain_matches(plain, question)
+  long_enough = matches.filter(found => found.end - found.start >= min_length)
+  var asker = Asker { passing }
+
+  expect list.count(start, end, shift => asker.ask(shift)) == items.count(item => passing.has(item))
+  expect asker.take_asked() == plain_values(items)
+
+  expect list.all_matches(start, end, shift => asker.ask(shift), min_length) == long_enough
+  expect asker.take_asked() == plain_values(items)
+
+  expect list.first_match(start, end, shift => asker.ask(shift), min_length) == long_enough.first()
+  expect asker.take_asked() == plain_values(items[..plain_needed(items, question)])
+
+  longest = matches.min_by(found => (found.start - found.end, found.start))
+  expect list.longest_match(start, end, shift => asker.ask(shift)) == longest
+  expect asker.take_asked() == plain_values(items)
 }
 
 test "a list holds the items that it was made of" (items: List<Shift>) {
@@ -213,11 +254,12 @@ test "questions get a plain list's answers after any edits" (
   a: u16,
   b: u16,
   passing: List<Shift>,
+  min_length: Few,
 ) {
   var list = RunList.of(items), plain = copy items
   for change in edits { apply_to_both(edit list, edit plain, change) }
   (start, end) = range_in(plain.size, a, b)
-  expect_same_answers(list, plain, start, end, passing)
+  expect_same_answers(list, plain, Question { start, end, passing, min_length })
 }
 
 test "so do those about a list of many leaves, some of whose runs were pushed" {
@@ -231,7 +273,27 @@ test "so do those about a list of many leaves, some of whose runs were pushed" {
 
     start = rng.below(plain.size + 1)
     end = min(start + rng.below(1 << rng.below(13)), plain.size)
-    expect_same_answers(list, plain, start, end, Shift.all.filter(_ => rng.below(2) == 0))
+    passing = Shift.all.filter(_ => rng.below(2) == 0)
+    expect_same_answers(list, plain, Question { start, end, passing, min_length: rng.below(16) })
+  }
+}
+
+test "so does every question about every roster of 5 shifts" {
+  for code in 0..3.pow(5) {
+    items = List.filled_by(5, at => Shift.all[code / 3.pow(at) % 3])
+    list = RunList.of(items)
+    for end in 0..=5 {
+      for start in 0..=end {
+        for min_length in 0..=6 {
+          expect_same_answers(list, items, Question {
+            start,
+            end,
+            passing: [:day, :night],
+            min_length,
+          })
+        }
+      }
+    }
   }
 }
 
