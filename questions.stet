@@ -1,8 +1,8 @@
 // Questions about the items in a range. Each costs about one lookup, and a small step for each run
 // that it looks at.
 //
-// A question's test is asked at most once for each run that has an item in the range, in order, and
-// its failure is passed on.
+// A question's test is asked at most once for each run that has an item in the range, in order
+// (backward for `last_match`), and its failure is passed on.
 
 part of runlist
 
@@ -59,6 +59,35 @@ pub fn RunList.first_match<T, E>(
 
   var finger = @finger(), at = start
   finger.next_match(edit at, end, test, max(min_length, 1))
+}
+
+// Returns the latest match of at least `min_length` items in a range, or none. It tests the runs
+// backward, and stops at the start of that match, or once too little is left to hold one.
+pub fn RunList.last_match<T, E>(
+  self,
+  start: Int,
+  end: Int,
+  test: fn(T) -> Bool fails E,
+  min_length: Int = 1,
+) -> Match? fails E {
+  require 0 <= start <= end <= @size()
+
+  // The items from `at` up to `last` have passed.
+  var finger = @finger(), at = end, last = end
+  needed = max(min_length, 1)
+  while last - start >= needed {
+    if at == start { return Match { start, end: last } }
+
+    run = finger.run_at(at - 1, -1)
+    passed = Match { start: at, end: last }
+    at = max(run.start, start)
+    if not test(run.value) {
+      if passed.length() >= needed { return passed }
+      last = at
+    }
+  }
+
+  none
 }
 
 // Returns the longest match in a range, the earliest on a tie, or none.

@@ -27,6 +27,7 @@ type RangeCall =
   | count
   | all_matches
   | first_match
+  | last_match
   | longest_match
 
 fn RangeCall.make(self, take list: RunList<Int>, start: Int, end: Int) {
@@ -38,6 +39,7 @@ fn RangeCall.make(self, take list: RunList<Int>, start: Int, end: Int) {
     :count => _ = list.count(start, end, item => item == 1)
     :all_matches => _ = list.all_matches(start, end, item => item == 1)
     :first_match => _ = list.first_match(start, end, item => item == 1)
+    :last_match => _ = list.last_match(start, end, item => item == 1)
     :longest_match => _ = list.longest_match(start, end, item => item == 1)
   }
 }

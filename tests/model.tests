@@ -98,6 +98,10 @@ fn expect_same_answers(list: RunList<Shift>, plain: [Shift], question: Question)
   expect list.first_match(start, end, shift => asker.ask(shift), min_length) == long_enough.first()
   expect asker.take_asked() == plain_values(items[..plain_needed(items, question)])
 
+  backward = items.reversed()
+  expect list.last_match(start, end, shift => asker.ask(shift), min_length) == long_enough.last()
+  expect asker.take_asked() == plain_values(backward[..plain_needed(backward, question)])
+
   longest = matches.min_by(found => (found.start - found.end, found.start))
   expect list.longest_match(start, end, shift => asker.ask(shift)) == longest
   expect asker.take_asked() == plain_values(items)

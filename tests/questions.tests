@@ -34,6 +34,7 @@ test "the whole history is searched" {
   expect list.count(0, 24, is_out) == 10
   expect list.all_matches(0, 24, is_out) == [spanning(5, 10), spanning(14, 19)]
   expect list.first_match(0, 24, is_out) == spanning(5, 10)
+  expect list.last_match(0, 24, is_out) == spanning(14, 19)
   expect list.longest_match(0, 24, is_out) == spanning(5, 10)
 
   expect list.count(0, 24, is_down) == 7
@@ -45,6 +46,7 @@ test "a minimum below 1 acts as 1" {
   (list, min_length) = (history(), each(0, -3, Int.min_value()))
   expect list.all_matches(0, 24, is_down, min_length) == [spanning(5, 7), spanning(14, 19)]
   expect list.first_match(0, 24, is_down, min_length) == spanning(5, 7)
+  expect list.last_match(0, 24, is_down, min_length) == spanning(14, 19)
 }
 
 test "a range cuts the runs at its ends" {
@@ -54,6 +56,8 @@ test "a range cuts the runs at its ends" {
   expect list.longest_match(6, 18, is_out) == spanning(6, 10)
   expect list.longest_match(6, 24, is_out) == spanning(14, 19)
 
+  expect list.last_match(0, 12, is_up) == spanning(10, 12)
+  expect list.last_match(0, 12, is_up, min_length: 3) == spanning(0, 5)
   expect list.count(11, 13, is_up) == 2
   expect list.first_match(11, 13, is_up) == spanning(11, 13)
   expect list.all_matches(3, 21, _ => true) == [spanning(3, 21)]
@@ -63,6 +67,7 @@ test "a match is measured after it's cut" {
   (list, min_length) = (history(), each(5, Int.max_value()))
   expect list.all_matches(6, 18, is_out, min_length).is_empty()
   expect list.first_match(6, 18, is_out, min_length) is none
+  expect list.last_match(6, 18, is_out, min_length) is none
 }
 
 fn never_asked(_status: Status) -> Bool { panic("an empty range has no item to test") }
@@ -72,6 +77,7 @@ test "an empty range has nothing in it, and its test is never asked" {
   expect list.count(at, at, never_asked) == 0
   expect list.all_matches(at, at, never_asked).is_empty()
   expect list.first_match(at, at, never_asked) is none
+  expect list.last_match(at, at, never_asked) is none
   expect list.longest_match(at, at, never_asked) is none
 }
 
@@ -82,10 +88,12 @@ test "answers follow edits, and a copy keeps its own" {
   list.push(:down, 2)
   expect list.count(0, 26, is_out) == 16
   expect list.all_matches(0, 26, is_out) == [spanning(5, 19), spanning(24, 26)]
+  expect list.last_match(0, 26, is_out) == spanning(24, 26)
 
   expect before.count(0, 24, is_out) == 10 and before.count(0, 24, is_down) == 7
   expect before.all_matches(0, 24, is_out) == [spanning(5, 10), spanning(14, 19)]
   expect before.first_match(0, 24, is_out) == spanning(5, 10)
+  expect before.last_match(0, 24, is_out) == spanning(14, 19)
   expect before.longest_match(0, 24, is_out) == spanning(5, 10)
 }
 
@@ -102,6 +110,7 @@ test "a test's failure reaches the caller, if it's asked of that run" {
   expect list.count(0, 19, is_surely_down) == 7
   expect list.all_matches(0, 24, is_surely_down, each(1, 99)) fails Unsure {}
   expect list.first_match(7, 24, is_surely_down) fails Unsure {}
+  expect list.last_match(0, 24, is_surely_down) fails Unsure {}
   expect list.longest_match(0, 24, is_surely_down) fails Unsure {}
 }
 
@@ -120,4 +129,10 @@ test "it also stops once too little is left to hold a match" {
   var asked = List<Status>()
   expect history().first_match(0, 24, status => noting(status, edit asked), 15) is none
   expect asked == [:up, :down, :service]
+}
+
+test "the search for the last match goes backward, and stops where that starts" {
+  var asked = List<Status>()
+  expect history().last_match(0, 19, status => noting(status, edit asked)) == spanning(14, 19)
+  expect asked == [:down, :up]
 }
