@@ -12,6 +12,9 @@ pub data Match { start: Count, end: Count }
 
 pub fn Match.length(self) -> Int { @end - @start }
 
+// A value, and how many items of a range hold it.
+pub data Total<T: Owned> { value: T, count: Count }
+
 // Counts the items from `start` up to `end` that pass a test.
 pub fn RunList.count<T, E>(self, start: Int, end: Int, test: fn(T) -> Bool fails E) -> Count
     fails E {
@@ -105,6 +108,28 @@ pub fn RunList.longest_match<T, E>(
   }
 
   longest
+}
+
+// Returns each different value in a range with its number of items there, in order of first
+// appearance. Items needn't have a hash or an order, so each run's value is compared with those
+// that were found before it, which takes O(k * d) for k runs of d different values.
+pub fn RunList.totals(self, start: Int, end: Int) -> List<Total<T>> {
+  require 0 <= start <= end <= @size()
+
+  var finger = @finger(), at = start, totals = List<Total<T>>()
+  while at < end {
+    run = finger.run_at(at, 1)
+    next = min(run.end, end)
+    if totals.find_where(total => total.value == run.value) is some(known) {
+      totals[known].count += next - at
+    } else {
+      totals.push(Total { value: run.value, count: next - at })
+    }
+
+    at = next
+  }
+
+  totals
 }
 
 // Returns the first match of at least `min_length` items from `at` up to `end`. It moves `at` past

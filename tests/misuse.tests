@@ -29,6 +29,7 @@ type RangeCall =
   | first_match
   | last_match
   | longest_match
+  | totals
 
 fn RangeCall.make(self, take list: RunList<Int>, start: Int, end: Int) {
   match self {
@@ -41,6 +42,7 @@ fn RangeCall.make(self, take list: RunList<Int>, start: Int, end: Int) {
     :first_match => _ = list.first_match(start, end, item => item == 1)
     :last_match => _ = list.last_match(start, end, item => item == 1)
     :longest_match => _ = list.longest_match(start, end, item => item == 1)
+    :totals => _ = list.totals(start, end)
   }
 }
 

@@ -1,6 +1,6 @@
 // Compares a RunList with a plain list. The plain side calls nothing of the package's.
 import random
-import runlist { Match, Run, RunList, Span }
+import runlist { Match, Run, RunList, Span, Total }
 
 // With only three values, neighbors are often equal.
 type Shift = day | night | off
@@ -82,6 +82,12 @@ fn plain_needed(items: [Shift], question: Question) -> Int {
   items.size
 }
 
+fn plain_totals(items: [Shift]) -> List<Total<Shift>> {
+  var counts = Map<Shift, Int>()
+  for item in items { counts.increment(item) }
+  counts.map((value, count) => Total { value, count })
+}
+
 fn expect_same_answers(list: RunList<Shift>, plain: [Shift], question: Question) {
   Question { start, end, passing, min_length } = question
   items = plain[start..end]
@@ -105,6 +111,8 @@ fn expect_same_answers(list: RunList<Shift>, plain: [Shift], question: Question)
   longest = matches.min_by(found => (found.start - found.end, found.start))
   expect list.longest_match(start, end, shift => asker.ask(shift)) == longest
   expect asker.take_asked() == plain_values(items)
+
+  expect list.totals(start, end) == plain_totals(items)
 }
 
 test "a list holds the items that it was made of" (items: List<Shift>) {

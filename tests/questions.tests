@@ -70,6 +70,16 @@ test "a match is measured after it's cut" {
   expect list.last_match(6, 18, is_out, min_length) is none
 }
 
+fn totals_of(list: RunList<Status>, start: Int, end: Int) -> List<(Status, Int)> {
+  list.totals(start, end).map(total => (total.value, Int(total.count)))
+}
+
+test "totals are in order of first appearance in the range" {
+  list = history()
+  expect totals_of(list, 0, 24) == [(:up, 13), (:down, 7), (:service, 3), (:slow, 1)]
+  expect totals_of(list, 6, 22) == [(:down, 6), (:service, 3), (:up, 6), (:slow, 1)]
+}
+
 fn never_asked(_status: Status) -> Bool { panic("an empty range has no item to test") }
 
 test "an empty range has nothing in it, and its test is never asked" {
@@ -79,6 +89,7 @@ test "an empty range has nothing in it, and its test is never asked" {
   expect list.first_match(at, at, never_asked) is none
   expect list.last_match(at, at, never_asked) is none
   expect list.longest_match(at, at, never_asked) is none
+  expect list.totals(at, at).is_empty()
 }
 
 test "answers follow edits, and a copy keeps its own" {
