@@ -256,6 +256,29 @@ test "a slice of three levels is right and balanced, however near it ends to a b
   }
 }
 
+test "questions walk across the leaves and branches of three levels, and into the tail" {
+  var list = numbered_runs(6000)
+  for value in 6000..6050 { list.push(value, long_run) }
+  expect list.tree.height() == 2 and list.tail.values.size == 50
+
+  (first, last) = (each(0, 1, 3000), each(3001, 5999, 6000, 6049))
+  (start, end) = (first * long_run + 1, (last + 1) * long_run - 1)
+  var forward = List<Int>(), backward = List<Int>()
+  found = list.first_match(start, end, value => {
+    forward.push(value)
+    true
+  })
+
+  expect found == Match { start, end }
+  expect list.last_match(start, end, value => {
+    backward.push(value)
+    true
+  }) == found
+
+  expect forward == List.filled_by(last + 1 - first, at => first + at)
+  expect backward == forward.reversed()
+}
+
 type Place = front | middle | back | scattered
 
 fn Place.among(self, count: Int, step: Int) -> Int {

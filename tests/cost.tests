@@ -1,6 +1,6 @@
 // What a call costs follows the runs and not the items. These lists are so long that a call which
 // visited all that it shouldn't would run out of time or memory.
-import runlist { Run, RunList, Span }
+import runlist { Match, Run, RunList, Span, Total }
 import sim
 import tasks
 
@@ -111,6 +111,56 @@ test "no call on whole runs visits every item" {
 
   list.absorb_short_runs(2 * unit)
   expect list.run_count() == 512
+}
+
+type Status = up | down
+
+fn is_down(status: Status) -> Bool { status is :down }
+
+test "no question visits the runs outside its range, or those beyond a first or last match" {
+  var list = RunList<Status>.of([:up, :up, :up, :down, :down])
+  for _ in 0..50 { list.append(list) }
+  expect list.run_count() == 1 << 51
+
+  (size, half) = (list.size(), list.size() / 2)
+  first = Match { start: half + 3, end: half + 5 }
+  expect list.first_match(half, size, is_down) == first
+  expect list.last_match(0, size, is_down) == Match { start: size - 2, end: size }
+  expect list.count(half, half + 1000, is_down) == 400
+  expect list.all_matches(half, half + 1000, is_down).size == 200
+  expect list.longest_match(half, half + 1000, is_down) == first
+  expect list.totals(half, half + 1000)
+    == [Total<Status> { value: :up, count: 600 }, Total<Status> { value: :down, count: 400 }]
+
+  // No match can be longer than its range.
+  expect list.first_match(0, size, is_down, size + 1) is none
+  expect list.last_match(0, size, is_down, size + 1) is none
+}
+
+test "no question visits every item" {
+  size = each(1 << 60, Int.max_value())
+  (list, whole) = (RunList.filled(size, Status.up), Match { start: 0, end: size })
+  expect list.count(0, size, status => status is :up) == size
+  expect list.all_matches(0, size, status => status is :up, size) == [whole]
+  expect list.first_match(0, size, status => status is :up, size) == whole
+  expect list.last_match(0, size, status => status is :up, size) == whole
+  expect list.longest_match(0, size, status => status is :up) == whole
+  expect list.totals(0, size) == [Total<Status> { value: :up, count: size }]
+}
+
+// Asks each question of a range in a way that has it look at every run, and find little.
+fn ask_about(list: RunList<Int>, end: Int) -> Bool {
+  list.count(0, end, item => item == 1) == end / 2
+    and list.all_matches(0, end, item => item == 1, 3).is_empty()
+    and list.first_match(0, end, item => item == 1, 3) is none
+    and list.last_match(0, end, item => item == 1, 3) is none
+    and list.longest_match(0, end, item => item == 1) == Match { start: 0, end: 2 }
+    and list.totals(0, end).size == 2
+}
+
+test "no question copies out its range's runs" {
+  list = endless_runs()
+  expect tasks.isolated(limits: tasks.Limits { memory: 1_000_000 }, () => ask_about(list, 1 << 20))
 }
 
 // Keeps 200 versions of a list, with one more edit in each.

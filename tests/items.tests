@@ -43,7 +43,26 @@ fn agrees_after_edits<T: Owned + Equal + Copy>(take list: RunList<T>, seed: u64)
     if runs[at - 1].value == runs[at].value { return false }
   }
 
-  list.to_list() == plain and list.zip(list.map(item => item), (_, item) => item) == list
+  list.to_list() == plain
+    and list.zip(list.map(item => item), (_, item) => item) == list
+    and answers_agree(list, plain)
+}
+
+// Asks every question about each different item of a list.
+fn answers_agree<T: Owned + Equal + Copy>(list: RunList<T>, plain: [T]) -> Bool {
+  var different = List<T>()
+  for item in plain { different.push_unique(item) }
+  totals = list.totals(0, plain.size)
+  totals.map(total => total.value) == different and totals.all(total => {
+    matches = list.all_matches(0, plain.size, item => item == total.value)
+    total.count == plain.count(item => item == total.value)
+      and total.count == list.count(0, plain.size, item => item == total.value)
+      and total.count == matches.sum(found => found.length())
+      and list.first_match(0, plain.size, item => item == total.value) == matches.first()
+      and list.last_match(0, plain.size, item => item == total.value) == matches.last()
+      and list.longest_match(0, plain.size, item => item == total.value)
+        == matches.min_by(found => (-found.length(), found.start))
+  })
 }
 
 // A list of several leaves.

@@ -14,6 +14,14 @@ test "an edit inside a run of NaNs splits it, even if it adds nothing" {
   expect list.runs().map(run => Int(run.count)) == [7, 3 - removed]
 }
 
+test "0.0 and -0.0 share the total of the first in the range, and each run of NaNs has its own" {
+  var list = RunList.of([0.0, 0.0 / 0.0, -0.0, 1.0, 0.0])
+  list.push(0.0 / 0.0, 3)
+  totals = list.totals(1, 8)
+  expect totals.map(total => Int(total.count)) == [1, 2, 1, 3]
+  expect totals[1].value.bits() == F64(-0.0).bits()
+}
+
 test "a list of floats agrees with the plain version" {
   var trial = Trial.new(1, each(Lengths.all), 300)
   for _ in 0..50 { expect trial.step() succeeds }

@@ -1,7 +1,7 @@
 // A plain version of the package, on one flat list of runs, which calls nothing of the package's.
 // Unlike a list of items, it can stand for long runs, and it tells 0.0 from -0.0 and splits NaNs
 // just as a RunList has to.
-import local/runlist { Run, Span }
+import local/runlist { Match, Run, Span }
 
 pub type Plain { pub readonly runs: List<Run<F64>> = [] }
 
@@ -67,6 +67,37 @@ pub fn Plain.zip(self, other: Plain, combine: fn(F64, F64) -> F64) -> Plain {
   }
 
   zipped
+}
+
+// The matches of a slice that began at `offset`.
+pub fn Plain.matches(self, offset: Int, test: fn(F64) -> Bool) -> List<Match> {
+  var matches = List<Match>()
+  for span in @spans() {
+    if not test(span.value) { continue }
+    if edit matches.last() is some(last) and last.end == offset + span.start {
+      last.end = offset + span.end
+    } else {
+      matches.push(Match { start: offset + span.start, end: offset + span.end })
+    }
+  }
+
+  matches
+}
+
+// The bits of each different value, and its number of items. Each run of NaNs is different.
+pub fn Plain.totals(self) -> List<(u64, Int)> {
+  var totals = List<(u64, Int)>(), seen = List<F64>()
+  for run in @runs {
+    if run.value.is_nan() {
+      totals.push((run.value.bits(), run.count))
+    } else if not seen.has(run.value) {
+      seen.push(run.value)
+      count = @runs.sum(other => if other.value == run.value { Int(other.count) } else { 0 })
+      totals.push((run.value.bits(), count))
+    }
+  }
+
+  totals
 }
 
 // Gives the run with this number to its longer neighbor, the earlier on a tie.

@@ -156,6 +156,29 @@ fn Trial.look_up(edit self) {
   }
 }
 
+// NaNs pass the test, so that a match may cover several runs of them.
+fn Trial.ask_questions(edit self) {
+  start = @any_position()
+  end = start + @any_length(@list.size() - start)
+  (limit, min_length) = (@any_value(), @any_count())
+  part = @plain.slice(start, end)
+  matches = part.matches(start, value => not (value < limit))
+  long_enough = matches.filter(found => found.end - found.start >= min_length)
+
+  count = @list.count(start, end, value => not (value < limit))
+  check(count == matches.sum(found => found.end - found.start), "count")
+  all = @list.all_matches(start, end, value => not (value < limit), min_length)
+  check(all == long_enough, "all_matches")
+  first = @list.first_match(start, end, value => not (value < limit), min_length)
+  check(first == long_enough.first(), "first_match")
+  last = @list.last_match(start, end, value => not (value < limit), min_length)
+  check(last == long_enough.last(), "last_match")
+  longest = @list.longest_match(start, end, value => not (value < limit))
+  check(longest == matches.min_by(found => (found.start - found.end, found.start)), "longest_match")
+  totals = @list.totals(start, end).map(total => (total.value.bits(), Int(total.count)))
+  check(totals == part.totals(), "totals")
+}
+
 // Makes one random call, and then compares the two lists.
 pub fn Trial.step(edit self) {
   start = @any_position()
@@ -190,4 +213,5 @@ pub fn Trial.step(edit self) {
 
   check_same(@list, @plain, "the list")
   @look_up()
+  @ask_questions()
 }
