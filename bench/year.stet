@@ -45,6 +45,18 @@ fn look_up(history: History, edit rng: random.Rng) -> Int {
   sum
 }
 
+// This has its own random numbers, so that the other parts' answers don't depend on it.
+fn find_outages(history: History) -> Int {
+  var rng = random.new(2), sum = 0
+  for _ in 0..500_000 {
+    if history.first_match(rng.below(year), year, status => status is :broken) is some(outage) {
+      sum += outage.length()
+    }
+  }
+
+  sum
+}
+
 fn correct(
   edit history: History,
   other: History,
@@ -146,6 +158,7 @@ fn main() {
   })
 
   timed("look up", () => look_up(first, edit rng))
+  timed("find outages", () => find_outages(first))
   timed("correct", () => correct(edit first, second, edit undo, edit rng))
   timed("map and zip", () => compare(first, second))
   timed("absorb", () => {

@@ -48,6 +48,34 @@ fn main() {
     check(list.slice(start, start + size / 2).size() == size / 2, "slice")
   })
 
+  timed("first_match", calls, logarithmic, () => {
+    found = list.first_match(rng.below(size / 2), size, value => value % 4 == 0)
+    check(found is not none, "first_match")
+  })
+
+  timed("last_match", calls, logarithmic, () => {
+    found = list.last_match(0, size - rng.below(size / 2), value => value % 4 == 0)
+    check(found is not none, "last_match")
+  })
+
+  even = source.sum(run => if run.value % 2 == 0 { Int(run.count) } else { 0 })
+  timed(
+    "count",
+    1,
+    linear,
+    () => check(list.count(0, size, value => value % 2 == 0) == even, "count"),
+  )
+  timed("all_matches", 1, linear, () => {
+    check(list.all_matches(0, size, value => value % 2 == 0).size == runs / 2, "all_matches")
+  })
+
+  timed("longest_match", 1, linear, () => {
+    check(list.longest_match(0, size, _ => true)?.length() == size, "longest_match")
+  })
+
+  digits = list.map(value => value % 10)
+  timed("totals of 10", 1, linear, () => check(digits.totals(0, size).size == 10, "totals"))
+
   var edited = copy list
   timed("insert", calls, logarithmic, () => edited.insert(rng.below(size), -1))
   timed("remove", calls, logarithmic, () => { edited.remove(rng.below(size)) })
