@@ -15,12 +15,23 @@ type Finger<T: Owned + Equal + Copy> {
   place: Placed<T>? = none,
   run: Int = 0,
 }
+  claim @branch.is_sound() and is_part(@list.tree.items(), @branch_start, @branch.items())
+  claim if @place is some(place) { is_part(@list.tree.items(), place.start, place.leaf.items()) }
+  claim 0 <= @run <= narrow_runs
 
 // A finger that hasn't read anything yet.
-fn RunList.finger(self) -> Finger<T> { Finger { list: self, branch: @tree } }
+fn RunList.finger(self) -> Finger<T> {
+  claim identical(result.list, self)
+
+  Finger { list: self, branch: @tree }
+}
 
 // Returns the run that holds an item. That's quick if it's `step` runs on from the last one.
 inline fn Finger.run_at(edit self, index: Int, step: Int) -> Found<T> {
+  proved require 0 <= index < @list.size(), -1 <= step <= 1
+  claim identical(@list, old @list)
+  claim result.is_run_of(@list.items()) and result.start <= index < result.end
+
   if @nearby(@run + step) is some(found) and found.start <= index < found.end {
     @run += step
     return found
@@ -31,9 +42,15 @@ inline fn Finger.run_at(edit self, index: Int, step: Int) -> Found<T> {
 
 // The run with this number in the finger's leaf, or in the tail, if there is one.
 inline fn Finger.nearby(self, run: Int) -> Found<T>? {
+  claim if result is some(found) { found.is_run_of(@list.items()) and 0 <= run <= narrow_runs }
+
   if @place is some(place) {
-    if 0 <= run < place.leaf.values.size { return place.run(run) }
+    if 0 <= run < place.leaf.values.size {
+      proof @list.has_leaf_run(place, run)
+      return place.run(run)
+    }
   } else if 0 <= run < @list.tail.values.size {
+    proof @list.has_tail_run(run)
     return @list.tail.run(run)
   }
 
@@ -41,8 +58,13 @@ inline fn Finger.nearby(self, run: Int) -> Found<T>? {
 }
 
 fn Finger.move_to(edit self, index: Int) -> Found<T> {
+  proved require 0 <= index < @list.size()
+  claim identical(@list, old @list)
+  claim result.is_run_of(@list.items()) and result.start <= index < result.end
+
   if index >= @list.tail.start() {
     (@place, @run) = (none, @list.tail.number_at(index))
+    proof @list.has_tail_run(@run)
     return @list.tail.run(@run)
   }
 
@@ -53,14 +75,28 @@ fn Finger.move_to(edit self, index: Int) -> Found<T> {
   Placed { leaf, start } = @branch.leaf_at(index - @branch_start)
   place = Placed { leaf, start: @branch_start + start }
   (@place, @run) = (place, leaf.bounds.run_at(index - place.start))
+  proof @list.has_leaf_run(place, @run)
   place.run(@run)
 }
 
 // The branch just above the leaf that holds an item, and where it starts. A lone leaf is its own.
 fn Tree.lowest_branch_at(self, index: Int) -> (read Tree<T>, Int) {
+  proved require @is_sound(), 0 <= index < @size()
+  claim result.0.is_sound() and is_part(@items(), result.1, result.0.items())
+  claim result.1 <= index < result.1 + result.0.size()
+
   var tree: read Tree<T> = self, start = 0
   while tree is :branch(node) and node.height > 1 {
+    invariant tree.is_sound() and is_part(@items(), start, tree.items())
+    invariant start <= index < start + tree.size()
+    decreases tree.height()
+
     child = node.child_at(index - start)
+    proof {
+      bounds_add_up(node.bounds, node.children)
+      tree.has_child(node, child)
+    }
+
     start += node.bounds[child]
     tree = node.children[child]
   }

@@ -109,3 +109,49 @@ pub spec fn in_shortest_run<T: Exact>(items: [T], end: Int) -> Int {
   best = in_shortest_run(items, end - 1)
   if run_length(items, end - 1) < run_length(items, best) { end - 1 } else { best }
 }
+
+// Whether each item passes a test. One that the test fails on doesn't.
+pub spec fn verdicts<T: Exact, E>(items: [T], test: fn(T) -> Bool fails E) -> [Bool] {
+  opaque
+
+  claim result.size == items.size
+  claim every i in 0..items.size { result[i] == (test(items[i]) returns true) }
+
+  items.map(item => test(item) returns true)
+}
+
+// Whether this is a match of at least `min_length` items, in the range from `start` up to `end`: it
+// isn't empty, all its items pass, and on each side is an item that doesn't, or the range's end.
+pub spec fn Match.is_match(self, passes: [Bool], start: Int, end: Int, min_length: Int) -> Bool {
+  0 <= start <= @start < @end <= end <= passes.size
+    and @end - @start >= min_length
+    and (every i in @start..@end { passes[i] })
+    and (@start == start or not passes[@start - 1])
+    and (@end == end or not passes[@end])
+}
+
+// Each match ends before the later ones start.
+pub spec fn are_in_order(matches: [Match]) -> Bool {
+  every j in 0..matches.size {
+    every i in 0..j { matches[i].end < matches[j].start }
+  }
+}
+
+// Whether this is longer than another match, or as long and no later.
+pub spec fn Match.wins_over(self, other: Match) -> Bool {
+  (own, theirs) = (@end - @start, other.end - other.start)
+  own > theirs or (own == theirs and @start <= other.start)
+}
+
+// Each value that some items hold, in order of first appearance.
+pub spec fn different_values<T: Exact>(items: [T]) -> [T] {
+  claim every item in items { result.has(item) }
+  claim every value in result { items.has(value) }
+  claim every j in 0..result.size {
+    every i in 0..j { result[i] != result[j] }
+  }
+
+  last = items.last() else return []
+  earlier = different_values(items[..items.size - 1])
+  if earlier.has(last) { earlier } else { earlier + [last] }
+}

@@ -38,6 +38,27 @@ pub fn mapping_and_zipping_return(list: Sheet, other: Sheet) {
   }
 }
 
+pub data NoFont {}
+
+fn is_large(format: Format) -> Bool {
+  if format.font.is_empty() { fail NoFont {} }
+  format.points > 12
+}
+
+// These tests may fail, where those of the demo and the benchmarks can't.
+pub fn asking_a_question_returns(list: Sheet, start: Int, end: Int, min_length: Int) fails NoFont {
+  proved require 0 <= start <= end <= list.size()
+  claim never panics
+  claim terminates
+
+  _ = list.totals(start, end)
+  _ = list.count(start, end, is_large)
+  _ = list.all_matches(start, end, is_large, min_length)
+  _ = list.first_match(start, end, is_large, min_length)
+  _ = list.last_match(start, end, is_large, min_length)
+  _ = list.longest_match(start, end, is_large)
+}
+
 pub type Edit =
   | splice(Int, Int, Sheet)
   | insert(Int, Format, Count)

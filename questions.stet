@@ -19,11 +19,22 @@ pub data Total<T: Owned> { value: T, count: Count }
 pub fn RunList.count<T, E>(self, start: Int, end: Int, test: fn(T) -> Bool fails E) -> Count
     fails E {
   require 0 <= start <= end <= @size()
+  spec passes = verdicts(@items(), test)
+  claim if succeeds { result == passes[start..end].count_of(true) }
 
   var finger = @finger(), at = start, count = 0
   while at < end {
+    invariant identical(finger.list, self) and start <= at <= end
+    invariant count == passes[start..at].count_of(true)
+    decreases end - at
+
     run = finger.run_at(at, 1)
     next = min(run.end, end)
+    proof {
+      run.has_one_verdict(@items(), test)
+      count_goes_on(passes, start, at, next)
+    }
+
     if test(run.value) { count += next - at }
     at = next
   }
@@ -40,9 +51,26 @@ pub fn RunList.all_matches<T, E>(
   min_length: Int = 1,
 ) -> List<Match> fails E {
   require 0 <= start <= end <= @size()
+  spec passes = verdicts(@items(), test)
+  claim if succeeds {
+    are_in_order(result) and every found: Match {
+      result.has(found) == found.is_match(passes, start, end, min_length)
+    }
+  }
 
   var finger = @finger(), at = start, matches = List<Match>()
-  while finger.next_match(edit at, end, test, 1) is some(found) {
+  while at < end {
+    invariant identical(finger.list, self) and start <= at <= end
+    invariant at == start or at == end or not passes[at - 1]
+    invariant are_in_order(matches) and every other in matches { other.end < at or at == end }
+    invariant every other in matches { other.is_match(passes, start, end, min_length) }
+    invariant every other: Match {
+      if other.is_match(passes, start, end, min_length) and other.start < at { matches.has(other) }
+    }
+
+    decreases end - at
+
+    found = finger.next_match(edit at, end, test, 1) else break
     if found.length() >= min_length { matches.push(found) }
   }
 
@@ -59,6 +87,15 @@ pub fn RunList.first_match<T, E>(
   min_length: Int = 1,
 ) -> Match? fails E {
   require 0 <= start <= end <= @size()
+  spec passes = verdicts(@items(), test)
+  claim if succeeds and result is some(found) { found.is_match(passes, start, end, min_length) }
+  claim if succeeds {
+    every other: Match {
+      if other.is_match(passes, start, end, min_length) {
+        result is some(found) and found.start <= other.start
+      }
+    }
+  }
 
   var finger = @finger(), at = start
   finger.next_match(edit at, end, test, max(min_length, 1))
@@ -74,17 +111,36 @@ pub fn RunList.last_match<T, E>(
   min_length: Int = 1,
 ) -> Match? fails E {
   require 0 <= start <= end <= @size()
+  spec passes = verdicts(@items(), test)
+  claim if succeeds and result is some(found) { found.is_match(passes, start, end, min_length) }
+  claim if succeeds {
+    every other: Match {
+      if other.is_match(passes, start, end, min_length) {
+        result is some(found) and other.start <= found.start
+      }
+    }
+  }
 
   // The items from `at` up to `last` have passed.
   var finger = @finger(), at = end, last = end
   needed = max(min_length, 1)
   while last - start >= needed {
+    invariant identical(finger.list, self) and start <= at <= last <= end
+    invariant (every i in at..last { passes[i] }) and (last == end or not passes[last])
+    invariant every other: Match {
+      if other.is_match(passes, start, end, min_length) { other.end <= last }
+    }
+
+    decreases at
+
     if at == start { return Match { start, end: last } }
 
     run = finger.run_at(at - 1, -1)
     passed = Match { start: at, end: last }
     at = max(run.start, start)
+    proof run.has_one_verdict(@items(), test)
     if not test(run.value) {
+      proof passed.stands_alone(passes, start, end, min_length)
       if passed.length() >= needed { return passed }
       last = at
     }
@@ -101,9 +157,28 @@ pub fn RunList.longest_match<T, E>(
   test: fn(T) -> Bool fails E,
 ) -> Match? fails E {
   require 0 <= start <= end <= @size()
+  spec passes = verdicts(@items(), test)
+  claim if succeeds and result is some(found) { found.is_match(passes, start, end, 1) }
+  claim if succeeds {
+    every other: Match {
+      if other.is_match(passes, start, end, 1) { result is some(found) and found.wins_over(other) }
+    }
+  }
 
   var finger = @finger(), at = start, longest: Match? = none
-  while finger.next_match(edit at, end, test, 1) is some(found) {
+  while at < end {
+    invariant identical(finger.list, self) and start <= at <= end
+    invariant at == start or at == end or not passes[at - 1]
+    invariant if longest is some(best) { best.is_match(passes, start, end, 1) and best.start < at }
+    invariant every other: Match {
+      if other.is_match(passes, start, end, 1) and other.start < at {
+        longest is some(best) and best.wins_over(other)
+      }
+    }
+
+    decreases end - at
+
+    found = finger.next_match(edit at, end, test, 1) else break
     if found.length() > (longest?.length() else 0) { longest = found }
   }
 
@@ -115,11 +190,25 @@ pub fn RunList.longest_match<T, E>(
 // that were found before it, which takes O(k * d) for k runs of d different values.
 pub fn RunList.totals(self, start: Int, end: Int) -> List<Total<T>> {
   require 0 <= start <= end <= @size()
+  spec items = @items()[start..end]
+  claim result.map(total => total.value) == different_values(items)
+  claim every total in result { total.count == items.count_of(total.value) }
+  claim result.sum(total => total.count) == end - start
 
   var finger = @finger(), at = start, totals = List<Total<T>>()
   while at < end {
+    spec done = @items()[start..at]
+
+    invariant identical(finger.list, self) and start <= at <= end
+    invariant totals.map(total => total.value) == different_values(done)
+    invariant every total in totals { total.count == done.count_of(total.value) }
+    invariant totals.sum(total => total.count) == at - start
+    decreases end - at
+
     run = finger.run_at(at, 1)
     next = min(run.end, end)
+    proof run_adds_one_value(done, run.value, next - at)
+    prove @items()[start..next] == done + repeated(run.value, next - at)
     if totals.find_where(total => total.value == run.value) is some(known) {
       totals[known].count += next - at
     } else {
@@ -141,15 +230,43 @@ inline fn Finger.next_match<T, E>(
   test: fn(T) -> Bool fails E,
   min_length: Int,
 ) -> Match? fails E {
+  spec passes = verdicts((old @list).items(), test)
+  spec start = old at
+  proved require 0 <= at <= end <= @list.size(), min_length >= 1
+  claim identical(@list, old @list)
+  claim if succeeds and result is some(found) {
+    found.is_match(passes, start, end, min_length)
+      and min(found.end + 1, end) <= at <= end
+      and every i in found.end..at { not passes[i] }
+  }
+
+  claim if succeeds {
+    every other: Match {
+      if other.is_match(passes, start, end, min_length) {
+        result is some(found) and found.start <= other.start
+      }
+    }
+  }
+
   // The items from `first` up to `at` have passed.
   var first = at
   while end - first >= min_length {
+    invariant identical(@list, old @list) and start <= first <= at <= end
+    invariant (every i in first..at { passes[i] }) and (first == start or not passes[first - 1])
+    invariant every other: Match {
+      if other.is_match(passes, start, end, min_length) { first <= other.start }
+    }
+
+    decreases end - at
+
     if at == end { return Match { start: first, end } }
 
     run = @run_at(at, 1)
     passed = Match { start: first, end: at }
     at = min(run.end, end)
+    proof run.has_one_verdict(@list.items(), test)
     if not test(run.value) {
+      proof passed.stands_alone(passes, start, end, min_length)
       if passed.length() >= min_length { return passed }
       first = at
     }

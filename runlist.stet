@@ -18,6 +18,7 @@ part proofs/splices
 part proofs/tails
 part proofs/leaves, proofs/stretches, proofs/merging
 part proofs/absorbing, proofs/sweeping
+part proofs/matches
 
 // A number of items.
 pub type Count = Int where it >= 0

@@ -22,6 +22,24 @@ proof fn RunList.has_tail_run(self, run: Int) {
   claim every at in start..end { run_length(@items(), at) == end - start }
 }
 
+proof fn RunList.has_leaf_run(self, place: Placed<T>, run: Int) {
+  require is_part(@tree.items(), place.start, place.leaf.items()), 0 <= run < place.leaf.values.size
+
+  spec start = place.start + place.leaf.edges()[run]
+  spec end = place.start + place.leaf.edges()[run + 1]
+  claim is_run(@items(), start, end) and @items()[start] == place.leaf.values[run]
+
+  place.leaf.has_run(run)
+  part_has_run(
+    @tree.items(),
+    place.start,
+    place.leaf.items(),
+    start - place.start,
+    end - place.start,
+  )
+  part_has_run(@items(), 0, @tree.items(), start, end)
+}
+
 // No tree is deeper than log2(r), which is what keeps lookups and edits quick.
 pub proof fn RunList.is_shallow(self) {
   claim 1 << @tree.height() <= max(@run_count(), 1)
