@@ -2,7 +2,7 @@
 //
 // Generic code is only proved for the types that it's used with. So this file makes every call on a
 // list of records that own memory, which has all of the package's claims proved for those too.
-import ./runlist { Count, Run, RunList }
+import ./runlist { Count, Match, Run, RunList, run_end, run_start, verdicts }
 
 pub data Format { font: Text, points: Int, is_bold: Bool }
 
@@ -57,6 +57,35 @@ pub fn asking_a_question_returns(list: Sheet, start: Int, end: Int, min_length: 
   _ = list.first_match(start, end, is_large, min_length)
   _ = list.last_match(start, end, is_large, min_length)
   _ = list.longest_match(start, end, is_large)
+}
+
+fn is_bold(format: Format) -> Bool { format.is_bold }
+
+// This says that "none" can be trusted, without relying on how a match is defined. If a range has a
+// row of passing items, then every search for that many finds some.
+pub fn no_row_is_missed(list: Sheet, start: Int, end: Int, row: Match) -> Bool {
+  proved require 0 <= start <= row.start < row.end <= end <= list.size()
+  proved require every at in row.start..row.end { list.items()[at].is_bold }
+  claim result
+
+  spec passes = verdicts(list.items(), is_bold)
+  spec whole = Match {
+    start: max(run_start(passes, row.start), start),
+    end: min(run_end(passes, row.start), end),
+  }
+
+  prove whole.start <= row.start and row.end <= whole.end
+  prove whole.is_match(passes, start, end, row.length()) and whole.is_match(passes, start, end, 1)
+
+  all = list.all_matches(start, end, is_bold, row.length())
+  prove all.has(whole)
+  all.any(found => found.start <= row.start and row.end <= found.end)
+    and list.first_match(start, end, is_bold, row.length()) is some(first)
+    and first.start <= row.start
+    and list.last_match(start, end, is_bold, row.length()) is some(last)
+    and row.end <= last.end
+    and list.longest_match(start, end, is_bold) is some(longest)
+    and longest.length() >= row.length()
 }
 
 pub type Edit =
