@@ -14,4 +14,23 @@ fn smoothed(readings: [F64]) -> RunList<u64> {
 
 expect smoothed([0.5, 0.5, 0.0 / 0.0, 0.5]) == RunList.filled(4, F64(0.5).bits())
 
-fn main() { Console.print("{smoothed([0.5, 0.5, 0.0 / 0.0, 1.5, 1.5])}") }
+// The package's claims say nothing of a test that edits something, but its calls still end.
+fn last_reading_seen(list: RunList<u64>) -> u64? {
+  claim never panics
+  claim terminates
+
+  var seen: u64? = none
+  _ = list.first_match(0, list.size(), bits => {
+    seen = bits
+    bits == 0
+  })
+
+  seen
+}
+
+expect last_reading_seen(RunList<u64>.of([5, 0, 6, 7])) == 6
+
+fn main() {
+  list = smoothed([0.5, 0.5, 0.0 / 0.0, 1.5, 1.5])
+  Console.print("{list} {last_reading_seen(list) is none} {list.totals(0, 5)}")
+}

@@ -16,4 +16,19 @@ fn smoothed(readings: [F64]) -> RunList<F64> {
 
 expect smoothed([0.5, 0.5, 0.0 / 0.0, 1.5, 1.5]).to_list() == [0.5, 0.5, 0.5, 1.5, 1.5]
 
-fn main() { Console.print("{smoothed([0.5, 0.5, 0.0 / 0.0, 1.5, 1.5])}") }
+fn report(list: RunList<F64>) -> Text {
+  size = list.size()
+  count = list.count(0, size, reading => reading > 1.0)
+  all = list.all_matches(0, size, reading => reading > 1.0)
+  first = list.first_match(0, size, reading => reading > 1.0)
+  last = list.last_match(0, size, reading => reading > 1.0)
+  longest = list.longest_match(0, size, reading => reading > 1.0)
+  "{count} {all.size} {first == last and last == longest} {list.totals(0, size).size}"
+}
+
+expect report(RunList.of([0.5, 1.5, 2.5])) == "2 1 true 3"
+
+fn main() {
+  list = smoothed([0.5, 0.5, 0.0 / 0.0, 1.5, 1.5])
+  Console.print("{list} {report(list)}")
+}
