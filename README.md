@@ -57,6 +57,59 @@ and a range includes its start but not its end. Below, r is the number of runs i
 A copy of a list takes O(1) and shares its memory, so keeping versions for undo is cheap. An edit
 also frees the runs that it removes, if no other list shares them.
 
+## Questions about a range
+Each question takes a range, and all but `totals` take your test of an item. A `Match { start, end }`
+is a nonempty row of neighboring items that all pass, and that can't be extended within the range. So
+it may cover several runs, and is cut off at the range's ends. Its positions count from the start of
+the whole list.
+
+```stet
+import local/runlist { RunList }
+
+type Status = up | down | service
+
+fn is_out(status: Status) -> Bool { status is :down | :service }
+
+fn main() {
+  var history = RunList.filled(24, Status.up)
+  history.fill(5, 7, :down)
+  history.fill(7, 10, :service)
+  history.fill(14, 20, :down)
+
+  Console.print("{history.count(0, 24, is_out)}")  // 11
+  for outage in history.all_matches(6, 24, is_out) {
+    Console.print("{outage.start} to {outage.end}")  // 6 to 10, and then 14 to 20
+  }
+
+  if history.first_match(0, 24, status => status is :down, min_length: 3) is some(outage) {
+    Console.print("{outage.length()} from {outage.start}")  // 6 from 14
+  }
+
+  for total in history.totals(6, 24) {
+    Console.print("{total.value} {total.count}")  // down 7, service 3 and up 8
+  }
+}
+```
+
+| Call | What it returns |
+|-|-|
+| `count(start, end, test)` | The number of items that pass. |
+| `all_matches(start, end, test, min_length = 1)` | Every match of at least that length, in order. |
+| `first_match(start, end, test, min_length = 1)` | The earliest such match, whole, or none. |
+| `last_match(start, end, test, min_length = 1)` | The latest such match, whole, or none. |
+| `longest_match(start, end, test)` | The longest match, the earliest on a tie, or none. |
+| `totals(start, end)` | A `Total { value, count }` for each different value, in order of first appearance in the range. |
+
+Lengths are measured after cutting, and a minimum below 1 acts as 1. The test is asked at most once
+for each run that has an item in the range, in order (backward for `last_match`), and its failure
+reaches you. `first_match` and `last_match` stop as soon as they know the answer, which may be that
+too little of the range is left to hold a match.
+
+A question takes one lookup, and a small step for each of the k runs that it looks at. It doesn't
+copy them. `totals` also compares each run's value with the different values found so far, since items
+needn't have a hash or an order. So for d different values it takes up to k × d comparisons, which
+is quadratic if nearly every run has a value of its own. Each run of NaNs counts as one.
+
 ## Speed and memory
 The runs are kept in a B-tree, with up to 128 in a leaf, or 32 if they're long. A short run takes
 about 4 bytes beside its value, and a long one about 15. Pushes gather outside the tree until they
@@ -72,9 +125,12 @@ These times are from our machine, where they vary by about a third from run to r
 |-|-|-|
 | bench/year.stet | Records a year of seconds, pushing one at a time | 1 ns a push |
 | | Looks up scattered items among 460,000 runs | 50 ns each |
-| | Makes scattered edits to them, and keeps copies for undo | 0.7 µs each |
+| | Finds the next outage from scattered places | 0.1 µs each |
+| | Makes scattered edits, and keeps copies for undo | 0.7 µs each |
 | | All of that, with maps, zips, absorbing and 1,000 sheets | 1.3 s, in 80 MB |
 | test/scale.stet | Edits a list of a million runs and half a trillion items | 1 µs each |
+| | Counts the items that pass a test | 5 ms |
+| | Totals them, with 10 different values | 7 ms |
 | | Maps it | 12 ms |
 | | Absorbs the runs below the median length | 40 ms |
 
@@ -83,7 +139,7 @@ benchmark with `stet build FILE` to time it.
 
 ## What's proved
 These are proved of the code that you call, for lists of any size. The claims are on each call in
-runlist.stet, in the terms of meaning.stet, and in proved.stet.
+runlist.stet and questions.stet, in the terms of meaning.stet, and in proved.stet.
 - After each edit, the list holds exactly what a plain list would, and each way of making or reading
   one agrees with that. So does `==`.
 - The runs that `runs()` returns expand to those items. None is empty, and no two neighbors are equal.
@@ -93,10 +149,15 @@ runlist.stet, in the terms of meaning.stet, and in proved.stet.
   absorbing the shortest run each time would, even when it sweeps over them in another order. It
   comes to an end, keeps the size, and changes no item of a run that was long enough. It leaves no
   short run, unless that's the whole list.
+- `count` and the four searches give what going through the items would, if your test has no effects
+  and the call doesn't fail. Each match is whole, and none is missed, so "none" means that there is
+  none.
+- `totals` gives each different value once, in order of first appearance, with its number of items.
+  The numbers add up to the range's length.
 - The tree stays balanced, and is never deeper than log2(r).
 - A valid call comes to an end and doesn't panic, unless it runs out of memory or stack. That leaves
   out printing. It's proved for one item type, a record with a Text in it, and for one function each
-  of `map` and `zip`.
+  of `map`, `zip` and the questions.
 
 **Where the proofs stop.** Stet proves generic code for the item types and functions that it's used
 with. Here those include Int, a record with a Text in it, and the demo's and benchmarks' types and
@@ -115,20 +176,23 @@ items, since Stet doesn't use these proofs for them. Write `claim terminates` an
 `claim never panics except ["deep recursion"]` on your own function instead, as
 test/floats/src/bits/main.stet does.
 
-**Checked at run time:** a position outside the list, a negative count, zipping lists of different
-sizes, or an edit that makes a list longer than an Int can count is the caller's mistake, and panics.
-But `get` and `run_at` return none for such a position, and `of_runs` fails with `TooLong`.
+**Checked at run time:** a position outside the list, a backward range, a negative count, zipping
+lists of different sizes, or an edit that makes a list longer than an Int can count is the caller's
+mistake, and panics. But `get` and `run_at` return none for such a position, and `of_runs` fails with
+`TooLong`.
 
 **Only tested:**
-- What calls cost. tests/cost.tests makes each O(log r) call on 2^51 runs, and each O(r) call on
-  2^60 items, so one that visited them all would never finish. It also limits the memory that copies
-  may take. test/scale.stet gives the main calls loose time limits on a million runs, which only a
-  far slower call would break. The times under "Speed and memory" are only measured.
+- What calls cost. tests/cost.tests makes each O(log r) call on 2^51 runs, and each O(r) call on 2^60
+  items, so one that visited them all would never finish. It asks questions of such lists too, and
+  limits the memory that they and copies may take. test/scale.stet gives the main calls loose time
+  limits on a million runs, which only a far slower call would break. The times under "Speed and
+  memory" are only measured.
 - `map` and `zip` call their function as often as the table says, in order, and pass on its failures.
+- A question asks its test of the right runs, in order, stops when it should, and passes on a failure.
 - Lists print as shown, and calls have enough stack.
 - All that lists of floats do. test/floats.sh releases a program that imports the package, and
   compares it with a plain list of runs, on lists of tens of thousands of runs.
-- Edits, maps and zips of lists of Sets and of RunLists, and threads editing their own copies of one
-  list, in tests/items.tests.
+- Edits, maps, zips and questions of lists of Sets and of RunLists, and threads editing their own
+  copies of one list, in tests/items.tests.
 
 tests/model.tests also compares the package with a plain list, which shares no code with the claims.
