@@ -41,6 +41,5 @@ proof fn run_adds_one_value<T: Exact>(items: [T], value: T, count: Int) {
     other == value or longer.count_of(other) == items.count_of(other)
   }
 
-  prove longer[..longer.size - 1] == items + repeated(value, count - 1)
   if count > 1 { run_adds_one_value(items, value, count - 1) }
 }

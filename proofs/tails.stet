@@ -30,14 +30,6 @@ proof fn RunList.has_leaf_run(self, place: Placed<T>, run: Int) {
   claim is_run(@items(), start, end) and @items()[start] == place.leaf.values[run]
 
   place.leaf.has_run(run)
-  part_has_run(
-    @tree.items(),
-    place.start,
-    place.leaf.items(),
-    start - place.start,
-    end - place.start,
-  )
-  part_has_run(@items(), 0, @tree.items(), start, end)
 }
 
 // No tree is deeper than log2(r), which is what keeps lookups and edits quick.
