@@ -162,7 +162,8 @@ runlist.stet and questions.stet, in the terms of meaning.stet, and in proved.ste
 **Where the proofs stop.** Stet proves generic code for the item types and functions that it's used
 with. Here those include Int, a record with a Text in it, and the demo's and benchmarks' types and
 functions. If your program has a proved claim of its own, its release proves the package's again for
-yours, which takes a minute or so the first time.
+yours, which takes a minute or so the first time, and several seconds more for each test that you
+give to a question.
 
 **Floats, Sets and other items with a loose `==`.** The proofs need `==` to be true just of identical
 items. That isn't so of a float, a Set, a Map, a Deque or a type with its own `equals`, such as a

@@ -133,14 +133,22 @@ pub fn RunList.last_match<T, E>(
 
     decreases at
 
-    if at == start { return Match { start, end: last } }
+    passed = Match { start: at, end: last }
+    if at == start {
+      proof passed.stands_alone(passes, start, end, min_length)
+      return passed
+    }
 
     run = finger.run_at(at - 1, -1)
-    passed = Match { start: at, end: last }
     at = max(run.start, start)
     proof run.has_one_verdict(@items(), test)
     if not test(run.value) {
-      proof passed.stands_alone(passes, start, end, min_length)
+      // These steps keep the proof quick for an importer, who repeats it for each test.
+      proof {
+        passed.stands_alone(passes, start, end, min_length)
+        no_match_overlaps(passes, start, end, min_length, at, passed.start)
+      }
+
       if passed.length() >= needed { return passed }
       last = at
     }
@@ -259,14 +267,19 @@ inline fn Finger.next_match<T, E>(
 
     decreases end - at
 
-    if at == end { return Match { start: first, end } }
+    passed = Match { start: first, end: at }
+    if at == end { return passed }
 
     run = @run_at(at, 1)
-    passed = Match { start: first, end: at }
     at = min(run.end, end)
     proof run.has_one_verdict(@list.items(), test)
     if not test(run.value) {
-      proof passed.stands_alone(passes, start, end, min_length)
+      // These steps keep the proof quick for an importer, who repeats it for each test.
+      proof {
+        passed.stands_alone(passes, start, end, min_length)
+        no_match_overlaps(passes, start, end, min_length, passed.end, at)
+      }
+
       if passed.length() >= min_length { return passed }
       first = at
     }

@@ -43,3 +43,18 @@ proof fn run_adds_one_value<T: Exact>(items: [T], value: T, count: Int) {
 
   if count > 1 { run_adds_one_value(items, value, count - 1) }
 }
+
+// No match overlaps a row of items that were rejected.
+proof fn no_match_overlaps(
+  passes: [Bool],
+  start: Int,
+  end: Int,
+  min_length: Int,
+  from: Int,
+  to: Int,
+) {
+  require 0 <= from < to <= passes.size, every i in from..to { not passes[i] }
+  claim every other: Match {
+    if other.is_match(passes, start, end, min_length) { other.end <= from or to <= other.start }
+  }
+}
