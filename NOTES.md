@@ -1,7 +1,12 @@
 # Notes
 
 ## Open questions about the spec
-None.
+1. What should absorbing in a range do at the range's edges? No case in the ticket cuts a run, or has
+   a short one at an edge. Rule 5 decides most of it: runs are measured whole, unlike matches, so a
+   long run is never absorbed for having few items in the range, and a short run's longer neighbor
+   may lie outside it. That leaves a short run that lies across an edge. It's kept whole, since
+   absorbing just its inside part would leave an even shorter run. So cleaning one day after another
+   leaves a flicker that spans midnight, unless the ranges overlap. Is that what you want?
 
 ## Rules that must always hold
 1. After any edits, my list holds exactly what a plain list would, and so do its runs when they're
@@ -19,6 +24,9 @@ None.
 9. A match that I'm given is whole, and none is missed: "none" means that there really is none.
 10. A question's cost follows the runs that it has to look at, never the items or the rest of the
     list.
+11. Absorbing in a range changes no item outside it.
+12. Absorbing in a range that is the whole list gives exactly what `absorb_short_runs` does.
+13. The cost of absorbing in a range follows the runs in it, never the items or the rest of the list.
 
 ## Other rules that a user would notice
 - Of two runs that tie for longest, `longest_run` returns the earlier.
@@ -28,14 +36,18 @@ None.
   `ab` with a minimum of 2 becomes `bb`.
 - A short run at an end of the list is absorbed into its only neighbor.
 - A short run that has grown to the minimum by its turn is kept.
+- Absorbing in a range only takes runs that lie wholly inside it by their turn. A run outside the
+  range or across its edge can still grow, by taking in a short one, even if it's the shorter of the
+  two. What it takes in then stays.
 - `of_runs` drops empty runs and merges equal neighbors, and doesn't refuse them.
 - Zipping lists of different sizes is refused.
 - Items that `==` calls equal count as the same, even if they can be told apart, and all of a run read
   back as its first. So setting the first of some `0.0`s to `-0.0` changes them all, and the same goes
-  for the order of equal Sets' entries. A total has the first of its equal values in the range.
+  for the order of equal Sets' entries. Likewise, if absorbing in a range joins `0.0`s to some `-0.0`s
+  after the range, those read back as `0.0`. A total has the first of its equal values in the range.
 - A NaN equals nothing, so neighboring runs of NaNs aren't merged. An edit inside such a run splits it
   for good, even one that only removes items or changes none, and each part may then count as short.
-  Each run of NaNs in a range has a total of its own.
+  Absorbing in a range splits none. Each run of NaNs in a range has a total of its own.
 - A question's test is asked at most once for each run, only of runs with an item in the range, and
   in order (backward for the last match). Its failure reaches the caller.
 - The searches for the first and the last match stop as soon as the answer is known. That includes
