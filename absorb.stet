@@ -7,6 +7,24 @@
 
 part of runlist
 
+// The runs that lie wholly between `start` and `end`, and where the first of them starts.
+fn Tree.runs_inside(self, start: Int, end: Int) -> (Tree<T>, Int) {
+  proved require @is_sound(), 0 <= start <= end <= @size()
+
+  from = if start > 0 { @run_at(start - 1).end } else { start }
+  to = if end < @size() { @run_at(end).start } else { end }
+  (@slice(from, max(from, to)), from)
+}
+
+// Where the shortest of those runs starts, the earliest on a tie, or none if none is short.
+fn Tree.next_to_absorb(self, start: Int, end: Int, min_count: Int) -> Int? {
+  proved require @is_sound(), 0 <= start <= end <= @size()
+
+  (inside, from) = @runs_inside(start, end)
+  shortest = inside.summary().shortest
+  if shortest < min_count { from + inside.first_extreme(shortest).start } else { none }
+}
+
 // Absorbing one run in the tree costs about as much as sweeping over this many.
 const swept_per_absorbed = 128
 

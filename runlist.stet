@@ -404,3 +404,17 @@ pub fn RunList.absorb_short_runs(edit self, min_count: Int) {
   prove identical(@items(), @tree.items())
   proof if not @is_empty() { @tree.finds_shortest() }
 }
+
+// Absorbs the runs of fewer than `min_count` items that lie wholly between `start` and `end`, in
+// the same order as `absorb_short_runs`. It takes O(log r), and as much for each that it absorbs.
+//
+// Runs are measured whole, and a short one may go to a neighbor outside the range. One that lies
+// across an end of the range is kept, however short it is.
+pub fn RunList.absorb_short_runs_in(edit self, start: Int, end: Int, min_count: Int) {
+  require 0 <= start <= end <= @size()
+
+  @flush()
+  while @run_count() > 1 and @tree.next_to_absorb(start, end, min_count) is some(at) {
+    @absorb_run_at(at)
+  }
+}

@@ -109,17 +109,46 @@ test "no call on whole runs visits every item" {
   expect list.map(value => value / 2).run_count() == 512
   expect list.zip(RunList.filled(1 << 60, 0), (a, b) => a + b) == list
 
+  list.absorb_short_runs_in(0, 1 << 59, 2 * unit)
+  expect list.run_count() == 768
   list.absorb_short_runs(2 * unit)
   expect list.run_count() == 512
 }
 
 type Status = up | down
 
+// Repeats 3 ups and 2 downs, in 2^51 runs that share their memory.
+fn endless_history() -> RunList<Status> {
+  var list = RunList<Status>.of([:up, :up, :up, :down, :down])
+  for _ in 0..50 { list.append(list) }
+  list
+}
+
+test "absorbing in a range doesn't visit the runs outside it" {
+  var list = endless_history()
+  half = list.size() / 2
+  list.absorb_short_runs_in(half, half + 998, 3)
+  expect list.run_at(half) == Span<Status> { value: :up, start: half, end: half + 998 }
+  expect "{list.slice(half - 3, half + 1001)}" == "[up x 1, down x 2, up x 998, down x 2, up x 1]"
+  expect list.run_count() == (1 << 51) - 398
+}
+
+test "a few short runs in a range are absorbed without a visit to the others in it" {
+  var list = endless_history()
+  list.insert(5 << 40, :down)
+  list.insert(2 + (5 << 40), :down)
+  list.absorb_short_runs_in(1, list.size() - 1, 1)
+  expect list.run_count() == (1 << 51) + 2
+
+  list.absorb_short_runs_in(1, list.size() - 1, 2)
+  expect list.run_count() == 1 << 51
+  expect "{list.slice((5 << 40) - 3, (5 << 40) + 6)}" == "[up x 1, down x 5, up x 2, down x 1]"
+}
+
 fn is_down(status: Status) -> Bool { status is :down }
 
 test "no question visits the runs outside its range, or those beyond a first or last match" {
-  var list = RunList<Status>.of([:up, :up, :up, :down, :down])
-  for _ in 0..50 { list.append(list) }
+  list = endless_history()
   expect list.run_count() == 1 << 51
 
   (size, half) = (list.size(), list.size() / 2)

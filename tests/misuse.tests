@@ -24,6 +24,7 @@ type RangeCall =
   | splice
   | fill
   | remove_range
+  | absorb_short_runs_in
   | count
   | all_matches
   | first_match
@@ -37,6 +38,7 @@ fn RangeCall.make(self, take list: RunList<Int>, start: Int, end: Int) {
     :splice => list.splice(start, end, RunList.of([9]))
     :fill => list.fill(start, end, 9)
     :remove_range => list.remove_range(start, end)
+    :absorb_short_runs_in => list.absorb_short_runs_in(start, end, 2)
     :count => _ = list.count(start, end, item => item == 1)
     :all_matches => _ = list.all_matches(start, end, item => item == 1)
     :first_match => _ = list.first_match(start, end, item => item == 1)

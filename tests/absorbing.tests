@@ -1,0 +1,124 @@
+// Examples of absorbing the short runs in a range.
+import runlist { Run, RunList }
+import sim
+import tasks
+
+type Status = up | down | service | slow
+
+// It has 30 items. Pushed runs are stored apart from the others, so this tries each share of them.
+fn history() -> RunList<Status> {
+  runs: List<Run<Status>> = [
+    Run { value: :up, count: 6 },
+    Run { value: :down, count: 1 },
+    Run { value: :up, count: 5 },
+    Run { value: :slow, count: 2 },
+    Run { value: :down, count: 4 },
+    Run { value: :service, count: 1 },
+    Run { value: :up, count: 7 },
+    Run { value: :slow, count: 1 },
+    Run { value: :up, count: 3 },
+  ]
+
+  stored = each(0..=runs.size)
+  var list = RunList.of_runs(runs[..stored])
+  for run in runs[stored..] { list.push(run.value, run.count) }
+  list
+}
+
+test "short runs outside the range stay, and a copy keeps what it had" {
+  var list = history()
+  (before, items) = (copy list, list.to_list())
+  list.absorb_short_runs_in(7, 26, 3)
+  expect "{list}" == "[up x 6, down x 1, up x 7, down x 4, up x 8, slow x 1, up x 3]"
+  expect before.to_list() == items
+}
+
+test "a range can start where the list does" {
+  var list = history()
+  list.absorb_short_runs_in(0, 12, 2)
+  expect "{list}" == "[up x 12, slow x 2, down x 4, service x 1, up x 7, slow x 1, up x 3]"
+}
+
+test "a range of the whole list gives what absorb_short_runs does" {
+  var list = history(), whole = copy list
+  list.absorb_short_runs_in(0, 30, 3)
+  whole.absorb_short_runs(3)
+  expect "{list}" == "[up x 14, down x 4, up x 12]" and list == whole
+}
+
+test "runs that were just pushed are absorbed" {
+  var list = history()
+  before = list.slice(0, 27)
+  list.push(:down)
+  for _ in 0..4 { list.push(:up) }
+  list.absorb_short_runs_in(27, 35, 3)
+  expect list.slice(0, 27) == before and "{list.slice(26, list.size())}" == "[slow x 1, up x 8]"
+}
+
+test "an empty range, or a minimum of 1 or less, changes nothing" {
+  original = history()
+  (start, end, min_count) = each((12, 12, 9), (30, 30, 9), (0, 30, 1), (0, 30, 0), (0, 30, -3))
+  var list = copy original
+  list.absorb_short_runs_in(start, end, min_count)
+  expect list == original
+}
+
+test "an empty list stays empty" {
+  var list = RunList<Status>.new()
+  list.absorb_short_runs_in(0, 0, each(0, 9, Int.max_value()))
+  expect list.is_empty()
+}
+
+test "a range that's backward or outside the list panics, whatever the minimum" {
+  original = history()
+  (start, end) = each((9, 8), (-1, 3), (0, 31))
+  min_count = each(1, 3)
+  sim.allow_panics(1)
+  expect tasks.isolated(() => {
+    var list = copy original
+    list.absorb_short_runs_in(start, end, min_count)
+  }) fails tasks.StopReport { reason: :panic, .. }
+}
+
+// These write a list as a string, with a letter for each item and a bar at each end of the range.
+fn absorbed(text: Str, min_count: Int) -> Text {
+  [earlier, inside, later] = text.split('|').list() else panic("a range has two ends")
+  (start, end) = (earlier.size, earlier.size + inside.size)
+  var list = RunList.of("{earlier}{inside}{later}".char_list())
+  list.absorb_short_runs_in(start, end, min_count)
+  letters = list.to_list().map(letter => "{letter}")
+  [letters[..start].join(""), letters[start..end].join(""), letters[end..].join("")].join("|")
+}
+
+test "the shortest run goes first, and the lengths are looked at again after each" {
+  expect absorbed("z|aaaaabbcddeeeee|z", 3) == "z|aaaaabbbeeeeeee|z"
+}
+
+test "a long run is kept, however little of it is in the range" {
+  expect absorbed("aaa|abbbbc|ccc", 3) == "aaa|abbbbc|ccc"
+}
+
+test "a neighbor's items outside the range count toward its length" {
+  expect absorbed("aaaa|axbbb|", 2) == "aaaa|aabbb|"
+  expect absorbed("|aaaxb|bbb", 2) == "|aaabb|bbb"
+}
+
+test "a short run at an end of the range can go to a neighbor outside it" {
+  expect absorbed("aaaa|xbbby|cccc", 2) == "aaaa|abbbc|cccc"
+  expect absorbed("aaa|x|bbb", 2) == "aaa|a|bbb"
+  expect absorbed("aa|xbbby|cc", 2) == "aa|bbbbb|cc"
+}
+
+test "a short run across an end of the range is kept whole" {
+  expect absorbed("aaax|xbbby|yccc", 3) == "aaax|xbbby|yccc"
+  expect absorbed("aaax|x|xbbb", 4) == "aaax|x|xbbb"
+}
+
+test "a short run outside the range can take one in, which then stays" {
+  expect absorbed("aaaax|yy|zbbbb", 4) == "aaaax|xx|zbbbb"
+  expect absorbed("x|yzbbbb|", 3) == "x|xbbbbb|"
+}
+
+test "the only run is kept, however short it is" {
+  expect absorbed("|aabbbc|", Int.max_value()) == "|bbbbbb|"
+}
