@@ -46,6 +46,16 @@ fn agrees_after_edits<T: Owned + Equal + Copy>(take list: RunList<T>, seed: u64)
   list.to_list() == plain
     and list.zip(list.map(item => item), (_, item) => item) == list
     and answers_agree(list, plain)
+    and absorbs_as_numbers_do(list, values)
+}
+
+// Absorbs in a range of a list, and of one that has a number for each different item.
+fn absorbs_as_numbers_do<T: Owned + Equal + Copy>(take list: RunList<T>, values: [T]) -> Bool {
+  var numbers = list.map(item => values.find(item))
+  (start, end) = (list.size() / 4, list.size() / 2)
+  list.absorb_short_runs_in(start, end, 3)
+  numbers.absorb_short_runs_in(start, end, 3)
+  list.map(item => values.find(item)) == numbers
 }
 
 // Asks every question about each different item of a list.

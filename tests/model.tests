@@ -147,6 +147,16 @@ fn plain_absorb_short(edit items: List<Shift>, min_count: Int) {
   }
 }
 
+fn plain_absorb_short_in(edit items: List<Shift>, start: Int, end: Int, min_count: Int) {
+  loop {
+    spans = plain_spans(items)
+    inside = spans.filter(span => start <= span.start and span.end <= end)
+    shortest = inside.min_by(span => (span.end - span.start, span.start)) else return
+    if spans.size == 1 or shortest.end - shortest.start >= min_count { return }
+    plain_absorb(edit items, spans.count(span => span.end <= shortest.start))
+  }
+}
+
 type Few = Int where 0 <= it <= 5
 
 type Edit =
@@ -160,6 +170,7 @@ type Edit =
   | remove(u16)
   | absorb_run_at(u16)
   | absorb_short_runs(Few)
+  | absorb_short_runs_in(u16, u16, Few)
 
 fn apply_to_both(edit list: RunList<Shift>, edit plain: List<Shift>, change: Edit) {
   match change {
@@ -209,6 +220,11 @@ fn apply_to_both(edit list: RunList<Shift>, edit plain: List<Shift>, change: Edi
       list.absorb_short_runs(min_count)
       plain_absorb_short(edit plain, min_count)
     }
+    :absorb_short_runs_in(a, b, min_count) => {
+      (start, end) = range_in(plain.size, a, b)
+      list.absorb_short_runs_in(start, end, min_count)
+      plain_absorb_short_in(edit plain, start, end, min_count)
+    }
   }
 }
 
@@ -235,7 +251,7 @@ fn any_edit(edit rng: random.Rng) -> Edit {
   length = u16(rng.below(1 << rng.below(10)))
   value = Shift.all[rng.below(3)]
   items = copy long_roster(u64(at))[..rng.below(1 << rng.below(10))]
-  match rng.below(9) {
+  match rng.below(10) {
     0 => :splice(at, length, items)
     1 => :insert(at, value, rng.below(6))
     2 => :push(value, rng.below(6))
@@ -244,6 +260,7 @@ fn any_edit(edit rng: random.Rng) -> Edit {
     5 => :set(at, value)
     6 => :remove_range(at, length)
     7 => :remove(at)
+    8 => :absorb_short_runs_in(at, length, rng.below(6))
     else => :absorb_run_at(at)
   }
 }
@@ -362,6 +379,55 @@ test "absorbing agrees with a plain list for every roster of 7 shifts" {
       expect list.to_list() == plain
     }
   }
+}
+
+test "absorbing agrees with a plain list in every range of every roster of 7 shifts" {
+  min_count = each(2, 3, 4, 8)
+
+  // The others are the same as these, with the shifts' names swapped.
+  for code in 0..2 * 3.pow(5) {
+    items = List.filled_by(7, at => Shift.all[code / 3.pow(at) % 3])
+    original = RunList.of(items)
+    for end in 0..=7 {
+      for start in 0..=end {
+        var list = copy original, plain = copy items
+        list.absorb_short_runs_in(start, end, min_count)
+        plain_absorb_short_in(edit plain, start, end, min_count)
+        expect list.to_list() == plain
+      }
+    }
+  }
+}
+
+test "absorbing in a range spares the items outside it, and those of long runs" (
+  runs: List<(Shift, Few)>,
+  a: u16,
+  b: u16,
+  min_count: Few,
+) {
+  var list = RunList.of_runs(runs.map(((value, count)) => Run { value, count }))
+  before = list.to_list()
+  (start, end) = range_in(before.size, a, b)
+  list.absorb_short_runs_in(start, end, min_count)
+
+  after = list.to_list()
+  expect after.size == before.size
+  expect after[..start] == before[..start] and after[end..] == before[end..]
+  for span in plain_spans(before) {
+    if span.end - span.start >= min_count {
+      expect after[span.start..span.end] == before[span.start..span.end]
+    }
+  }
+}
+
+test "absorbing in the whole list's range gives what absorb_short_runs does" (
+  runs: List<(Shift, Few)>,
+  min_count: u8,
+) {
+  var list = RunList.of_runs(runs.map(((value, count)) => Run { value, count })), whole = copy list
+  list.absorb_short_runs_in(0, list.size(), min_count)
+  whole.absorb_short_runs(min_count)
+  expect list == whole
 }
 
 test "absorbing spares the runs that were long enough" (runs: List<(Shift, Few)>, min_count: Few) {

@@ -14,6 +14,22 @@ test "an edit inside a run of NaNs splits it, even if it adds nothing" {
   expect list.runs().map(run => Int(run.count)) == [7, 3 - removed]
 }
 
+test "absorbing in a range splits no run of NaNs" {
+  var list = RunList.filled(4, 0.0 / 0.0)
+  list.push(1.0)
+  list.push(0.0 / 0.0, 4)
+  list.absorb_short_runs_in(2, 2, 9)
+  expect list.runs().map(run => Int(run.count)) == [4, 1, 4]
+  list.absorb_short_runs_in(each(2, 4), each(5, 7), 9)
+  expect list.runs().map(run => Int(run.count)) == [5, 4]
+}
+
+test "zeros that absorbing joins read back as the first, even those after the range" {
+  var list = RunList.of([0.0, 0.0, 1.0, -0.0, -0.0])
+  list.absorb_short_runs_in(2, 3, 2)
+  expect list.run_count() == 1 and list.get(4)?.bits() == F64(0.0).bits()
+}
+
 test "0.0 and -0.0 share the total of the first in the range, and each run of NaNs has its own" {
   var list = RunList.of([0.0, 0.0 / 0.0, -0.0, 1.0, 0.0])
   list.push(0.0 / 0.0, 3)

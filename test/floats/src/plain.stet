@@ -121,3 +121,18 @@ pub fn Plain.absorb_short_runs(edit self, min_count: Int) {
     @absorb(shortest)
   }
 }
+
+pub fn Plain.absorb_short_runs_in(edit self, start: Int, end: Int, min_count: Int) {
+  while @runs.size > 1 {
+    var shortest: Int? = none, least = min_count, at = 0
+    for number, run in @runs {
+      if start <= at and at + run.count <= end and run.count < least {
+        (shortest, least) = (number, run.count)
+      }
+
+      at += run.count
+    }
+
+    @absorb(shortest else return)
+  }
+}

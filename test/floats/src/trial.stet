@@ -126,6 +126,18 @@ fn Trial.absorb_short_runs(edit self, start: Int) {
   }
 }
 
+// This works on copies, so that later steps still have short runs. The range is limited as above.
+fn Trial.absorb_short_runs_in(edit self, start: Int) {
+  min_count = (@any_count() * @rng.below(4)) >> @rng.below(8)
+  spans = @plain.slice(start, @list.size()).spans()
+  most = spans.first_items(3000 >> @rng.below(10)).last()?.end else 0
+  end = start + most - @any_length(most) * @rng.below(2)
+  var list = copy @list, plain = copy @plain
+  list.absorb_short_runs_in(start, end, min_count)
+  plain.absorb_short_runs_in(start, end, min_count)
+  check_same(list, plain, "a list that was absorbed in a range")
+}
+
 // Checks the functions' arguments and their order, as well as the results.
 fn Trial.map_and_zip(edit self) {
   limit = @any_value()
@@ -184,7 +196,7 @@ pub fn Trial.step(edit self) {
   start = @any_position()
   end = start + @any_length(@list.size() - start)
   (value, count) = (@any_value(), @any_count())
-  match @rng.below(20) {
+  match @rng.below(21) {
     0..=3 => {
       @list.fill(start, end, value)
       @plain.splice(start, end, Plain.filled(end - start, value))
@@ -205,6 +217,7 @@ pub fn Trial.step(edit self) {
     }
     17 => @absorb_short_runs(start)
     18 => @map_and_zip()
+    19 => @absorb_short_runs_in(start)
     else => {
       check_same(@saved, @saved_plain, "an earlier copy")
       if @list.run_count() > @saved.run_count() / 2 { (@saved, @saved_plain) = (@list, @plain) }
