@@ -7,20 +7,14 @@
 
 part of runlist
 
-// The runs that lie wholly between `start` and `end`, and where the first of them starts.
-fn Tree.runs_inside(self, start: Int, end: Int) -> (Tree<T>, Int) {
+// Where the shortest run that lies wholly between `start` and `end` starts, the earliest on a tie,
+// or none if no such run is short.
+fn Tree.next_to_absorb(self, start: Int, end: Int, min_count: Int) -> Int? {
   proved require @is_sound(), 0 <= start <= end <= @size()
 
   from = if start > 0 { @run_at(start - 1).end } else { start }
   to = if end < @size() { @run_at(end).start } else { end }
-  (@slice(from, max(from, to)), from)
-}
-
-// Where the shortest of those runs starts, the earliest on a tie, or none if none is short.
-fn Tree.next_to_absorb(self, start: Int, end: Int, min_count: Int) -> Int? {
-  proved require @is_sound(), 0 <= start <= end <= @size()
-
-  (inside, from) = @runs_inside(start, end)
+  inside = @slice(from, max(from, to))
   shortest = inside.summary().shortest
   if shortest < min_count { from + inside.first_extreme(shortest).start } else { none }
 }
@@ -62,6 +56,10 @@ fn Tree.is_worth_sweeping(self, min_count: Int) -> Bool {
 // A run in a sweep, which borrows its value from the tree.
 type Piece<T: Owned + Equal + Copy> { value: read T, count: Int }
 
+// Which runs a sweep absorbs. To sweep a range, it's also given the run that reaches outside it at
+// each end. Those are kept however short they are, but can take in their neighbors.
+type Rule { min_count: Int, keeps_first: Bool = false, keeps_last: Bool = false }
+
 // How many runs on each side decide whether a run is due to be absorbed.
 const reach = 2
 
@@ -72,26 +70,32 @@ fn sweep<T: Owned + Equal + Copy>(
   edit pieces: [Piece<T>],
   first: Int,
   waiting: Int,
-  min_count: Int,
+  rule: Rule,
   outside: ProofOnly<Outside<T>>,
 ) -> (Int, Int) {
   spec done = outside.earlier.size
   spec before = outside.around(old pieces, [])
   proved require 0 <= first <= pieces.size,
-    waiting == reach or (waiting == 0 and outside.later.is_empty())
-  proved require is_swept(before, done, done + first, min_count),
-    outcome(before, min_count).size <= Int.max_value()
+    waiting == if outside.later.is_empty() { 0 } else { reach }
+  proved require is_swept(before, done, done + first, rule.min_count),
+    outcome(before, rule.min_count).size <= Int.max_value()
   claim 0 <= result.0 <= result.1 <= pieces.size <= result.1 + waiting
   claim is_swept(
     outside.around(pieces[..result.0], pieces[result.1..]),
     done,
     done + result.0,
-    min_count,
+    rule.min_count,
   )
-  claim outcome(outside.around(pieces[..result.0], pieces[result.1..]), min_count)
-    == outcome(before, min_count)
+  claim outcome(outside.around(pieces[..result.0], pieces[result.1..]), rule.min_count)
+    == outcome(before, rule.min_count)
 
   prove identical(outside.around(pieces[..first], pieces[first..]), before)
+
+  // The pieces that can be absorbed. If some were passed on, the first is long, and can't be
+  // anyway.
+  free_start = Int(rule.keeps_first)
+  free_end = pieces.size - Int(rule.keeps_last and waiting == 0)
+  min_count = rule.min_count
 
   // Absorbed runs leave a gap, from `passed` up to `next`.
   var passed = first, next = first
@@ -100,22 +104,29 @@ fn sweep<T: Owned + Equal + Copy>(
     spec run = done + passed
 
     invariant 0 <= passed <= next <= pieces.size
-    invariant is_swept(runs, done, run, min_count)
-    invariant outcome(runs, min_count) == outcome(before, min_count)
+    invariant is_swept(runs, done, run, rule.min_count)
+    invariant outcome(runs, rule.min_count) == outcome(before, rule.min_count)
     decreases (pieces.size - (next - passed), pieces.size - next)
 
     piece = pieces[next]
 
-    // A run that's missing at an end of the list, like a long one, is never absorbed first.
-    earlier = pieces.get(passed - 1)?.count else min_count
-    later = pieces.get(next + 1)?.count else min_count
-    first_earlier = min(earlier, pieces.get(passed - 2)?.count else min_count)
-    first_later = min(later, pieces.get(next + 2)?.count else min_count)
-    is_first = (piece.count < min(min_count, first_earlier)) & (piece.count <= first_later)
+    // A run that's kept, or missing at an end of the list, is never absorbed first, like a long
+    // one.
+    first_earlier = min(
+      if passed - 1 >= free_start { pieces[passed - 1].count } else { min_count },
+      if passed - 2 >= free_start { pieces[passed - 2].count } else { min_count },
+    )
+    first_later = min(
+      if next + 1 < free_end { pieces[next + 1].count } else { min_count },
+      if next + 2 < free_end { pieces[next + 2].count } else { min_count },
+    )
+    is_free = (passed >= free_start) & (next < free_end)
+    is_first =
+      is_free & (piece.count < min(min_count, first_earlier)) & (piece.count <= first_later)
 
     next += 1
     (has_earlier, has_later) = (passed > 0, next < pieces.size)
-    prove is_due(runs, run, min_count) == (is_first and (has_earlier or has_later))
+    prove is_due(runs, run, rule.min_count) == (is_first and (has_earlier or has_later))
     if not is_first or not (has_earlier or has_later) {
       pieces[passed] = piece
       passed += 1
@@ -123,14 +134,15 @@ fn sweep<T: Owned + Equal + Copy>(
       continue
     }
 
-    proof sweep_absorbs(runs, done, run, min_count)
+    proof sweep_absorbs(runs, done, run, rule.min_count)
     prove has_earlier == (run > 0) and has_later == (run + 1 < runs.size)
+    earlier = pieces.get(passed - 1)?.count else 0
+    later = pieces.get(next)?.count else 0
     if has_earlier and has_later and pieces[passed - 1].value == pieces[next].value {
       pieces[passed - 1].count += piece.count + later
       next += 1
     } else {
-      goes_earlier = has_earlier & ((not has_later) | (earlier >= later))
-      pieces[if goes_earlier { passed - 1 } else { next }].count += piece.count
+      pieces[if earlier >= later { passed - 1 } else { next }].count += piece.count
     }
 
     prove identical(outside.around(pieces[..passed], pieces[next..]), without_run(runs, run))
@@ -151,9 +163,9 @@ fn sweep<T: Owned + Equal + Copy>(
 
 // This tree, once its short runs have been absorbed. It's swept a leaf at a time, and the runs
 // that are final are passed on, so that the work stays in the cache.
-fn Tree.swept(self, min_count: Int) -> Tree<T> {
+fn Tree.swept(self, rule: Rule) -> Tree<T> {
   proved require @is_sound()
-  claim result.is_sound() and result.items() == smoothed(@items(), min_count)
+  claim result.is_sound() and result.items() == smoothed(@items(), rule.min_count)
 
   var swept = RunList<T>.new(), pieces = List<Piece<T>>()
   leaves = @leaves()
@@ -161,8 +173,8 @@ fn Tree.swept(self, min_count: Int) -> Tree<T> {
   proof {
     prove identical(outside.around(pieces, []), stretches_in(leaves))
       and identical(leaves[0..], leaves)
-    smoothing_is_safe(@items(), min_count)
-    unfold outcome(stretches_in(leaves), min_count)
+    smoothing_is_safe(@items(), rule.min_count)
+    unfold outcome(stretches_in(leaves), rule.min_count)
   }
 
   for number in 0..leaves.size {
@@ -171,8 +183,8 @@ fn Tree.swept(self, min_count: Int) -> Tree<T> {
 
     invariant swept.items() == unrolled(outside.earlier)
       and outside.later == stretches_in(leaves[number..])
-    invariant is_swept(runs, outside.earlier.size, outside.earlier.size + checked, min_count)
-    invariant outcome(runs, min_count) == smoothed(@items(), min_count)
+    invariant is_swept(runs, outside.earlier.size, outside.earlier.size + checked, rule.min_count)
+    invariant outcome(runs, rule.min_count) == smoothed(@items(), rule.min_count)
 
     leaf = read_in_order(leaves, number)
     first = max(pieces.size - reach, 0)
@@ -182,20 +194,20 @@ fn Tree.swept(self, min_count: Int) -> Tree<T> {
     prove identical(outside.around(pieces, []), runs)
 
     waiting = if number + 1 < leaves.size { reach } else { 0 }
-    (passed, next) = sweep(edit pieces, first, waiting, min_count, proof_only(outside))
+    (passed, next) = sweep(edit pieces, first, waiting, rule, proof_only(outside))
     spec left = outside.around(pieces[..passed], pieces[next..])
     pieces.remove_range(passed, next)
     prove identical(outside.around(pieces, []), left)
 
     spec held = stretches_of(pieces)
     proof {
-      outcome_keeps_size(left, min_count)
+      outcome_keeps_size(left, rule.min_count)
       prove identical(left, outside.earlier + held + outside.later)
       unrolled_in_parts(outside.earlier, held)
       unrolled_in_parts(outside.earlier + held, outside.later)
     }
 
-    done = swept.push_final(pieces, min_count)
+    done = swept.push_final(pieces, rule.min_count)
     pieces.remove_range(0, done)
     proof unrolled_in_parts(outside.earlier, held[..done])
     spec outside = Outside { ..outside, earlier: outside.earlier + held[..done] }
@@ -205,7 +217,7 @@ fn Tree.swept(self, min_count: Int) -> Tree<T> {
   spec last = stretches_of(pieces)
   proof {
     prove identical(outside.around(pieces, []), outside.earlier + last)
-    sweep_ends(outside.earlier + last, outside.earlier.size, min_count)
+    sweep_ends(outside.earlier + last, outside.earlier.size, rule.min_count)
     unrolled_in_parts(outside.earlier, last)
   }
 

@@ -382,7 +382,7 @@ pub fn RunList.absorb_short_runs(edit self, min_count: Int) {
   proof smoothing_is_safe(before, min_count)
   @flush()
   if @tree.is_worth_sweeping(min_count) {
-    @tree = @tree.swept(min_count)
+    @tree = @tree.swept(Rule { min_count })
     return
   }
 
@@ -414,6 +414,15 @@ pub fn RunList.absorb_short_runs_in(edit self, start: Int, end: Int, min_count: 
   require 0 <= start <= end <= @size()
 
   @flush()
+  from = if start > 0 { @tree.run_at(start - 1).start } else { start }
+  to = if end < @size() { @tree.run_at(end).end } else { end }
+  around = @tree.slice(from, to)
+  if around.is_worth_sweeping(min_count) {
+    rule = Rule { min_count, keeps_first: start > 0, keeps_last: end < @size() }
+    @tree.splice(from, to, :tree(around.swept(rule)))
+    return
+  }
+
   while @run_count() > 1 and @tree.next_to_absorb(start, end, min_count) is some(at) {
     @absorb_run_at(at)
   }

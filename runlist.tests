@@ -391,9 +391,27 @@ test "a sweep gives what absorbing the shortest run each time does" {
   runs = List.filled_by(100, at => Run { value: at % 5, count: (100 - at + at % jitter) * unit })
   min_count = each(2, 30, 99, 5000) * unit
   var swept = RunList.of_runs(runs), slow = copy swept
-  swept.tree = swept.tree.swept(min_count)
+  swept.tree = swept.tree.swept(Rule { min_count })
   while slow.run_count() > 1 and slow.tree.summary().shortest < min_count {
     slow.absorb_run_at(slow.tree.first_extreme(slow.tree.summary().shortest).start)
+  }
+
+  expect swept == slow
+}
+
+test "so does a sweep that keeps its first run or its last" {
+  unit = 1 << 32
+  runs = List.filled_by(each(2, 3, 33, 34, 100), at => {
+    Run { value: at % 3, count: (1 + at * at % 7) * unit }
+  })
+
+  min_count = each(2, 4, 20, 5000) * unit
+  rule = Rule { min_count, keeps_first: each(false, true), keeps_last: each(false, true) }
+  var swept = RunList.of_runs(runs), slow = copy swept
+  swept.tree = swept.tree.swept(rule)
+  (start, end) = (Int(rule.keeps_first), slow.size() - Int(rule.keeps_last))
+  while slow.run_count() > 1 and slow.tree.next_to_absorb(start, end, min_count) is some(at) {
+    slow.absorb_run_at(at)
   }
 
   expect swept == slow
@@ -422,6 +440,10 @@ test "a tree of the greatest size can still be edited, mapped and absorbed" {
   expect list.size() == most and list.get(most - 1) == 2 and list.get(most / 3) == 3
   expect checked_height(list.tree) == list.tree.height()
   expect list.zip(list.map(value => -value), (a, b) => a + b) == RunList.filled(most, 0)
+
+  list.absorb_short_runs_in(most / 2, most, most)
+  expect list.size() == most and list.slice(most / 2, most).run_count() == 1
+  expect checked_height(list.tree) == list.tree.height()
 
   list.absorb_short_runs(most)
   expect list.size() == most and list.run_count() == 1

@@ -97,6 +97,18 @@ fn main() {
   timed("==", 1, linear, () => check(list == same, "=="))
   timed("map", 1, linear, () => check(list.map(value => value / 2).run_count() == runs / 2, "map"))
   timed("zip", 1, linear, () => check(list.zip(edited, (a, b) => a + b).size() == size, "zip"))
+
+  edited = copy list
+  timed("absorb, small range", calls / 10, logarithmic, () => {
+    start = rng.below(size - 10_000_000)
+    edited.absorb_short_runs_in(start, start + 10_000_000, 500_000)
+  })
+
+  edited = copy list
+  timed("absorb, large range", 1, linear, () => edited.absorb_short_runs_in(1, size - 1, 500_000))
+  inside = edited.runs()[1..edited.run_count() - 1]
+  check(edited.size() == size and inside.all(run => run.count >= 500_000), "absorbing in a range")
+
   timed("absorb_short_runs", 1, linear, () => list.absorb_short_runs(500_000))
   check(list.size() == size and list.runs().all(run => run.count >= 500_000), "absorb_short_runs")
 

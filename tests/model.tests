@@ -399,6 +399,18 @@ test "absorbing agrees with a plain list in every range of every roster of 7 shi
   }
 }
 
+// Among so many long runs, a few short ones are absorbed one at a time, and not in a sweep.
+test "absorbing agrees with a plain list in a long range with short runs only at its ends" {
+  var rng = random.new(u64(each(0..100)))
+  ends = List.filled_by(2, _ => List.filled_by(6, _ => Shift.all[rng.below(3)]))
+  var plain = ends[0] + List.filled_by(6000, at => Shift.all[at / 3 % 3]) + ends[1]
+  var list = RunList.of(plain)
+  (start, end) = (rng.below(6), plain.size - rng.below(6))
+  list.absorb_short_runs_in(start, end, 3)
+  plain_absorb_short_in(edit plain, start, end, 3)
+  expect list.to_list() == plain
+}
+
 test "absorbing in a range spares the items outside it, and those of long runs" (
   runs: List<(Shift, Few)>,
   a: u16,
