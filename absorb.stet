@@ -11,12 +11,26 @@ part of runlist
 // or none if no such run is short.
 fn Tree.next_to_absorb(self, start: Int, end: Int, min_count: Int) -> Int? {
   proved require @is_sound(), 0 <= start <= end <= @size()
+  claim result == in_shortest_short_run(@items(), start, end, min_count, @size())
 
   from = if start > 0 { @run_at(start - 1).end } else { start }
   to = if end < @size() { @run_at(end).start } else { end }
   inside = @slice(from, max(from, to))
   shortest = inside.summary().shortest
-  if shortest < min_count { from + inside.first_extreme(shortest).start } else { none }
+  proof {
+    inside_has_short_runs(@items(), start, end, from, to, min_count)
+    measures_every_run(inside.items())
+  }
+
+  if shortest >= min_count { return none }
+
+  first = inside.first_extreme(shortest).start
+  proof {
+    run_is_unique(inside.items(), first, first + shortest, first)
+    part_has_next(@items(), start, end, from, inside.items(), 0, inside.size(), min_count, first)
+  }
+
+  from + first
 }
 
 // Absorbing one run in the tree costs about as much as sweeping over this many.
@@ -165,7 +179,7 @@ fn sweep<T: Owned + Equal + Copy>(
 // that are final are passed on, so that the work stays in the cache.
 fn Tree.swept(self, rule: Rule) -> Tree<T> {
   proved require @is_sound()
-  claim result.is_sound() and result.items() == smoothed(@items(), rule.min_count)
+  claim result.is_sound() and result.items() == rule.applied_to(@items())
 
   var swept = RunList<T>.new(), pieces = List<Piece<T>>()
   leaves = @leaves()

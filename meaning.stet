@@ -110,6 +110,57 @@ pub spec fn in_shortest_run<T: Exact>(items: [T], end: Int) -> Int {
   if run_length(items, end - 1) < run_length(items, best) { end - 1 } else { best }
 }
 
+// Whether the run that holds an item is short, and lies wholly between `start` and `end`.
+pub spec fn is_short_in<T: Exact>(
+  items: [T],
+  at: Int,
+  start: Int,
+  end: Int,
+  min_count: Int,
+) -> Bool {
+  0 <= at < items.size
+    and start <= run_start(items, at)
+    and run_end(items, at) <= end
+    and run_length(items, at) < min_count
+}
+
+// A plain list, after the shortest of those runs, the earliest on a tie, has been absorbed again
+// and again, until there are none or the list has only one run.
+pub spec fn smoothed_in<T: Exact>(items: [T], start: Int, end: Int, min_count: Int) -> [T] {
+  decreases count_runs(items)
+
+  if count_runs(items) <= 1 { return items }
+  first = in_shortest_short_run(items, start, end, min_count, items.size) else return items
+
+  proof absorbing_removes_a_run(items, first)
+  smoothed_in(absorbed(items, first), start, end, min_count)
+}
+
+// Of the items before `limit` that are in such runs, the first one whose run is as short as any.
+pub spec fn in_shortest_short_run<T: Exact>(
+  items: [T],
+  start: Int,
+  end: Int,
+  min_count: Int,
+  limit: Int,
+) -> Int? {
+  claim if result is some(first) {
+    first < limit and is_short_in(items, first, start, end, min_count)
+  }
+
+  claim every at in 0..limit {
+    if is_short_in(items, at, start, end, min_count) {
+      result is some(first) and run_length(items, first) + Int(at < first) <= run_length(items, at)
+    }
+  }
+
+  if limit <= 0 { return none }
+  at = limit - 1
+  best = in_shortest_short_run(items, start, end, min_count, at)
+  if not is_short_in(items, at, start, end, min_count) { return best }
+  if best is some(first) and run_length(items, first) <= run_length(items, at) { best } else { at }
+}
+
 // Whether each item passes a test. One that the test fails on doesn't.
 pub spec fn verdicts<T: Exact, E>(items: [T], test: fn(T) -> Bool fails E) -> [Bool] {
   opaque

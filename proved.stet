@@ -99,6 +99,7 @@ pub type Edit =
   | remove(Int)
   | absorb_run_at(Int)
   | absorb_short_runs(Int)
+  | absorb_short_runs_in(Int, Int, Int)
 
 // An edit is valid if it lies inside the list, and an Int can count the items afterward.
 pub spec fn Edit.is_valid(self, size: Int) -> Bool {
@@ -108,7 +109,8 @@ pub spec fn Edit.is_valid(self, size: Int) -> Bool {
     :insert(at, _, count) => 0 <= at <= size and count <= room
     :push(_, count) => count <= room
     :append(other) => other.size() <= room
-    :fill(start, end, _) | :remove_range(start, end) => 0 <= start <= end <= size
+    :fill(start, end, _) | :remove_range(start, end) | :absorb_short_runs_in(start, end, _) =>
+      0 <= start <= end <= size
     :set(at, _) | :remove(at) | :absorb_run_at(at) => 0 <= at < size
     :absorb_short_runs(_) => true
   }
@@ -130,5 +132,6 @@ pub fn a_valid_edit_returns(edit list: Sheet, change: Edit) {
     :remove(at) => list.remove(at)
     :absorb_run_at(at) => list.absorb_run_at(at)
     :absorb_short_runs(min_count) => list.absorb_short_runs(min_count)
+    :absorb_short_runs_in(start, end, min_count) => list.absorb_short_runs_in(start, end, min_count)
   }
 }

@@ -17,7 +17,7 @@ part proofs/flats
 part proofs/splices
 part proofs/tails
 part proofs/leaves, proofs/stretches, proofs/merging
-part proofs/absorbing, proofs/sweeping
+part proofs/ranges, proofs/absorbing, proofs/sweeping
 part proofs/matches
 
 // A number of items.
@@ -382,6 +382,7 @@ pub fn RunList.absorb_short_runs(edit self, min_count: Int) {
   proof smoothing_is_safe(before, min_count)
   @flush()
   if @tree.is_worth_sweeping(min_count) {
+    proof whole_range_is_smoothed(@tree.items(), min_count)
     @tree = @tree.swept(Rule { min_count })
     return
   }
@@ -412,6 +413,22 @@ pub fn RunList.absorb_short_runs(edit self, min_count: Int) {
 // across an end of the range is kept, however short it is.
 pub fn RunList.absorb_short_runs_in(edit self, start: Int, end: Int, min_count: Int) {
   require 0 <= start <= end <= @size()
+  spec before = (old self).items()
+  claim @items() == smoothed_in(before, start, end, min_count)
+  claim if start == 0 and end == before.size { @items() == smoothed(before, min_count) }
+  claim @size() == before.size
+  claim @run_count() <= 1
+    or every at in 0..@size() { not is_short_in(@items(), at, start, end, min_count) }
+  claim every at in 0..before.size {
+    if at < start or at >= end or run_length(before, at) >= min_count { @items()[at] == before[at] }
+  }
+
+  claim terminates
+
+  proof {
+    smoothing_in_is_safe(before, start, end, min_count)
+    whole_range_is_smoothed(before, min_count)
+  }
 
   @flush()
   from = if start > 0 { @tree.run_at(start - 1).start } else { start }
@@ -419,11 +436,25 @@ pub fn RunList.absorb_short_runs_in(edit self, start: Int, end: Int, min_count: 
   around = @tree.slice(from, to)
   if around.is_worth_sweeping(min_count) {
     rule = Rule { min_count, keeps_first: start > 0, keeps_last: end < @size() }
+    prove identical(before, @tree.items())
+    proof smoothing_is_local(before, from, start, end, to, min_count)
     @tree.splice(from, to, :tree(around.swept(rule)))
     return
   }
 
   while @run_count() > 1 and @tree.next_to_absorb(start, end, min_count) is some(at) {
+    invariant @tail.is_empty() and @size() == before.size
+    invariant smoothed_in(@items(), start, end, min_count)
+      == smoothed_in(before, start, end, min_count)
+    decreases count_runs(@items())
+
+    proof {
+      prove identical(@items(), @tree.items())
+      absorbing_removes_a_run(@items(), at)
+    }
+
     @absorb_run_at(at)
   }
+
+  prove identical(@items(), @tree.items())
 }

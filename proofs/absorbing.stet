@@ -42,6 +42,11 @@ spec fn without_run<T: Owned>(runs: [Stretch<T>], run: Int) -> [Stretch<T>] {
   runs[..first_joined(runs, run)] + [joined(runs, run)] + runs[end_joined(runs, run)..]
 }
 
+// What a sweep has to make of a plain list. Leaving an item out of the range keeps its whole run.
+spec fn Rule.applied_to<T: Exact>(self, items: [T]) -> [T] {
+  smoothed_in(items, Int(@keeps_first), items.size - Int(@keeps_last), @min_count)
+}
+
 // Whether a run is short, and its turn comes before that of the two runs on each side.
 spec fn is_due<T: Owned>(runs: [Stretch<T>], run: Int, min_count: Int) -> Bool {
   0 <= run < runs.size
