@@ -91,22 +91,21 @@ fn sweep<T: Owned + Equal + Copy>(
   spec before = outside.around(old pieces, [])
   proved require 0 <= first <= pieces.size,
     waiting == if outside.later.is_empty() { 0 } else { reach }
-  proved require is_swept(before, done, done + first, rule.min_count),
-    outcome(before, rule.min_count).size <= Int.max_value()
+  proved require is_swept(before, done, done + first, rule),
+    outcome(before, rule).size <= Int.max_value()
   claim 0 <= result.0 <= result.1 <= pieces.size <= result.1 + waiting
   claim is_swept(
     outside.around(pieces[..result.0], pieces[result.1..]),
     done,
     done + result.0,
-    rule.min_count,
+    rule,
   )
-  claim outcome(outside.around(pieces[..result.0], pieces[result.1..]), rule.min_count)
-    == outcome(before, rule.min_count)
+  claim outcome(outside.around(pieces[..result.0], pieces[result.1..]), rule)
+    == outcome(before, rule)
 
   prove identical(outside.around(pieces[..first], pieces[first..]), before)
 
-  // The pieces that can be absorbed. If some were passed on, the first is long, and can't be
-  // anyway.
+  // The pieces that aren't kept. Once some have been passed on, the first is long in any case.
   free_start = Int(rule.keeps_first)
   free_end = pieces.size - Int(rule.keeps_last and waiting == 0)
   min_count = rule.min_count
@@ -118,14 +117,13 @@ fn sweep<T: Owned + Equal + Copy>(
     spec run = done + passed
 
     invariant 0 <= passed <= next <= pieces.size
-    invariant is_swept(runs, done, run, rule.min_count)
-    invariant outcome(runs, rule.min_count) == outcome(before, rule.min_count)
+    invariant is_swept(runs, done, run, rule)
+    invariant outcome(runs, rule) == outcome(before, rule)
     decreases (pieces.size - (next - passed), pieces.size - next)
 
     piece = pieces[next]
 
-    // A run that's kept, or missing at an end of the list, is never absorbed first, like a long
-    // one.
+    // A run that's kept, or missing at an end of the list, counts as long, and never goes first.
     first_earlier = min(
       if passed - 1 >= free_start { pieces[passed - 1].count } else { min_count },
       if passed - 2 >= free_start { pieces[passed - 2].count } else { min_count },
@@ -140,7 +138,7 @@ fn sweep<T: Owned + Equal + Copy>(
 
     next += 1
     (has_earlier, has_later) = (passed > 0, next < pieces.size)
-    prove is_due(runs, run, rule.min_count) == (is_first and (has_earlier or has_later))
+    prove is_due(runs, run, rule) == (is_first and (has_earlier or has_later))
     if not is_first or not (has_earlier or has_later) {
       pieces[passed] = piece
       passed += 1
@@ -148,7 +146,7 @@ fn sweep<T: Owned + Equal + Copy>(
       continue
     }
 
-    proof sweep_absorbs(runs, done, run, rule.min_count)
+    proof sweep_absorbs(runs, done, run, rule)
     prove has_earlier == (run > 0) and has_later == (run + 1 < runs.size)
     earlier = pieces.get(passed - 1)?.count else 0
     later = pieces.get(next)?.count else 0
@@ -187,8 +185,8 @@ fn Tree.swept(self, rule: Rule) -> Tree<T> {
   proof {
     prove identical(outside.around(pieces, []), stretches_in(leaves))
       and identical(leaves[0..], leaves)
-    smoothing_is_safe(@items(), rule.min_count)
-    unfold outcome(stretches_in(leaves), rule.min_count)
+    outcome_keeps_size(stretches_in(leaves), rule)
+    unfold outcome(stretches_in(leaves), rule)
   }
 
   for number in 0..leaves.size {
@@ -197,8 +195,8 @@ fn Tree.swept(self, rule: Rule) -> Tree<T> {
 
     invariant swept.items() == unrolled(outside.earlier)
       and outside.later == stretches_in(leaves[number..])
-    invariant is_swept(runs, outside.earlier.size, outside.earlier.size + checked, rule.min_count)
-    invariant outcome(runs, rule.min_count) == smoothed(@items(), rule.min_count)
+    invariant is_swept(runs, outside.earlier.size, outside.earlier.size + checked, rule)
+    invariant outcome(runs, rule) == rule.applied_to(@items())
 
     leaf = read_in_order(leaves, number)
     first = max(pieces.size - reach, 0)
@@ -215,7 +213,7 @@ fn Tree.swept(self, rule: Rule) -> Tree<T> {
 
     spec held = stretches_of(pieces)
     proof {
-      outcome_keeps_size(left, rule.min_count)
+      outcome_keeps_size(left, rule)
       prove identical(left, outside.earlier + held + outside.later)
       unrolled_in_parts(outside.earlier, held)
       unrolled_in_parts(outside.earlier + held, outside.later)
@@ -231,7 +229,7 @@ fn Tree.swept(self, rule: Rule) -> Tree<T> {
   spec last = stretches_of(pieces)
   proof {
     prove identical(outside.around(pieces, []), outside.earlier + last)
-    sweep_ends(outside.earlier + last, outside.earlier.size, rule.min_count)
+    sweep_ends(outside.earlier + last, outside.earlier.size, rule)
     unrolled_in_parts(outside.earlier, last)
   }
 

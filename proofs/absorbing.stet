@@ -42,20 +42,32 @@ spec fn without_run<T: Owned>(runs: [Stretch<T>], run: Int) -> [Stretch<T>] {
   runs[..first_joined(runs, run)] + [joined(runs, run)] + runs[end_joined(runs, run)..]
 }
 
-// What a sweep has to make of a plain list. Leaving an item out of the range keeps its whole run.
+// A sweep's rule, as a range of a plain list. Leaving an item out of the range keeps its whole run.
+spec fn Rule.start(self) -> Int { Int(@keeps_first) }
+
+spec fn Rule.end(self, size: Int) -> Int { size - Int(@keeps_last) }
+
+spec fn Rule.next_in<T: Exact>(self, items: [T]) -> Int? {
+  in_shortest_short_run(items, @start(), @end(items.size), @min_count, items.size)
+}
+
 spec fn Rule.applied_to<T: Exact>(self, items: [T]) -> [T] {
-  smoothed_in(items, Int(@keeps_first), items.size - Int(@keeps_last), @min_count)
+  smoothed_in(items, @start(), @end(items.size), @min_count)
+}
+
+// Whether a run is short, and isn't kept.
+spec fn is_short<T: Owned>(runs: [Stretch<T>], run: Int, rule: Rule) -> Bool {
+  rule.start() <= run < rule.end(runs.size) and runs[run].count < rule.min_count
 }
 
 // Whether a run is short, and its turn comes before that of the two runs on each side.
-spec fn is_due<T: Owned>(runs: [Stretch<T>], run: Int, min_count: Int) -> Bool {
-  0 <= run < runs.size
+spec fn is_due<T: Owned>(runs: [Stretch<T>], run: Int, rule: Rule) -> Bool {
+  is_short(runs, run, rule)
     and runs.size > 1
-    and runs[run].count < min_count
-    and (run < 1 or runs[run].count < runs[run - 1].count)
-    and (run < 2 or runs[run].count < runs[run - 2].count)
-    and (run + 1 >= runs.size or runs[run].count <= runs[run + 1].count)
-    and (run + 2 >= runs.size or runs[run].count <= runs[run + 2].count)
+    and (not is_short(runs, run - 1, rule) or runs[run].count < runs[run - 1].count)
+    and (not is_short(runs, run - 2, rule) or runs[run].count < runs[run - 2].count)
+    and (not is_short(runs, run + 1, rule) or runs[run].count <= runs[run + 1].count)
+    and (not is_short(runs, run + 2, rule) or runs[run].count <= runs[run + 2].count)
 }
 
 proof fn unrolled_around<T: Owned>(runs: [Stretch<T>], run: Int) {
@@ -156,30 +168,48 @@ proof fn without_run_absorbs<T: Owned>(runs: [Stretch<T>], run: Int, at: Int) {
   joining_fills(runs, first_joined(runs, run), end_joined(runs, run), one)
 }
 
-// The number of the run whose turn it is, by the rule in `smoothed`.
-spec fn next_in_turn<T: Owned>(runs: [Stretch<T>]) -> Int {
+// `is_short` says of a run what `is_short_in` does of its items.
+proof fn short_run_has_short_items<T: Owned>(runs: [Stretch<T>], run: Int, at: Int, rule: Rule) {
+  require are_merged(runs), 0 <= run < runs.size
+  require start_in(runs, run) <= at < start_in(runs, run + 1)
+
+  spec items = unrolled(runs)
+  claim is_short(runs, run, rule)
+    == is_short_in(items, at, rule.start(), rule.end(items.size), rule.min_count)
+  claim run_length(items, at) == runs[run].count
+
+  unrolled_has_run(runs, run)
+  run_is_unique(items, start_in(runs, run), start_in(runs, run + 1), at)
+}
+
+// The number of the run whose turn it is, by the rule in `smoothed_in`, or none if none is short.
+spec fn next_in_turn<T: Owned>(runs: [Stretch<T>], rule: Rule) -> Int? {
   opaque
 
-  require unrolled(runs).size > 0
-  claim 0 <= result < runs.size
-  claim start_in(runs, result)
-    <= in_shortest_run(unrolled(runs), unrolled(runs).size)
-    < start_in(runs, result + 1)
+  claim (result is none) == (rule.next_in(unrolled(runs)) is none)
+  claim if result is some(run) and rule.next_in(unrolled(runs)) is some(at) {
+    0 <= run < runs.size and start_in(runs, run) <= at < start_in(runs, run + 1)
+  }
 
   prove identical(runs[..runs.size], runs)
 
-  number_at(runs, in_shortest_run(unrolled(runs), unrolled(runs).size), runs.size)
+  number_at(runs, try rule.next_in(unrolled(runs)), runs.size)
 }
 
-proof fn next_is_shortest<T: Owned>(runs: [Stretch<T>]) {
-  require are_merged(runs), runs.size > 0
-
-  spec next = next_in_turn(runs)
-  claim every run in 0..runs.size { runs[next].count + Int(run < next) <= runs[run].count } by {
+proof fn next_is_shortest<T: Owned>(runs: [Stretch<T>], rule: Rule) {
+  require are_merged(runs)
+  claim every run in 0..runs.size {
+    if is_short(runs, run, rule) {
+      next_in_turn(runs, rule) is some(next)
+        and runs[next].count + Int(run < next) <= runs[run].count
+    }
+  } by {
     unrolled_has_run(runs, run)
-    unrolled_at(runs, run, start_in(runs, run))
-    unrolled_at(runs, next, in_shortest_run(unrolled(runs), unrolled(runs).size))
-    if run < next { starts_rise(runs, run + 1, next) }
+    short_run_has_short_items(runs, run, start_in(runs, run), rule)
+    if next_in_turn(runs, rule) is some(next) and rule.next_in(unrolled(runs)) is some(at) {
+      short_run_has_short_items(runs, next, at, rule)
+      if run < next { starts_rise(runs, run + 1, next) }
+    }
   }
 }
 
@@ -191,42 +221,39 @@ proof fn starts_rise<T: Owned>(runs: [Stretch<T>], run: Int, later: Int) {
 }
 
 // What the rule makes of the items of some runs.
-spec fn outcome<T: Owned>(runs: [Stretch<T>], min_count: Int) -> [T] {
+spec fn outcome<T: Owned>(runs: [Stretch<T>], rule: Rule) -> [T] {
   opaque
 
-  smoothed(unrolled(runs), min_count)
+  rule.applied_to(unrolled(runs))
 }
 
 // The rule absorbs a run that's due, or else stops because none is.
-proof fn takes_a_turn<T: Owned>(runs: [Stretch<T>], min_count: Int) {
+proof fn takes_a_turn<T: Owned>(runs: [Stretch<T>], rule: Rule) {
   require are_merged(runs), runs.size > 1
-
-  spec next = next_in_turn(runs)
-  claim if is_due(runs, next, min_count) {
-    outcome(runs, min_count) == outcome(without_run(runs, next), min_count)
+  claim if next_in_turn(runs, rule) is some(next) {
+    is_due(runs, next, rule) and outcome(runs, rule) == outcome(without_run(runs, next), rule)
   } else {
-    outcome(runs, min_count) == unrolled(runs) and every run in runs { run.count >= min_count }
+    outcome(runs, rule) == unrolled(runs)
+      and every run in 0..runs.size { not is_short(runs, run, rule) }
   }
 
-  first = in_shortest_run(unrolled(runs), unrolled(runs).size)
   fewest_are_merged(runs)
-  next_is_shortest(runs)
-  unrolled_at(runs, next, first)
-  without_run_absorbs(runs, next, first)
+  next_is_shortest(runs, rule)
+  if next_in_turn(runs, rule) is some(next) and rule.next_in(unrolled(runs)) is some(at) {
+    short_run_has_short_items(runs, next, at, rule)
+    without_run_absorbs(runs, next, at)
+  }
 }
 
 // Two runs that are due are too far apart to affect each other. Each is still due once the other
 // has gone, and it doesn't matter which goes first.
-proof fn due_runs_commute<T: Owned>(runs: [Stretch<T>], early: Int, late: Int, min_count: Int) {
-  require none_is_empty(runs),
-    is_due(runs, early, min_count),
-    is_due(runs, late, min_count),
-    early < late
+proof fn due_runs_commute<T: Owned>(runs: [Stretch<T>], early: Int, late: Int, rule: Rule) {
+  require none_is_empty(runs), is_due(runs, early, rule), is_due(runs, late, rule), early < late
 
   spec no_early = without_run(runs, early)
   spec no_late = without_run(runs, late)
   spec moved = late - (runs.size - no_early.size)
-  claim is_due(no_early, moved, min_count) and is_due(no_late, early, min_count)
+  claim is_due(no_early, moved, rule) and is_due(no_late, early, rule)
   claim without_run(no_early, moved) == without_run(no_late, early)
 
   // Two runs that are due can't be within reach of each other.
@@ -235,19 +262,18 @@ proof fn due_runs_commute<T: Owned>(runs: [Stretch<T>], early: Int, late: Int, m
 
 // Absorbing any run that's due leads to what the rule does. If it's another run's turn, the two
 // commute, and the same holds of the fewer runs that are left once that one has gone.
-proof fn due_run_can_go<T: Owned>(runs: [Stretch<T>], run: Int, min_count: Int) {
-  require are_merged(runs), is_due(runs, run, min_count)
-  claim outcome(without_run(runs, run), min_count) == outcome(runs, min_count)
+proof fn due_run_can_go<T: Owned>(runs: [Stretch<T>], run: Int, rule: Rule) {
+  require are_merged(runs), is_due(runs, run, rule)
+  claim outcome(without_run(runs, run), rule) == outcome(runs, rule)
   decreases runs.size
 
-  next = next_in_turn(runs)
-  takes_a_turn(runs, min_count)
-  if next != run {
+  takes_a_turn(runs, rule)
+  if next_in_turn(runs, rule) is some(next) and next != run {
     (early, late) = (min(run, next), max(run, next))
     (no_early, no_late) = (without_run(runs, early), without_run(runs, late))
-    due_runs_commute(runs, early, late, min_count)
-    due_run_can_go(no_early, late - (runs.size - no_early.size), min_count)
-    due_run_can_go(no_late, early, min_count)
+    due_runs_commute(runs, early, late, rule)
+    due_run_can_go(no_early, late - (runs.size - no_early.size), rule)
+    due_run_can_go(no_late, early, rule)
   }
 }
 

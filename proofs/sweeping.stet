@@ -23,38 +23,38 @@ spec fn Outside.around(self, passed: [Piece<T>], rest: [Piece<T>]) -> [Stretch<T
 
 // None of the runs before `checked` is due. The first `done` are long, and so is the one after
 // them.
-spec fn is_swept<T: Owned>(runs: [Stretch<T>], done: Int, checked: Int, min_count: Int) -> Bool {
+spec fn is_swept<T: Owned>(runs: [Stretch<T>], done: Int, checked: Int, rule: Rule) -> Bool {
   are_merged(runs)
-    and (every run in 0..checked { not is_due(runs, run, min_count) })
+    and (every run in 0..checked { not is_due(runs, run, rule) })
     and (done == 0
-      or (done < runs.size and every run in 0..done + 1 { runs[run].count >= min_count }))
+      or (done < runs.size and every run in 0..done + 1 { runs[run].count >= rule.min_count }))
 }
 
 // Absorbing a run that's due can only make those near it due.
-proof fn sweep_absorbs<T: Owned>(runs: [Stretch<T>], done: Int, run: Int, min_count: Int) {
-  require is_swept(runs, done, run, min_count), is_due(runs, run, min_count), done >= 0
+proof fn sweep_absorbs<T: Owned>(runs: [Stretch<T>], done: Int, run: Int, rule: Rule) {
+  require is_swept(runs, done, run, rule), is_due(runs, run, rule), done >= 0
 
   spec after = without_run(runs, run)
-  claim is_swept(after, done, max(run - reach - 1, done), min_count)
-  claim outcome(after, min_count) == outcome(runs, min_count)
-  claim joined(runs, run).count <= outcome(runs, min_count).size
+  claim is_swept(after, done, max(run - reach - 1, done), rule)
+  claim outcome(after, rule) == outcome(runs, rule)
+  claim joined(runs, run).count <= outcome(runs, rule).size
 
-  due_run_can_go(runs, run, min_count)
+  due_run_can_go(runs, run, rule)
   unrolled_around(after, first_joined(runs, run))
-  outcome_keeps_size(after, min_count)
+  outcome_keeps_size(after, rule)
 }
 
-proof fn outcome_keeps_size<T: Owned>(runs: [Stretch<T>], min_count: Int) {
-  claim outcome(runs, min_count).size == unrolled(runs).size
+proof fn outcome_keeps_size<T: Owned>(runs: [Stretch<T>], rule: Rule) {
+  claim outcome(runs, rule).size == unrolled(runs).size
 
-  smoothing_is_safe(unrolled(runs), min_count)
+  smoothing_in_is_safe(unrolled(runs), rule.start(), rule.end(unrolled(runs).size), rule.min_count)
 }
 
 // If no run is due, the rule has nothing left to do.
-proof fn sweep_ends<T: Owned>(runs: [Stretch<T>], done: Int, min_count: Int) {
-  require is_swept(runs, done, runs.size, min_count)
-  claim outcome(runs, min_count) == unrolled(runs)
+proof fn sweep_ends<T: Owned>(runs: [Stretch<T>], done: Int, rule: Rule) {
+  require is_swept(runs, done, runs.size, rule)
+  claim outcome(runs, rule) == unrolled(runs)
 
   fewest_are_merged(runs)
-  if runs.size > 1 { takes_a_turn(runs, min_count) }
+  if runs.size > 1 { takes_a_turn(runs, rule) }
 }
