@@ -14,6 +14,16 @@ fn smoothed(readings: [F64]) -> RunList<u64> {
 
 expect smoothed([0.5, 0.5, 0.0 / 0.0, 0.5]) == RunList.filled(4, F64(0.5).bits())
 
+fn smooth_from(edit list: RunList<u64>, start: Int) {
+  proved require 0 <= start <= list.size()
+  claim list.size() == (old list).size()
+  claim every at in 0..start { list.items()[at] == (old list).items()[at] }
+  claim never panics except ["deep recursion"]
+  claim terminates
+
+  list.absorb_short_runs_in(start, list.size(), 3)
+}
+
 // The package's claims say nothing of a test that edits something, but its calls still end.
 fn last_reading_seen(list: RunList<u64>) -> u64? {
   claim never panics
@@ -31,6 +41,7 @@ fn last_reading_seen(list: RunList<u64>) -> u64? {
 expect last_reading_seen(RunList<u64>.of([5, 0, 6, 7])) == 6
 
 fn main() {
-  list = smoothed([0.5, 0.5, 0.0 / 0.0, 1.5, 1.5])
+  var list = smoothed([0.5, 0.5, 0.0 / 0.0, 1.5, 1.5])
+  smooth_from(edit list, 3)
   Console.print("{list} {last_reading_seen(list) is none} {list.totals(0, 5)}")
 }

@@ -10,6 +10,7 @@ fn smoothed(readings: [F64]) -> RunList<F64> {
 
   var list = RunList.of(readings)
   if list.size() > 0 { list.set(0, 1.5) }
+  list.absorb_short_runs_in(0, list.size() / 2, 2)
   list.absorb_short_runs(2)
   list
 }
