@@ -52,10 +52,35 @@ and a range includes its start but not its end. Below, r is the number of runs i
 | `zip(other, combine)` | Combines two lists of the same size, calling `combine` once for each stretch where neither changes. | O(r) |
 | `absorb_run_at(at)` | Gives a run the value of its longer neighbor, the earlier on a tie. | O(log r) |
 | `absorb_short_runs(min_count)` | Does that to the shortest run, until none has fewer than `min_count` items or only one is left. | O(log r) for each run absorbed |
+| `absorb_short_runs_in(start, end, min_count)` | Does the same to just the runs that lie wholly in a range. See below. | O(log r), and as much for each run absorbed |
 | `==`, `"{list}"` | Compares two lists' items, or prints the runs. | O(r) |
 
 A copy of a list takes O(1) and shares its memory, so keeping versions for undo is cheap. An edit
 also frees the runs that it removes, if no other list shares them.
+
+## Absorbing in a range
+`absorb_short_runs_in` clears the flicker from one part of a history, and changes no item outside it.
+
+```stet
+import local/runlist { RunList }
+
+type Status = up | down
+
+fn main() {
+  var history = RunList.filled(24, Status.up)
+  for hour in [3, 14, 20] { history.set(hour, :down) }
+
+  history.absorb_short_runs_in(12, 24, 2)
+  Console.print("{history}")  // [up x 3, down x 1, up x 20]
+}
+```
+
+Runs are measured whole, and aren't cut at the range's ends. So a long run stays, however little of it
+is in the range, and a short run goes to its longer neighbor even if that lies outside. A short run
+that lies across an end stays too, so let your ranges overlap if you clean one after another.
+
+The runs outside the range aren't visited, but for the one at each end. If about 1 in 128 or more of
+those inside are short, they're all read in one sweep, which is much quicker than a lookup for each.
 
 ## Questions about a range
 Each question takes a range, and all but `totals` take your test of an item. A `Match { start, end }`
@@ -133,6 +158,8 @@ These times are from our machine, where they vary by about a third from run to r
 | | Totals them, with 10 different values | 7 ms |
 | | Maps it | 12 ms |
 | | Absorbs the runs below the median length | 40 ms |
+| | Does that in a range of about 20 runs | 4 µs each |
+| | Does that in a range of nearly all of them | 40 ms |
 
 bench/unusual.stet times other uses, such as tiny lists and a copy before every edit. Build a
 benchmark with `stet build FILE` to time it.
@@ -149,6 +176,10 @@ runlist.stet and questions.stet, in the terms of meaning.stet, and in proved.ste
   absorbing the shortest run each time would, even when it sweeps over them in another order. It
   comes to an end, keeps the size, and changes no item of a run that was long enough. It leaves no
   short run, unless that's the whole list.
+- `absorb_short_runs_in` gives what absorbing the shortest run that's wholly in the range each time
+  would, and for the whole list that's what `absorb_short_runs` gives. It comes to an end, keeps the
+  size, and changes no item outside the range or of a run that was long enough. It leaves no short
+  run wholly in the range, unless that's the whole list.
 - `count` and the four searches give what going through the items would, if your test has no effects
   and the call doesn't fail. Each match is whole, and none is missed, so "none" means that there is
   none.
@@ -184,10 +215,10 @@ mistake, and panics. But `get` and `run_at` return none for such a position, and
 
 **Only tested:**
 - What calls cost. tests/cost.tests makes each O(log r) call on 2^51 runs, and each O(r) call on 2^60
-  items, so one that visited them all would never finish. It asks questions of such lists too, and
-  limits the memory that they and copies may take. test/scale.stet gives the main calls loose time
-  limits on a million runs, which only a far slower call would break. The times under "Speed and
-  memory" are only measured.
+  items, so one that visited them all would never finish. It absorbs in ranges of such lists and asks
+  questions of them too, and limits the memory that questions and copies may take. test/scale.stet
+  gives the main calls loose time limits on a million runs, which only a far slower call would break.
+  The times under "Speed and memory" are only measured.
 - `map` and `zip` call their function as often as the table says, in order, and pass on its failures.
 - A question asks its test of the right runs, in order, stops when it should, and passes on a failure.
 - Lists print as shown, and calls have enough stack.
