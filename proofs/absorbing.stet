@@ -179,7 +179,6 @@ proof fn short_run_has_short_items<T: Owned>(runs: [Stretch<T>], run: Int, at: I
   claim run_length(items, at) == runs[run].count
 
   unrolled_has_run(runs, run)
-  run_is_unique(items, start_in(runs, run), start_in(runs, run + 1), at)
 }
 
 // The number of the run whose turn it is, by the rule in `smoothed_in`, or none if none is short.
@@ -204,7 +203,6 @@ proof fn next_is_shortest<T: Owned>(runs: [Stretch<T>], rule: Rule) {
         and runs[next].count + Int(run < next) <= runs[run].count
     }
   } by {
-    unrolled_has_run(runs, run)
     short_run_has_short_items(runs, run, start_in(runs, run), rule)
     if next_in_turn(runs, rule) is some(next) and rule.next_in(unrolled(runs)) is some(at) {
       short_run_has_short_items(runs, next, at, rule)

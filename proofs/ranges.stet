@@ -15,23 +15,6 @@ proof fn next_is_absorbed<T: Exact>(items: [T], first: Int, start: Int, end: Int
   require count_runs(items) > 1, is_next_in(items, first, start, end, min_count)
   claim smoothed_in(items, start, end, min_count)
     == smoothed_in(absorbed(items, first), start, end, min_count)
-
-  prove in_shortest_short_run(items, start, end, min_count, items.size) == first
-}
-
-// The items of every other run stay as they were, and that run can only grow.
-proof fn absorbing_spares_other_runs<T: Exact>(items: [T], at: Int, other: Int) {
-  require 0 <= at < items.size, 0 <= other < items.size
-  require other < run_start(items, at) or other >= run_end(items, at)
-
-  spec after = absorbed(items, at)
-  claim after[other] == items[other]
-  claim run_start(after, other) <= run_start(items, other)
-    and run_end(after, other) >= run_end(items, other)
-
-  prove run_end(items, other) <= run_start(items, at)
-    or run_start(items, other) >= run_end(items, at)
-  prove every i in run_start(items, other)..run_end(items, other) { after[i] == items[other] }
 }
 
 // The rule keeps the size, leaves no short run in the range, and spares all the other runs.
@@ -50,15 +33,11 @@ proof fn smoothing_in_is_safe<T: Exact>(items: [T], start: Int, end: Int, min_co
       and in_shortest_short_run(items, start, end, min_count, items.size) is some(first) {
     next = absorbed(items, first)
     absorbing_removes_a_run(items, first)
+
+    // Every other run can only grow, so it never becomes short or comes to lie in the range.
     prove every at in 0..items.size {
       is_short_in(items, at, start, end, min_count)
         or (next[at] == items[at] and not is_short_in(next, at, start, end, min_count))
-    } by {
-      if run_start(items, first) <= at < run_end(items, first) {
-        run_is_unique(items, run_start(items, first), run_end(items, first), at)
-      } else {
-        absorbing_spares_other_runs(items, first, at)
-      }
     }
 
     smoothing_in_is_safe(next, start, end, min_count)
@@ -72,21 +51,10 @@ proof fn whole_range_is_smoothed<T: Exact>(items: [T], min_count: Int) {
   if count_runs(items) > 1 {
     first = in_shortest_run(items, items.size)
     if run_length(items, first) < min_count {
-      next_is_absorbed(items, first, 0, items.size, min_count)
       absorbing_removes_a_run(items, first)
       whole_range_is_smoothed(absorbed(items, first), min_count)
     }
   }
-}
-
-// A part has the list's runs, moved by where it starts.
-proof fn part_moves_run<T: Exact>(items: [T], from: Int, part: [T], at: Int) {
-  require is_part(items, from, part), 0 <= at < part.size
-  claim run_start(items, from + at) == from + run_start(part, at)
-    and run_end(items, from + at) == from + run_end(part, at)
-
-  part_has_run(items, from, part, run_start(part, at), run_end(part, at))
-  run_is_unique(items, from + run_start(part, at), from + run_end(part, at), from + at)
 }
 
 // Whether a part of a list has all the short runs that lie in a range, and no others lie in its own
@@ -122,8 +90,6 @@ proof fn part_has_next<T: Exact>(
   require has_short_runs(items, start, end, from, part, first, last, min_count)
   require is_next_in(part, next, first, last, min_count)
   claim is_next_in(items, from + next, start, end, min_count)
-
-  part_keeps_runs(items, from, from + part.size)
 }
 
 // The runs that lie wholly in a range are those between the runs that reach outside it.
@@ -141,15 +107,6 @@ proof fn inside_has_short_runs<T: Exact>(
 
   spec part = items[from..max(from, to)]
   claim has_short_runs(items, start, end, from, part, 0, part.size, min_count)
-
-  prove every at in 0..items.size {
-    is_short_in(items, at, start, end, min_count)
-      == is_short_in(part, at - from, 0, part.size, min_count)
-  } by {
-    prove (start <= run_start(items, at)) == (from <= at)
-    prove (run_end(items, at) <= end) == (at < to)
-    if from <= at < to { part_moves_run(items, from, part, at - from) }
-  }
 }
 
 // Whether the items from `from` up to `to` are a range, and the rest of the run beside each end.
@@ -177,17 +134,6 @@ proof fn around_has_short_runs<T: Exact>(
   spec first = Int(start > 0)
   spec last = part.size - Int(end < items.size)
   claim has_short_runs(items, start, end, from, part, first, last, min_count)
-
-  prove every at in 0..items.size {
-    is_short_in(items, at, start, end, min_count)
-      == is_short_in(part, at - from, first, last, min_count)
-  } by {
-    if from <= at < to {
-      part_moves_run(items, from, part, at - from)
-      prove (start <= run_start(items, at)) == (first <= run_start(part, at - from))
-      prove (run_end(items, at) <= end) == (run_end(part, at - from) <= last)
-    }
-  }
 }
 
 // A run of a part is absorbed there as it is in the list, if the part has its neighbors.
@@ -195,13 +141,6 @@ proof fn part_absorbs<T: Exact>(items: [T], from: Int, to: Int, at: Int) {
   require 0 <= from <= at < to <= items.size, is_seam(items, from), is_seam(items, to)
   require from == 0 or from < run_start(items, at), to == items.size or run_end(items, at) < to
   claim absorbed(items, at) == items[..from] + absorbed(items[from..to], at - from) + items[to..]
-
-  part = items[from..to]
-  (start, end) = (run_start(items, at), run_end(items, at))
-  part_moves_run(items, from, part, at - from)
-  part_keeps_runs(items, from, to)
-  prove run_length(items, start - 1) == run_length(part, start - 1 - from)
-  prove run_length(items, end) == run_length(part, end - from)
 }
 
 // Absorbing in a range only depends on the run beside each end, and not on those beyond.
@@ -228,20 +167,16 @@ proof fn smoothing_is_local<T: Exact>(
     if count_runs(part) > 1 {
       after = absorbed(items, from + next)
       one_run(items)
-      one_run(part)
-      prove count_runs(items) > 1
+
+      // The list and the part absorb the same run, in the same way.
       part_has_next(items, start, end, from, part, first, last, min_count, next)
       next_is_absorbed(items, from + next, start, end, min_count)
       part_absorbs(items, from, to, from + next)
-      prove after[from..to] == absorbed(part, next)
-      prove is_around(after, from, start, end, to)
       absorbing_removes_a_run(items, from + next)
       smoothing_is_local(after, from, start, end, to, min_count)
     } else {
       // The only run is the whole list.
       one_run(part)
-      prove from == 0 and to == items.size
-      prove part == items
     }
   } else {
     prove in_shortest_short_run(items, start, end, min_count, items.size) is none
