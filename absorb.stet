@@ -1,4 +1,5 @@
-// Absorbing many short runs in one sweep, with the same result as taking the shortest each time.
+// Finding the short run to absorb next, and absorbing many in one sweep, with the same result as
+// taking the shortest each time.
 //
 // What happens to a run depends only on its two neighbors, and each of those changes only when it
 // or the run beyond it is absorbed. Runs only get longer. So if a run's turn comes before that of

@@ -430,6 +430,7 @@ pub fn RunList.absorb_short_runs_in(edit self, start: Int, end: Int, min_count: 
     whole_range_is_smoothed(before, min_count)
   }
 
+  // A sweep needs the whole run beyond each end of the range, as those are neighbors too.
   @flush()
   from = if start > 0 { @tree.run_at(start - 1).start } else { start }
   to = if end < @size() { @tree.run_at(end).end } else { end }
