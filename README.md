@@ -165,21 +165,20 @@ bench/unusual.stet times other uses, such as tiny lists and a copy before every 
 benchmark with `stet build FILE` to time it.
 
 ## What's proved
-These are proved of the code that you call, for lists of any size. The claims are on each call in
-runlist.stet and questions.stet, in the terms of meaning.stet, and in proved.stet.
+These are proved for lists of any size, but only for some item types and functions (see "Where the
+proofs stop"). The claims are on each call in runlist.stet and questions.stet, in the terms of
+meaning.stet, and in proved.stet.
 - After each edit, the list holds exactly what a plain list would, and each way of making or reading
   one agrees with that. So does `==`.
 - The runs that `runs()` returns expand to those items. None is empty, and no two neighbors are equal.
 - `map` and `zip` give what they would item by item, if your function has no effects and doesn't fail.
 - `longest_run` returns a whole run of the list. None is longer, and no earlier one is as long.
-- A run is absorbed into its longer neighbor, the earlier on a tie. `absorb_short_runs` gives what
-  absorbing the shortest run each time would, even when it sweeps over them in another order. It
-  comes to an end, keeps the size, and changes no item of a run that was long enough. It leaves no
-  short run, unless that's the whole list.
-- `absorb_short_runs_in` gives what absorbing the shortest run that's wholly in the range each time
-  would, and for the whole list that's what `absorb_short_runs` gives. It comes to an end, keeps the
-  size, and changes no item outside the range or of a run that was long enough. It leaves no short
-  run wholly in the range, unless that's the whole list.
+- A run is absorbed into its longer neighbor, the earlier on a tie.
+- `absorb_short_runs` gives the same list as absorbing one run at a time, the shortest first. It comes
+  to an end, keeps the size, and changes no item of a run that was long enough. It leaves no short
+  run, unless the list has only one run.
+- `absorb_short_runs_in` does the same for the runs that lie wholly in the range, and changes no item
+  outside it. If the range is the whole list, it gives what `absorb_short_runs` does.
 - `count` and the four searches give what going through the items would, if your test has no effects
   and the call doesn't fail. Each match is whole, and none is missed, so "none" means that there is
   none.
@@ -192,16 +191,26 @@ runlist.stet and questions.stet, in the terms of meaning.stet, and in proved.ste
 
 **Where the proofs stop.** Stet proves generic code for the item types and functions that it's used
 with. Here those include Int, a record with a Text in it, and the demo's and benchmarks' types and
-functions. If your program has a proved claim of its own, its release proves the package's again for
-yours, which takes a minute or so the first time, and several seconds more for each test that you
-give to a question.
+functions. Others run the same code, but aren't covered. To have a rule proved for yours, claim it on a
+function of your own that calls the package.
+
+A program with any proved claim of its own has part of the package proved again when it's released,
+though not every call that it makes. That takes a minute or so the first time, and can take several
+seconds more for each test that you give to a question.
 
 **Floats, Sets and other items with a loose `==`.** The proofs need `==` to be true just of identical
 items. That isn't so of a float, a Set, a Map, a Deque or a type with its own `equals`, such as a
-RunList, or of an item that holds one. Such lists work, and your program can be tested and released,
-but **only if it has no proved claims of its own**, even about something else. A `tested claim` and
-`must only panic explicitly` are fine. If you need proofs, store a float's `bits()`, or a Set's items
-as a sorted List. NOTES.md has more.
+RunList, or of an item that holds one. Such lists work, but nothing above is proved of them, and:
+- Equal neighbors all read back as the first of them. So an edit, or absorbing in a range, can turn
+  the `-0.0`s after its range into `0.0`s, or lose a field that your `equals` ignores.
+- NaNs that are added one at a time are each a run, so absorbing can overwrite a long row of them.
+- Your program can be released **only if it has no proved claims of its own**, even about something
+  else. A `tested claim` is fine.
+- With `must only panic explicitly`, check ranges and sizes yourself before each call, even when you
+  zip a list with its own `map`. Otherwise the release may fail on the package's claims, after some 10
+  minutes (see REVIEWS.md).
+
+To avoid all that, store a float's `bits()`, or a Set's items as a sorted List. NOTES.md has more.
 
 **`must terminate` and `must not panic`** get a program that edits a RunList refused, whatever its
 items, since Stet doesn't use these proofs for them. Write `claim terminates` and
