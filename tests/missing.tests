@@ -75,3 +75,102 @@ test "a record that holds a NaN stays, and keeps its other fields" {
   expect list.runs().map(run => "{run.value.sensor} {run.value.value} x {run.count}")
     == ["a NaN x 2", "b NaN x 2", "a 1 x 5"]
 }
+
+type Few = Int where 0 <= it <= 6
+type Value = missing | low | high
+
+type Step =
+  | push(Value, Few)
+  | insert(u8, Value, Few)
+  | remove_range(u8, Few)
+  | append_slice(u8, Few)
+  | zip_in_stretches(Few)
+
+// Each missing reading has a sensor of its own, so that one can't pass for another.
+fn reading(value: Value, sensor: Char) -> Reading {
+  match value {
+    :missing => Reading { sensor, value: nan }
+    :low => Reading { sensor: 'a', value: 1.0 }
+    :high => Reading { sensor: 'a', value: 2.0 }
+  }
+}
+
+fn built(steps: [Step]) -> RunList<Reading> {
+  var list = RunList<Reading>.new()
+  for number, step in steps {
+    (sensor, size) = (Char(u8.wrap(number)), list.size())
+    match step {
+      :push(value, count) => list.push(reading(value, sensor), count)
+      :insert(at, value, count) => list.insert(at % (size + 1), reading(value, sensor), count)
+      :remove_range(at, count) => list.remove_range(min(at, size), min(at + count, size))
+      :append_slice(at, count) => list.append(list.slice(min(at, size), min(at + count, size)))
+      :zip_in_stretches(length) => {
+        list =
+          list.zip(RunList.of(List.filled_by(size, at => at / (length + 1))), (item, _) => item)
+      }
+    }
+  }
+
+  list
+}
+
+test "no missing reading is overwritten, however the list was built" (
+  steps: List<Step>,
+  range: (u8, u8)?,
+  min_count: Few,
+) {
+  var list = built(steps)
+  (size, before) = (list.size(), list.to_list())
+
+  // Short runs are swept if they're most of the list, and looked up if they're few.
+  list.append(pushed([(reading(:low, 'a'), 9), (reading(:high, 'a'), 9)]))
+  for _ in 0..each(0, 40) { list.append(list.slice(size, list.size())) }
+
+  if range is some((earlier, later)) {
+    list.absorb_short_runs_in(min(earlier, size), max(list.size() - later, size), min_count)
+  } else {
+    list.absorb_short_runs(min_count)
+  }
+
+  for at, item in before {
+    if item.value.is_nan() { expect list.get(at) is some(now) and "{now}" == "{item}" }
+  }
+}
+
+// Repeats 1 x 4, 2 x 4, in 2^51 runs that share their memory.
+fn endless_readings() -> RunList<F64> {
+  var list = pushed([(1.0, 4), (2.0, 4)])
+  for _ in 0..50 { list.append(list) }
+  list
+}
+
+test "a few NaNs don't make absorbing visit all the other runs" {
+  var list = endless_readings()
+  places = [1 << 50, 1 << 40, 8]
+  for at in places {
+    list.splice(at, at + 4, pushed([(nan, 1), (nan, 1), (3.0, 2)]))
+  }
+
+  if each(false, true) {
+    list.absorb_short_runs_in(1, list.size() - 1, 3)
+  } else {
+    list.absorb_short_runs(3)
+  }
+
+  for at in places {
+    expect "{list.slice(at, at + 8)}" == "[NaN x 1, NaN x 1, 2 x 6]"
+  }
+}
+
+test "absorbing in a range visits neither the NaNs outside it nor the items of those inside" {
+  var gaps = RunList.filled(1, nan)
+  for _ in 0..50 { gaps.append(gaps) }
+
+  var list = copy gaps
+  list.append(pushed([(nan, 1 << 40), (1.0, 1), (nan, 1)]))
+  end = list.size()
+  list.append(gaps)
+  list.absorb_short_runs_in(gaps.size() - 1000, end + 1000, Int.max_value())
+  expect list.run_count() == (1 << 51) + 2
+  expect "{list.slice(end - 3, end + 1)}" == "[NaN x 2, NaN x 1, NaN x 1]"
+}

@@ -1,5 +1,6 @@
 import local/runlist { RunList }
-import ./trial { Lengths, Trial }
+import ./plain { Plain }
+import ./trial { Lengths, Trial, check_same }
 
 test "0.0 and -0.0 share a run, and NaNs don't" {
   list = RunList.of([-0.0, 0.0, 0.0 / 0.0, 0.0 / 0.0])
@@ -41,4 +42,31 @@ test "0.0 and -0.0 share the total of the first in the range, and each run of Na
 test "a list of floats agrees with the plain version" {
   var trial = Trial.new(1, each(Lengths.all), 300)
   for _ in 0..50 { expect trial.step() succeeds }
+}
+
+type Few = Int where 0 <= it <= 6
+
+// Among so many long runs, a few short ones are absorbed one at a time, and not in a sweep.
+test "a few short runs between NaNs go as in the plain version" (
+  runs: List<(Few, Few)>,
+  range: (Few, Few)?,
+  min_count: Few,
+) {
+  var plain = Plain.new()
+  for (value, count) in runs.first_items(12) {
+    plain.push(if value < 3 { 0.0 / 0.0 } else { F64(value) }, count)
+  }
+
+  for at in 0..2000 { plain.push(F64(at % 5), 6) }
+
+  var list = RunList.of_runs(plain.runs)
+  if range is some((start, left)) {
+    list.absorb_short_runs_in(start, list.size() - left, min_count)
+    plain.absorb_short_runs_in(start, plain.size() - left, min_count)
+  } else {
+    list.absorb_short_runs(min_count)
+    plain.absorb_short_runs(min_count)
+  }
+
+  expect check_same(list, plain, "the list") succeeds
 }

@@ -114,9 +114,11 @@ pub fn Plain.absorb(edit self, number: Int) {
   }
 }
 
+// This and the next leave the runs of NaNs, however short they are.
 pub fn Plain.absorb_short_runs(edit self, min_count: Int) {
   while @runs.size > 1
-      and @runs.find_min_by(run => run.count) is some(shortest)
+      and @runs.find_min_by(run => (run.value.is_nan(), run.count)) is some(shortest)
+      and not @runs[shortest].value.is_nan()
       and @runs[shortest].count < min_count {
     @absorb(shortest)
   }
@@ -126,7 +128,7 @@ pub fn Plain.absorb_short_runs_in(edit self, start: Int, end: Int, min_count: In
   while @runs.size > 1 {
     var shortest: Int? = none, least = min_count, at = 0
     for number, run in @runs {
-      if start <= at and at + run.count <= end and run.count < least {
+      if start <= at and at + run.count <= end and run.count < least and not run.value.is_nan() {
         (shortest, least) = (number, run.count)
       }
 

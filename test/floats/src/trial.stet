@@ -31,7 +31,7 @@ fn is_same_span(a: Span<F64>?, b: Span<F64>?) -> Bool {
     == b.map(span => (span.value.bits(), span.start, span.end))
 }
 
-fn check_same(list: RunList<F64>, plain: Plain, name: Str) {
+pub fn check_same(list: RunList<F64>, plain: Plain, name: Str) {
   runs = list.runs()
   check(list.size() == plain.size(), "the size of {name}")
   check(list.run_count() == plain.runs.size and runs.size == plain.runs.size, "the runs in {name}")
