@@ -27,6 +27,8 @@
 11. Absorbing in a range changes no item outside it.
 12. Absorbing in a range that is the whole list gives exactly what `absorb_short_runs` does.
 13. The cost of absorbing in a range follows the runs in it, never the items or the rest of the list.
+14. Absorbing by a minimum length never overwrites an item that isn't equal to itself, however the
+    list was built. This is the one exception to rule 5.
 
 ## Other rules that a user would notice
 - Of two runs that tie for longest, `longest_run` returns the earlier.
@@ -46,8 +48,10 @@
   for the order of equal Sets' entries. Likewise, if absorbing in a range joins `0.0`s to some `-0.0`s
   after the range, those read back as `0.0`. A total has the first of its equal values in the range.
 - A NaN equals nothing, so neighboring runs of NaNs aren't merged. An edit inside such a run splits it
-  for good, even one that only removes items or changes none, and each part may then count as short.
-  Absorbing in a range splits none. Each run of NaNs in a range has a total of its own.
+  for good, even one that only removes items or changes none. Absorbing in a range splits none. Each
+  run of NaNs in a range has a total of its own.
+- A neighbor of NaNs is measured as it's stored. So a row of them that was pushed one at a time
+  counts as 1 when a short run beside it picks its longer neighbor.
 - A question's test is asked at most once for each run, only of runs with an item in the range, and
   in order (backward for the last match). Its failure reaches the caller.
 - The searches for the first and the last match stop as soon as the answer is known. That includes

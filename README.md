@@ -82,6 +82,32 @@ that lies across an end stays too, so let your ranges overlap if you clean one a
 The runs outside the range aren't visited, but for the one at each end. If about 1 in 128 or more of
 those inside are short, they're all read in one sweep, which is much quicker than a lookup for each.
 
+## Missing readings
+`absorb_short_runs` and `absorb_short_runs_in` never overwrite an item that isn't equal to itself,
+such as a NaN or a record that holds one, however short its run. So they leave even a lone NaN. Other
+short runs still go, even into a neighbor of NaNs, and `absorb_run_at` absorbs whatever run you name.
+Each short run of NaNs that's passed over costs about as much as one that's absorbed.
+
+To have short gaps absorbed and long ones kept, store an `F64?`, with none for a missing reading.
+Unlike NaNs, a row of those is one run, however it was added.
+
+```stet
+import local/runlist { RunList }
+
+fn main() {
+  nan = 0.0 / 0.0
+  var readings = RunList<F64?>.new()
+  for reading in [20.5, 20.5, nan, 20.5, nan, nan, nan, 21.0, 21.0] {
+    readings.push(if reading.is_nan() { none } else { reading })
+  }
+
+  readings.absorb_short_runs(2)
+  for run in readings.runs() {
+    Console.print("{run.value else nan} x {run.count}")  // 20.5 x 4, NaN x 3 and 21 x 2
+  }
+}
+```
+
 ## Questions about a range
 Each question takes a range, and all but `totals` take your test of an item. A `Match { start, end }`
 is a nonempty row of neighboring items that all pass, and that can't be extended within the range. So
@@ -203,7 +229,7 @@ items. That isn't so of a float, a Set, a Map, a Deque or a type with its own `e
 RunList, or of an item that holds one. Such lists work, but nothing above is proved of them, and:
 - Equal neighbors all read back as the first of them. So an edit, or absorbing in a range, can turn
   the `-0.0`s after its range into `0.0`s, or lose a field that your `equals` ignores.
-- NaNs that are added one at a time are each a run, so absorbing can overwrite a long row of them.
+- NaNs that are added one at a time are each a run, and absorbing keeps them (see "Missing readings").
 - Your program can be released **only if it has no proved claims of its own**, even about something
   else. A `tested claim` is fine.
 - With `must only panic explicitly`, check ranges and sizes yourself before each call, even when you
@@ -233,6 +259,7 @@ mistake, and panics. But `get` and `run_at` return none for such a position, and
 - Lists print as shown, and calls have enough stack.
 - All that lists of floats do. test/floats.sh releases a program that imports the package, and
   compares it with a plain list of runs, on lists of tens of thousands of runs.
+- Absorbing keeps each item that isn't equal to itself, and still ends, in tests/missing.tests.
 - Edits, maps, zips and questions of lists of Sets and of RunLists, and threads editing their own
   copies of one list, in tests/items.tests.
 

@@ -8,6 +8,10 @@
 
 part of runlist
 
+// An item that isn't equal to itself, such as a NaN, is taken to be missing. Its run is never
+// absorbed for being short, since a long row of them may be stored as many short runs.
+fn is_missing<T: Equal>(value: T) -> Bool { value != value }
+
 // Where the shortest run that lies wholly between `start` and `end` starts, the earliest on a tie,
 // or none if no such run is short.
 fn Tree.next_to_absorb(self, start: Int, end: Int, min_count: Int) -> Int? {
@@ -32,6 +36,39 @@ fn Tree.next_to_absorb(self, start: Int, end: Int, min_count: Int) -> Int? {
   }
 
   from + first
+}
+
+// A range, and the length and the start of its shortest run. The least Turn comes first.
+type Turn { length: Int, at: Int, start: Int, end: Int }
+
+Turn is Ordered
+
+fn Tree.queue_turn(self, start: Int, end: Int, min_count: Int, edit turns: Heap<Turn>) {
+  proved require @is_sound(), 0 <= start <= end <= @size()
+
+  at = @next_to_absorb(start, end, min_count) else return
+  turns.push(Turn { length: @run_at(at).length(), at, start, end }, (a, b) => a < b)
+}
+
+// Goes on absorbing one run at a time, once the shortest has turned out to be of missing items.
+//
+// A search would find that run again and again, so the range is cut in two around it. The parts
+// still have to take turns, since the run between them can grow from either side.
+fn RunList.absorb_around_missing(edit self, start: Int, end: Int, min_count: Int) {
+  // The items that the proofs cover all equal themselves, so this function is only tested.
+  proved require any item in @items() { is_missing(item) }
+
+  var turns = Heap<Turn>()
+  @tree.queue_turn(start, end, min_count, edit turns)
+  while @run_count() > 1 and turns.pop((a, b) => a < b) is some(turn) {
+    if is_missing(@tree.item(turn.at)) {
+      @tree.queue_turn(turn.start, turn.at, min_count, edit turns)
+      @tree.queue_turn(turn.at + turn.length, turn.end, min_count, edit turns)
+    } else {
+      @absorb_run_at(turn.at)
+      @tree.queue_turn(turn.start, turn.end, min_count, edit turns)
+    }
+  }
 }
 
 // Absorbing one run in the tree costs about as much as sweeping over this many.
@@ -71,6 +108,12 @@ fn Tree.is_worth_sweeping(self, min_count: Int) -> Bool {
 // A run in a sweep, which borrows its value from the tree.
 type Piece<T: Owned + Equal + Copy> { value: read T, count: Int }
 
+// The length that decides its turn. A run of missing items is kept, so it counts as long. Testing a
+// large value is slow, so that's skipped unless the sweep has read a short run of them.
+inline fn Piece.rank(self, long: Int, has_missing: Bool) -> Int {
+  if has_missing and is_missing(@value) { long } else { @count }
+}
+
 // Which runs a sweep absorbs. To sweep a range, it's also given the run that reaches outside it at
 // each end. Those are kept however short they are, but can take in their neighbors.
 type Rule { min_count: Int, keeps_first: Bool = false, keeps_last: Bool = false }
@@ -86,6 +129,7 @@ fn sweep<T: Owned + Equal + Copy>(
   first: Int,
   waiting: Int,
   rule: Rule,
+  has_missing: Bool,
   outside: ProofOnly<Outside<T>>,
 ) -> (Int, Int) {
   spec done = outside.earlier.size
@@ -109,7 +153,7 @@ fn sweep<T: Owned + Equal + Copy>(
   // The pieces that aren't kept. Once some have been passed on, the first is long in any case.
   free_start = Int(rule.keeps_first)
   free_end = pieces.size - Int(rule.keeps_last and waiting == 0)
-  min_count = rule.min_count
+  long = rule.min_count
 
   // Absorbed runs leave a gap, from `passed` up to `next`.
   var passed = first, next = first
@@ -124,18 +168,18 @@ fn sweep<T: Owned + Equal + Copy>(
 
     piece = pieces[next]
 
-    // A run that's kept, or missing at an end of the list, counts as long, and never goes first.
+    // A run that's kept, or absent at an end of the list, counts as long, and never goes first.
     first_earlier = min(
-      if passed - 1 >= free_start { pieces[passed - 1].count } else { min_count },
-      if passed - 2 >= free_start { pieces[passed - 2].count } else { min_count },
+      if passed - 1 >= free_start { pieces[passed - 1].rank(long, has_missing) } else { long },
+      if passed - 2 >= free_start { pieces[passed - 2].rank(long, has_missing) } else { long },
     )
     first_later = min(
-      if next + 1 < free_end { pieces[next + 1].count } else { min_count },
-      if next + 2 < free_end { pieces[next + 2].count } else { min_count },
+      if next + 1 < free_end { pieces[next + 1].rank(long, has_missing) } else { long },
+      if next + 2 < free_end { pieces[next + 2].rank(long, has_missing) } else { long },
     )
     is_free = (passed >= free_start) & (next < free_end)
-    is_first =
-      is_free & (piece.count < min(min_count, first_earlier)) & (piece.count <= first_later)
+    rank = piece.rank(long, has_missing)
+    is_first = is_free & (rank < min(long, first_earlier)) & (rank <= first_later)
 
     next += 1
     (has_earlier, has_later) = (passed > 0, next < pieces.size)
@@ -180,7 +224,7 @@ fn Tree.swept(self, rule: Rule) -> Tree<T> {
   proved require @is_sound()
   claim result.is_sound() and result.items() == rule.applied_to(@items())
 
-  var swept = RunList<T>.new(), pieces = List<Piece<T>>()
+  var swept = RunList<T>.new(), pieces = List<Piece<T>>(), has_missing = false
   leaves = @leaves()
   spec var outside = Outside<T> { earlier: [], later: stretches_in(leaves) }
   proof {
@@ -202,12 +246,14 @@ fn Tree.swept(self, rule: Rule) -> Tree<T> {
     leaf = read_in_order(leaves, number)
     first = max(pieces.size - reach, 0)
     leaf.add_pieces(edit pieces)
+    has_missing = has_missing
+      or pieces[first..].any(piece => piece.count < rule.min_count and is_missing(piece.value))
     spec outside = Outside { ..outside, later: stretches_in(leaves[number + 1..]) }
     proof leaf_comes_first(leaves, number)
     prove identical(outside.around(pieces, []), runs)
 
     waiting = if number + 1 < leaves.size { reach } else { 0 }
-    (passed, next) = sweep(edit pieces, first, waiting, rule, proof_only(outside))
+    (passed, next) = sweep(edit pieces, first, waiting, rule, has_missing, proof_only(outside))
     spec left = outside.around(pieces[..passed], pieces[next..])
     pieces.remove_range(passed, next)
     prove identical(outside.around(pieces, []), left)

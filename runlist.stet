@@ -368,6 +368,9 @@ pub fn RunList.absorb_run_at(edit self, at: Int) {
 //
 // The shortest run goes first, the earliest on a tie, so a run never gives way to a shorter one. A
 // short run that grows to `min_count` before its turn is kept.
+//
+// So is a run whose value isn't equal to itself, such as a NaN, though it can take in others. Each
+// short one of those takes O(log r) too.
 pub fn RunList.absorb_short_runs(edit self, min_count: Int) {
   spec before = (old self).items()
   claim @items() == smoothed(before, min_count)
@@ -391,7 +394,9 @@ pub fn RunList.absorb_short_runs(edit self, min_count: Int) {
     invariant @tail.is_empty() and smoothed(@items(), min_count) == smoothed(before, min_count)
     decreases count_runs(@items())
 
-    start = @tree.first_extreme(@tree.summary().shortest).start
+    Found { value, start, .. } = @tree.first_extreme(@tree.summary().shortest)
+    if is_missing(value) { return @absorb_around_missing(0, @size(), min_count) }
+
     proof {
       prove identical(@items(), @tree.items())
       @tree.finds_shortest()
@@ -410,7 +415,8 @@ pub fn RunList.absorb_short_runs(edit self, min_count: Int) {
 // the same order as `absorb_short_runs`. It takes O(log r), and as much for each that it absorbs.
 //
 // Runs are measured whole, and a short one may go to a neighbor outside the range. One that lies
-// across an end of the range is kept, however short it is.
+// across an end of the range is kept, however short it is, as is one whose value isn't equal to
+// itself.
 pub fn RunList.absorb_short_runs_in(edit self, start: Int, end: Int, min_count: Int) {
   require 0 <= start <= end <= @size()
   spec before = (old self).items()
@@ -448,6 +454,8 @@ pub fn RunList.absorb_short_runs_in(edit self, start: Int, end: Int, min_count: 
     invariant smoothed_in(@items(), start, end, min_count)
       == smoothed_in(before, start, end, min_count)
     decreases count_runs(@items())
+
+    if is_missing(@tree.item(at)) { return @absorb_around_missing(start, end, min_count) }
 
     proof {
       prove identical(@items(), @tree.items())

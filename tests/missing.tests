@@ -62,6 +62,16 @@ test "a short run can go into a neighbor of NaNs" {
   expect "{list}" == "[NaN x 5]"
 }
 
+test "where none stands for a missing reading, a short gap goes and a long one stays" {
+  var list = RunList<F64?>.new()
+  for item in [20.5, 20.5, nan, 20.5, nan, nan, nan, 21.0, 21.0] {
+    list.push(if item.is_nan() { none } else { item })
+  }
+
+  list.absorb_short_runs(2)
+  expect "{list.map(item => item else nan)}" == "[20.5 x 4, NaN x 3, 21 x 2]"
+}
+
 data Reading { sensor: Char, value: F64 }
 
 test "a record that holds a NaN stays, and keeps its other fields" {
@@ -74,6 +84,19 @@ test "a record that holds a NaN stays, and keeps its other fields" {
   list.absorb_short_runs(3)
   expect list.runs().map(run => "{run.value.sensor} {run.value.value} x {run.count}")
     == ["a NaN x 2", "b NaN x 2", "a 1 x 5"]
+}
+
+fn keeps<T: Owned + Equal + Copy>(missing: T, other: T) -> Bool {
+  var list = pushed([(other, 3), (missing, 1), (other, 3)])
+  list.absorb_short_runs(2)
+  list.run_count() == 3
+}
+
+test "so does a NaN inside another kind of item, even one that copies share" {
+  expect keeps<F64?>(nan, none)
+    and keeps<List<F64>>([nan], [])
+    and keeps((1, F32(nan)), (1, F32(0)))
+  expect keeps(Frozen.of(nan), Frozen.of(1.0)) and keeps(RunList.of([nan]), RunList.of([1.0]))
 }
 
 type Few = Int where 0 <= it <= 6

@@ -7,13 +7,14 @@
 import local/runlist { RunList }
 import ./trial { Lengths, Trial, check }
 
-// A run is absorbed into a neighbor whose value isn't equal to itself.
+// A run is absorbed into a neighbor whose value isn't equal to itself. Inserted at 1, it leaves a
+// lone NaN before it, which is kept.
 fn absorb_into_nan() {
-  for at in [0, 1, 4] {
+  for (at, run_count) in [(0, 1), (1, 2), (4, 1)] {
     var list = RunList.filled(4, 0.0 / 0.0)
     list.insert(at, 7.5)
     list.absorb_short_runs(3)
-    check(list.size() == 5 and list.run_count() == 1, "the runs after absorbing into a NaN")
+    check(list.size() == 5 and list.run_count() == run_count, "the runs after absorbing")
     check(list.to_list().all(item => item.is_nan()), "the items after absorbing into a NaN")
   }
 }

@@ -15,7 +15,7 @@ fn smoothed(readings: [F64]) -> RunList<F64> {
   list
 }
 
-expect smoothed([0.5, 0.5, 0.0 / 0.0, 1.5, 1.5]).to_list() == [0.5, 0.5, 0.5, 1.5, 1.5]
+expect "{smoothed([0.5, 0.5, 0.0 / 0.0, 1.5, 1.5])}" == "[0.5 x 2, NaN x 1, 1.5 x 2]"
 
 fn report(list: RunList<F64>) -> Text {
   size = list.size()
