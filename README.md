@@ -232,9 +232,8 @@ RunList, or of an item that holds one. Such lists work, but nothing above is pro
 - NaNs that are added one at a time are each a run, and absorbing keeps them (see "Missing readings").
 - Your program can be released **only if it has no proved claims of its own**, even about something
   else. A `tested claim` is fine.
-- With `must only panic explicitly`, check ranges and sizes yourself before each call, even when you
-  zip a list with its own `map`. Otherwise the release may fail on the package's claims, after some 10
-  minutes (see REVIEWS.md).
+- With `must only panic explicitly`, check any range or size that doesn't follow from the calls before
+  it. Otherwise the release may fail on the package's claims, after some 10 minutes (see REVIEWS.md).
 
 To avoid all that, store a float's `bits()`, or a Set's items as a sorted List. NOTES.md has more.
 

@@ -54,8 +54,9 @@ fn Tree.queue_turn(self, start: Int, end: Int, min_count: Int, edit turns: Heap<
 //
 // A search would find that run again and again, so the range is cut in two around it. The parts
 // still have to take turns, since the run between them can grow from either side.
-fn RunList.absorb_around_missing(edit self, start: Int, end: Int, min_count: Int) {
-  // The items that the proofs cover all equal themselves, so this function is only tested.
+inline fn RunList.absorb_around_missing(edit self, start: Int, end: Int, min_count: Int) {
+  // The items that the proofs cover all equal themselves, so this function is only tested. It
+  // can't have claims, and is inline so that its callers can tell that it keeps the size.
   proved require any item in @items() { is_missing(item) }
 
   var turns = Heap<Turn>()

@@ -50,6 +50,7 @@ fn Flat.start_run(edit self, take value: T, count: Int) {
   proved require 0 < count <= Int.max_value() - @end, stay_apart(@items(), [value])
   claim @items() == before.items() + repeated(value, count)
   claim @start() == before.start() and @values.size == before.values.size + 1
+  claim @end == old @end + count
 
   @values.push(value)
   @starts.push(@end)

@@ -4,6 +4,9 @@
 // Positions count from 0, and a range includes its start but not its end. In the costs below, r is
 // the number of runs. As with a List, it's the caller's mistake to edit or slice outside the list,
 // and so is making it longer than an Int can count.
+//
+// A call that makes or edits a list claims its size on a line that doesn't mention `items()`. Stet
+// proves that much quickly and for any item type, and an importer's guards can then rely on it.
 
 pub module
 
@@ -69,6 +72,7 @@ pub fn RunList.new() -> RunList<T> {
 // Makes a list that holds one value `count` times.
 pub fn RunList.filled(count: Count, take value: T) -> RunList<T> {
   claim result.items() == repeated(old value, count)
+  claim result.size() == count
 
   var list = RunList<T>.new()
   list.push(value, count)
@@ -78,6 +82,7 @@ pub fn RunList.filled(count: Count, take value: T) -> RunList<T> {
 // Makes a list of these items.
 pub fn RunList.of(items: [T]) -> RunList<T> {
   claim result.items() == items
+  claim result.size() == items.size
 
   var list = RunList<T>.new()
   for done, value in items {
@@ -222,6 +227,7 @@ pub fn RunList.to_list(self) -> List<T> {
 pub fn RunList.slice(self, start: Int, end: Int) -> RunList<T> {
   require 0 <= start <= end <= @size()
   claim result.items() == @items()[start..end]
+  claim result.size() == end - start
 
   tree = if end <= @tail.start() { @tree.slice(start, end) } else { @whole().slice(start, end) }
   RunList { tree, tail: Flat { end: end - start } }
@@ -234,6 +240,7 @@ pub fn RunList.splice(edit self, start: Int, end: Int, other: RunList<T>) {
   require other.size() - (end - start) <= Int.max_value() - @size()
   spec before = (old self).items()
   claim @items() == before[..start] + other.items() + before[end..]
+  claim @size() == old @size() - (end - start) + other.size()
 
   @flush()
   @tree.splice(start, end, :tree(other.whole()))
@@ -246,6 +253,7 @@ pub fn RunList.insert(edit self, at: Int, take value: T, count: Count = 1) {
   require @size() <= Int.max_value() - count
   spec before = (old self).items()
   claim @items() == before[..at] + repeated(old value, count) + before[at..]
+  claim @size() == old @size() + count
 
   @flush()
   @tree.splice(at, at, Middle.filled(count, value))
@@ -256,6 +264,7 @@ pub fn RunList.insert(edit self, at: Int, take value: T, count: Count = 1) {
 pub inline fn RunList.push(edit self, take value: T, count: Count = 1) {
   require @size() <= Int.max_value() - count
   claim @items() == (old self).items() + repeated(old value, count)
+  claim @size() == old @size() + count
 
   if @tail.ends_with(value) { @tail.lengthen(count) } else { @push_other(value, count) }
 }
@@ -264,6 +273,7 @@ pub inline fn RunList.push(edit self, take value: T, count: Count = 1) {
 pub fn RunList.append(edit self, other: RunList<T>) {
   require other.size() <= Int.max_value() - @size()
   claim @items() == (old self).items() + other.items()
+  claim @size() == old @size() + other.size()
 
   @splice(@size(), @size(), other)
 }
@@ -273,6 +283,7 @@ pub fn RunList.fill(edit self, start: Int, end: Int, take value: T) {
   require 0 <= start <= end <= @size()
   spec before = (old self).items()
   claim @items() == before[..start] + repeated(old value, end - start) + before[end..]
+  claim @size() == old @size()
 
   @flush()
   @tree.splice(start, end, Middle.filled(end - start, value))
@@ -282,6 +293,7 @@ pub fn RunList.fill(edit self, start: Int, end: Int, take value: T) {
 pub fn RunList.set(edit self, at: Int, take value: T) {
   require 0 <= at < @size()
   claim @items() == (old self).items().with_item_at(at, old value)
+  claim @size() == old @size()
 
   @fill(at, at + 1, value)
 }
@@ -291,6 +303,7 @@ pub fn RunList.remove_range(edit self, start: Int, end: Int) {
   require 0 <= start <= end <= @size()
   spec before = (old self).items()
   claim @items() == before[..start] + before[end..]
+  claim @size() == old @size() - (end - start)
 
   @flush()
   @tree.splice(start, end, :nothing)
@@ -302,6 +315,7 @@ pub fn RunList.remove(edit self, at: Int) -> ignorable T {
   require 0 <= at < @size()
   spec before = (old self).items()
   claim result == before[at] and @items() == before.without(at)
+  claim @size() == old @size() - 1
 
   removed = copy @item(at)
   @remove_range(at, at + 1)
@@ -312,8 +326,9 @@ pub fn RunList.remove(edit self, at: Int) -> ignorable T {
 // order, and runs that come out equal are merged.
 pub fn RunList.map<T, U: Owned + Equal + Copy, E>(self, change: fn(T) -> U fails E) -> RunList<U>
     fails E {
+  claim if succeeds { result.size() == @size() }
   claim if succeeds {
-    result.size() == @size() and every i in 0..@size() { result.items()[i] == change(@items()[i]) }
+    every i in 0..@size() { result.items()[i] == change(@items()[i]) }
   }
 
   RunList { tree: @whole().map(change), tail: Flat { end: @size() } }
@@ -327,9 +342,9 @@ pub fn RunList.zip<T, U: Owned + Equal + Copy, V: Owned + Equal + Copy, E>(
   combine: fn(T, U) -> V fails E,
 ) -> RunList<V> fails E {
   require other.size() == @size()
+  claim if succeeds { result.size() == @size() }
   claim if succeeds {
-    result.size() == @size()
-      and every i in 0..@size() { result.items()[i] == combine(@items()[i], other.items()[i]) }
+    every i in 0..@size() { result.items()[i] == combine(@items()[i], other.items()[i]) }
   }
 
   RunList { tree: @whole().zip(other.whole(), combine), tail: Flat { end: @size() } }
@@ -340,6 +355,7 @@ pub fn RunList.zip<T, U: Owned + Equal + Copy, V: Owned + Equal + Copy, E>(
 pub fn RunList.absorb_run_at(edit self, at: Int) {
   require 0 <= at < @size()
   claim @items() == absorbed((old self).items(), at)
+  claim @size() == old @size()
 
   @flush()
   Found { start, end, .. } = @tree.run_at(at)
@@ -374,7 +390,7 @@ pub fn RunList.absorb_run_at(edit self, at: Int) {
 pub fn RunList.absorb_short_runs(edit self, min_count: Int) {
   spec before = (old self).items()
   claim @items() == smoothed(before, min_count)
-  claim @size() == before.size
+  claim @size() == old @size()
   claim @run_count() <= 1 or every at in 0..@size() { run_length(@items(), at) >= min_count }
   claim every at in 0..before.size {
     if run_length(before, at) >= min_count { @items()[at] == before[at] }
@@ -422,7 +438,7 @@ pub fn RunList.absorb_short_runs_in(edit self, start: Int, end: Int, min_count: 
   spec before = (old self).items()
   claim @items() == smoothed_in(before, start, end, min_count)
   claim if start == 0 and end == before.size { @items() == smoothed(before, min_count) }
-  claim @size() == before.size
+  claim @size() == old @size()
   claim @run_count() <= 1
     or every at in 0..@size() { not is_short_in(@items(), at, start, end, min_count) }
   claim every at in 0..before.size {

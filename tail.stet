@@ -21,6 +21,7 @@ inline fn RunList.flush(edit self) {
 
 fn RunList.move_tail_to_tree(edit self) {
   claim @items() == (old self).items() and @tail.is_empty()
+  claim @size() == old @size()
 
   start = @tail.start()
   if @tail.values.size == 1 and start > 0 {
@@ -38,6 +39,7 @@ fn RunList.move_tail_to_tree(edit self) {
 fn RunList.push_other(edit self, take value: T, count: Count) {
   proved require stay_apart(@tail.items(), [value]), count <= Int.max_value() - @size()
   claim @items() == (old self).items() + repeated(value, count)
+  claim @size() == old @size() + count
 
   if count == 0 { return }
 
@@ -57,8 +59,10 @@ fn RunList.push_other(edit self, take value: T, count: Count) {
 fn RunList.reopen_last_run(edit self) {
   proved require @tail.is_empty(), @size() > 0
   claim @items() == (old self).items() and not @tail.is_empty()
+  claim @size() == old @size()
 
-  Span { value, start, end } = @tree.run_at(@size() - 1).span()
+  end = @size()
+  Span { value, start, .. } = @tree.run_at(end - 1).span()
   @tree.splice(start, end, :nothing)
   @tail.end = start
   @tail.start_run(value, end - start)
