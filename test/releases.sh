@@ -31,6 +31,8 @@ first_example() {
 
 prints '[20.5 x 24]' < "$programs/zip_with_map.stet"
 prints 0 12 3 7 24 24 30 32 42 49 29 28 28 < "$programs/sizes.stet"
+prints '12 an hour' '5 an hour' '[20.5 x 24]' < "$programs/division_apart.stet"
+prints '12 an hour' '5 an hour' '[20 x 24]' < "$programs/division_beside.stet"
 
 first_example | prints \
   '[day x 100, off x 2, day x 200, night x 300, day x 400]' \
