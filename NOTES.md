@@ -29,6 +29,10 @@
 13. The cost of absorbing in a range follows the runs in it, never the items or the rest of the list.
 14. Absorbing by a minimum length never overwrites an item that isn't equal to itself, however the
     list was built. This is the one exception to rule 5.
+15. Under `must only panic explicitly`, I needn't test a size that follows from my own calls, but for
+    `of_runs`.
+16. Making a list by `new` or `filled`, counting it, reading it all out and printing it never stop my
+    program's release, unless it says `must terminate` or `must not panic`.
 
 ## Other rules that a user would notice
 - Of two runs that tie for longest, `longest_run` returns the earlier.
@@ -58,7 +62,5 @@
   "none", once too little of the range is left for a match of the minimum length. The other questions
   look at every run in the range.
 - A minimum length below 1 acts as 1, and a match's length is measured after it's cut to the range.
-- The proofs come first, and there's no second copy without them. So a program with proved claims of
-  its own can't be released with items whose `==` is loose, such as floats and Sets.
-- A program that says `must terminate` or `must not panic` can't be released if it edits a list. It
-  writes claims that its calls end and don't panic instead.
+- The proofs come first, and there's no second copy without them. That's why some safe programs can't
+  be released, as README.md says under "Releasing a program".

@@ -190,6 +190,35 @@ These times are from our machine, where they vary by about a third from run to r
 bench/unusual.stet times other uses, such as tiny lists and a copy before every edit. Build a
 benchmark with `stet build FILE` to time it.
 
+## Releasing a program
+Under `must only panic explicitly`, Stet knows a list's size after each call that makes or edits one,
+for any item type. So the first example above is released as it is. You have to check the size of a
+list from `of_runs` yourself, and a position that a call returned. If a message names `tail.end`, that
+is the list's `size()`.
+
+A program with any proved claim of its own has part of the package proved again when it's released,
+though not every call that it makes. That takes a minute or so the first time, and can take several
+seconds more for each test that you give to a question. So does a program with a *hard guard*, which
+`stet check -v` says is "left to the prover of claims". One is on `60 / step`, if all that you tested
+was `steps.min()`.
+
+The first two limits below don't apply if you only call `new`, `filled`, `size`, `is_empty`,
+`run_count`, `runs` and `to_list`, and print the list.
+
+- **With floats or other loose items, a proved claim or a hard guard stops the release,** even if it's
+  about something else. The package's claims don't hold for such items (see "What's proved"). After up
+  to 10 minutes you're told `release: FAILED: 21 claims aren't proved`, or some other number, and none
+  of them is yours. Write `tested claim` in place of `claim`, and test what a hard guard needs just
+  before it, as in `if step <= 0 { panic("the least step is above 0") }`. See
+  test/releases/division_checked.stet.
+- **With any items, a hard guard isn't proved in a function that uses a list,** itself or through what
+  it calls. You're told, for example, that "`60 / step` may divide by zero". Test it just before, as
+  above, or move it to a function that uses no list, as test/releases/division_moved.stet does.
+- **`must terminate` and `must not panic`** get a program that edits a RunList refused, whatever its
+  items, since Stet doesn't use the package's proofs for them. Write `claim terminates` and
+  `claim never panics except ["deep recursion"]` on your own function instead, as
+  test/floats/src/bits/main.stet does.
+
 ## What's proved
 These are proved for lists of any size, but only for some item types and functions (see "Where the
 proofs stop"). The claims are on each call in runlist.stet and questions.stet, in the terms of
@@ -220,27 +249,15 @@ with. Here those include Int, a record with a Text in it, and the demo's and ben
 functions. Others run the same code, but aren't covered. To have a rule proved for yours, claim it on a
 function of your own that calls the package.
 
-A program with any proved claim of its own has part of the package proved again when it's released,
-though not every call that it makes. That takes a minute or so the first time, and can take several
-seconds more for each test that you give to a question.
-
 **Floats, Sets and other items with a loose `==`.** The proofs need `==` to be true just of identical
 items. That isn't so of a float, a Set, a Map, a Deque or a type with its own `equals`, such as a
 RunList, or of an item that holds one. Such lists work, but nothing above is proved of them, and:
 - Equal neighbors all read back as the first of them. So an edit, or absorbing in a range, can turn
   the `-0.0`s after its range into `0.0`s, or lose a field that your `equals` ignores.
 - NaNs that are added one at a time are each a run, and absorbing keeps them (see "Missing readings").
-- Your program can be released **only if it has no proved claims of its own**, even about something
-  else. A `tested claim` is fine.
-- With `must only panic explicitly`, check any range or size that doesn't follow from the calls before
-  it. Otherwise the release may fail on the package's claims, after some 10 minutes (see REVIEWS.md).
+- Your program may not be released (see "Releasing a program").
 
 To avoid all that, store a float's `bits()`, or a Set's items as a sorted List. NOTES.md has more.
-
-**`must terminate` and `must not panic`** get a program that edits a RunList refused, whatever its
-items, since Stet doesn't use these proofs for them. Write `claim terminates` and
-`claim never panics except ["deep recursion"]` on your own function instead, as
-test/floats/src/bits/main.stet does.
 
 **Checked at run time:** a position outside the list, a backward range, a negative count, zipping
 lists of different sizes, or an edit that makes a list longer than an Int can count is the caller's
@@ -256,6 +273,7 @@ mistake, and panics. But `get` and `run_at` return none for such a position, and
 - `map` and `zip` call their function as often as the table says, in order, and pass on its failures.
 - A question asks its test of the right runs, in order, stops when it should, and passes on a failure.
 - Lists print as shown, and calls have enough stack.
+- Which programs can be released, in test/releases.sh and test/floats.sh.
 - All that lists of floats do. test/floats.sh releases a program that imports the package, and
   compares it with a plain list of runs, on lists of tens of thousands of runs.
 - Absorbing keeps each item that isn't equal to itself, and still ends, in tests/missing.tests.

@@ -233,17 +233,19 @@ fn Tree.zip<T, U: Owned + Equal + Copy, V: Owned + Equal + Copy, E>(
 }
 
 simd fn Tree.add_runs(self, edit runs: List<Run<T>>) {
-  proved require @is_sound(), runs.is_empty()
-  claim is_merged(runs) and expanded(runs) == @items() and runs.size == @summary().run_count
+  spec is_ready = @is_sound() and (old runs).is_empty()
+  claim if is_ready {
+    is_merged(runs) and expanded(runs) == @items() and runs.size == @summary().run_count
+  }
 
   leaves = @leaves()
   for number in 0..leaves.size {
-    invariant are_stretches(runs, stretches_in(leaves[..number]))
+    invariant if is_ready { are_stretches(runs, stretches_in(leaves[..number])) }
 
     read_in_order(leaves, number).add_runs(edit runs)
   }
 
-  proof expands_alike(runs, stretches_in(leaves))
+  proof if is_ready { expands_alike(runs, stretches_in(leaves)) }
 }
 
 inline fn Leaf.add_runs(self, edit runs: List<Run<T>>) {
@@ -265,7 +267,6 @@ inline fn read_in_order<T: Owned + Equal + Copy>(
   leaves: [read Leaf<T>],
   number: Int,
 ) -> read Leaf<T> {
-  proved require 0 <= number < leaves.size
   claim identical(result, leaves[number])
 
   if leaves.get(number + 2) is some(leaf) { leaf.prefetch() }

@@ -74,9 +74,10 @@ pub fn RunList.filled(count: Count, take value: T) -> RunList<T> {
   claim result.items() == repeated(old value, count)
   claim result.size() == count
 
-  var list = RunList<T>.new()
-  list.push(value, count)
-  list
+  // A push could reach the tree's edits. Their `proved require`s can keep an importer from being
+  // released, even if they never run (see "Releasing a program" in README.md).
+  if count == 0 { return RunList.new() }
+  RunList { tree: :empty, tail: Flat { values: [value], starts: [0], end: count } }
 }
 
 // Makes a list of these items.
@@ -198,13 +199,28 @@ pub fn RunList.longest_run(self) -> Span<T>? {
 }
 
 // Returns the runs in order, in O(r).
+//
+// Every program that prints a list calls this, so nothing under it has a `proved require`, which
+// could keep an importer from being released (see "Releasing a program" in README.md).
 pub fn RunList.runs(self) -> List<Run<T>> {
   claim is_merged(result) and expanded(result) == @items()
   claim result.size == @run_count()
 
   var runs = List<Run<T>>()
   runs.reserve_exact(@run_count())
-  @whole().add_runs(edit runs)
+  @tree.add_runs(edit runs)
+  for run, value in @tail.values {
+    invariant is_merged(runs) and expanded(runs) == @items()[..@tail.edges()[run]]
+    invariant runs.size == @tree.summary().run_count + run
+
+    proof {
+      @has_tail_run(run)
+      if runs.size > 0 { last_run_is_whole(runs) }
+    }
+
+    runs.push(Run { value, count: (@tail.starts.get(run + 1) else @tail.end) - @tail.starts[run] })
+  }
+
   runs
 }
 

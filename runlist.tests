@@ -132,6 +132,14 @@ test "a list prints as its runs" {
   expect "{letters("")}" == "[]"
 }
 
+test "a list prints all its runs in order, those in its tree and then those that were pushed" {
+  runs = List.filled_by(20_000, at => Run { value: at, count: 1 + at % 3 })
+  stored = each(0, 1, 300, 19_990, 20_000)
+  var list = RunList.of_runs(runs[..stored])
+  for run in runs[stored..] { list.push(run.value, run.count) }
+  expect "{list}" == "[{runs.map(run => "{run.value} x {run.count}").join(", ")}]"
+}
+
 test "the longest run is the earliest of those that tie, and follows edits" {
   var list = letters("abbbcddd")
   expect list.longest_run() == Span<Char> { value: 'b', start: 1, end: 4 }

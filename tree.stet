@@ -258,17 +258,20 @@ fn Leaf.first_run_of(self, length: Int) -> Found<T> {
 fn Tree.collect_leaves(self, edit leaves: List<read Leaf<T>>) {
   from self
   spec before = old leaves
-  proved require @is_sound()
   claim items_in(leaves) == items_in(before) + @items()
-  claim stretches_in(leaves).size == stretches_in(before).size + @summary().run_count
+  claim if @is_sound() {
+    stretches_in(leaves).size == stretches_in(before).size + @summary().run_count
+  }
 
   match self {
     :empty => {}
     :leaf(leaf) => leaves.push(leaf)
     :branch(node) => for done, child in node.children {
       invariant items_in(leaves) == items_in(before) + items_of(node.children[..done])
-      invariant stretches_in(leaves).size
-        == stretches_in(before).size + total_of(node.children[..done]).run_count
+      invariant if @is_sound() {
+        stretches_in(leaves).size
+          == stretches_in(before).size + total_of(node.children[..done]).run_count
+      }
 
       child.collect_leaves(edit leaves)
     }
@@ -276,9 +279,11 @@ fn Tree.collect_leaves(self, edit leaves: List<read Leaf<T>>) {
 }
 
 fn Tree.leaves(self) -> List<read Leaf<T>> {
-  proved require @is_sound()
-  claim items_in(result) == @items() and are_runs_of(stretches_in(result), @items())
-  claim stretches_in(result).size == @summary().run_count
+  claim items_in(result) == @items()
+  claim if @is_sound() {
+    are_runs_of(stretches_in(result), @items())
+      and stretches_in(result).size == @summary().run_count
+  }
 
   var leaves = List<read Leaf<T>>()
   @collect_leaves(edit leaves)

@@ -33,7 +33,10 @@ prints '[20.5 x 24]' < "$programs/zip_with_map.stet"
 prints 0 12 3 7 24 24 30 32 42 49 29 28 28 < "$programs/sizes.stet"
 prints '12 an hour' '5 an hour' '[20.5 x 24]' < "$programs/division_apart.stet"
 prints '12 an hour' '5 an hour' '[20 x 24]' < "$programs/division_beside.stet"
-prints '[20 x 5] 5 1' '[NaN x 5] 5 1' '[Set { 1 } x 5] 5 1' < "$programs/light_calls.stet"
+prints '[20 x 5] [5, 5, 1, 1]' '[NaN x 5] [5, 5, 1, 1]' '[Set { 1 } x 5] [5, 5, 1, 1]' \
+  < "$programs/light_calls.stet"
+prints '12 an hour' '5 an hour' '[20.5 x 2, 21 x 1]' < "$programs/division_checked.stet"
+prints '12 an hour' '5 an hour' '[20 x 2, 21 x 1]' < "$programs/division_moved.stet"
 
 first_example | prints \
   '[day x 100, off x 2, day x 200, night x 300, day x 400]' \

@@ -1,6 +1,6 @@
-// Making a list by `new` or `filled`, counting it and printing it must bring in no proof that gets
-// in an importer's way. So this has a claim, an invariant and a guard that takes the prover of
-// claims, beside lists of exact and loose items.
+// Making a list by `new` or `filled`, counting it, reading it out and printing it must bring in no
+// proof that gets in an importer's way. So this has a claim, an invariant and a guard that takes
+// the prover of claims, beside lists of exact and loose items.
 
 must only panic explicitly
 
@@ -10,7 +10,8 @@ fn report<T: Owned + Equal + Copy + Shown>(steps: [Int], value: T) {
   if steps.min() is some(least) and least > 0 {
     for step in steps {
       for list in [RunList<T>.new(), RunList.filled(60 / step, value)] {
-        if not list.is_empty() { Console.print("{list} {list.size()} {list.run_count()}") }
+        counts = [list.size(), list.to_list().size, list.run_count(), list.runs().size]
+        if not list.is_empty() { Console.print("{list} {counts}") }
       }
     }
   }

@@ -40,8 +40,15 @@ fn last_reading_seen(list: RunList<u64>) -> u64? {
 
 expect last_reading_seen(RunList<u64>.of([5, 0, 6, 7])) == 6
 
+// A claim can rest on how a list prints.
+fn shown(list: RunList<u64>) -> Text {
+  claim if list.is_empty() { result == "[]" }
+
+  "{list}"
+}
+
 fn main() {
   var list = smoothed([0.5, 0.5, 0.0 / 0.0, 1.5, 1.5])
   smooth_from(edit list, 3)
-  Console.print("{list} {last_reading_seen(list) is none} {list.totals(0, 5)}")
+  Console.print("{shown(list)} {last_reading_seen(list) is none} {list.totals(0, 5)}")
 }
