@@ -1,12 +1,7 @@
 # Notes
 
 ## Open questions about the spec
-1. What should absorbing in a range do at the range's edges? No case in the ticket cuts a run, or has
-   a short one at an edge. Rule 5 decides most of it: runs are measured whole, unlike matches, so a
-   long run is never absorbed for having few items in the range, and a short run's longer neighbor
-   may lie outside it. That leaves a short run that lies across an edge. It's kept whole, since
-   absorbing just its inside part would leave an even shorter run. So cleaning one day after another
-   leaves a flicker that spans midnight, unless the ranges overlap. Is that what you want?
+None.
 
 ## Rules that must always hold
 1. After any edits, my list holds exactly what a plain list would, and so do its runs when they're
@@ -42,9 +37,9 @@
   `ab` with a minimum of 2 becomes `bb`.
 - A short run at an end of the list is absorbed into its only neighbor.
 - A short run that has grown to the minimum by its turn is kept.
-- Absorbing in a range only takes runs that lie wholly inside it by their turn. A run outside the
-  range or across its edge can still grow, by taking in a short one, even if it's the shorter of the
-  two. What it takes in then stays.
+- Absorbing in a range only takes runs that lie wholly inside it by their turn, so a short run across
+  its edge is kept whole. A run outside the range or across its edge can still grow, by taking in a
+  short one, even if it's the shorter of the two. What it takes in then stays.
 - `of_runs` drops empty runs and merges equal neighbors, and doesn't refuse them.
 - Zipping lists of different sizes is refused.
 - Items that `==` calls equal count as the same, even if they can be told apart, and all of a run read

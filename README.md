@@ -78,6 +78,10 @@ fn main() {
 Runs are measured whole, and aren't cut at the range's ends. So a long run stays, however little of it
 is in the range, and a short run goes to its longer neighbor even if that lies outside. A short run
 that lies across an end stays too, so let your ranges overlap if you clean one after another.
+- **Cleaning up to the end of a growing history can erase an outage that has just begun,** since its
+  run is still short. End the range before the last item, at `size() - 1`, and the last run is kept.
+- **A short run just outside the range can grow long enough to stay.** Cleaning 24..26 of
+  `[up x 23, down x 1, up x 2]` with a minimum of 3 gives `[up x 23, down x 3]`.
 
 The runs outside the range aren't visited, but for the one at each end. If about 1 in 128 or more of
 those inside are short, they're all read in one sweep, which is much quicker than a lookup for each.
@@ -206,16 +210,17 @@ The first two limits below don't apply if you only call `new`, `filled`, `size`,
 `run_count`, `runs` and `to_list`, and print the list.
 
 - **With floats or other loose items, a proved claim or a hard guard stops the release,** even if it's
-  about something else. The package's claims don't hold for such items (see "What's proved"). After up
-  to 10 minutes you're told `release: FAILED: 21 claims aren't proved`, or some other number, and none
-  of them is yours. Write `tested claim` in place of `claim`, and test what a hard guard needs just
-  before it, as in `if step <= 0 { panic("the least step is above 0") }`. See
-  test/releases/division_checked.stet.
+  about something else. So does a loop's `invariant`, or the claim that a starter project comes with.
+  The package's claims don't hold for such items (see "What's proved"). After up to 10 minutes you're
+  told `release: FAILED: 21 claims aren't proved`, or some other number, and none of them is yours.
+  Write `tested claim` in place of `claim`, and leave out invariants. Test what a hard guard needs just
+  before it, as test/releases/division_checked.stet does with `if step <= 0 { panic("…") }`.
 - **With any items, a hard guard isn't proved in a function that uses a list,** itself or through what
   it calls. You're told, for example, that "`60 / step` may divide by zero". Test it just before, as
   above, or move it to a function that uses no list, as test/releases/division_moved.stet does.
-- **`must terminate` and `must not panic`** get a program that edits a RunList refused, whatever its
-  items, since Stet doesn't use the package's proofs for them. Write `claim terminates` and
+- **Under `must terminate` or `must not panic`, expect any use of a list to be refused,** and not only
+  an edit, whatever its items. Stet doesn't use the package's proofs for those lines, so only the very
+  simplest calls get through, and `get` doesn't. Write `claim terminates` and
   `claim never panics except ["deep recursion"]` on your own function instead, as
   test/floats/src/bits/main.stet does.
 
@@ -254,6 +259,8 @@ items. That isn't so of a float, a Set, a Map, a Deque or a type with its own `e
 RunList, or of an item that holds one. Such lists work, but nothing above is proved of them, and:
 - Equal neighbors all read back as the first of them. So an edit, or absorbing in a range, can turn
   the `-0.0`s after its range into `0.0`s, or lose a field that your `equals` ignores.
+- **An equality with a tolerance isn't supported.** With one, `map` can flatten a whole ramp to its
+  first value. Round your readings before you store them instead.
 - NaNs that are added one at a time are each a run, and absorbing keeps them (see "Missing readings").
 - Your program may not be released (see "Releasing a program").
 

@@ -119,6 +119,15 @@ test "a short run outside the range can take one in, which then stays" {
   expect absorbed("x|yzbbbb|", 3) == "x|xbbbbb|"
 }
 
+test "a short run outside the range can grow long enough to stay" {
+  expect absorbed("uuuuud|uu|", 3) == "uuuuud|dd|"
+}
+
+test "a run that has just begun is only kept if the range ends before the last item" {
+  expect absorbed("|uuuudd|", 3) == "|uuuuuu|"
+  expect absorbed("|uuuud|d", 3) == "|uuuud|d" and absorbed("|uuuu|d", 3) == "|uuuu|d"
+}
+
 test "the only run is kept, however short it is" {
   expect absorbed("|aabbbc|", Int.max_value()) == "|bbbbbb|"
 }
