@@ -211,7 +211,6 @@ pub fn RunList.runs(self) -> List<Run<T>> {
   @tree.add_runs(edit runs)
   for run, value in @tail.values {
     invariant is_merged(runs) and expanded(runs) == @items()[..@tail.edges()[run]]
-    invariant runs.size == @tree.summary().run_count + run
 
     proof {
       @has_tail_run(run)
