@@ -51,7 +51,7 @@ and a range includes its start but not its end. Below, r is the number of runs i
 | `map(change)` | Makes a new list, calling `change` once for each run. | O(r) |
 | `zip(other, combine)` | Combines two lists of the same size, calling `combine` once for each stretch where neither changes. | O(r) |
 | `absorb_run_at(at)` | Gives a run the value of its longer neighbor, the earlier on a tie. | O(log r) |
-| `absorb_short_runs(min_count)` | Does that to the shortest run, until none has fewer than `min_count` items or only one is left. | O(log r) for each run absorbed |
+| `absorb_short_runs(min_count)` | Does that to the shortest run, until none has fewer than `min_count` items or only one is left. It keeps NaNs (see "Missing readings"). | O(log r) for each run absorbed |
 | `absorb_short_runs_in(start, end, min_count)` | Does the same to just the runs that lie wholly in a range. See below. | O(log r), and as much for each run absorbed |
 | `==`, `"{list}"` | Compares two lists' items, or prints the runs. | O(r) |
 
