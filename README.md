@@ -202,9 +202,9 @@ is the list's `size()`.
 
 A program with any proved claim of its own has part of the package proved again when it's released,
 though not every call that it makes. That takes a minute or so the first time, and can take several
-seconds more for each test that you give to a question. So does a program with a *hard guard*, which
-`stet check -v` says is "left to the prover of claims". One is on `60 / step`, if all that you tested
-was `steps.min()`.
+seconds more for each test that you give to a question. The same goes for a program with a *hard
+guard*, which `stet check -v` says is "left to the prover of claims". For example, `60 / step` has one
+if all that you tested was `steps.min()`.
 
 The first two limits below don't apply if you only call `new`, `filled`, `size`, `is_empty`,
 `run_count`, `runs` and `to_list`, and print the list.
@@ -280,7 +280,7 @@ mistake, and panics. But `get` and `run_at` return none for such a position, and
 - `map` and `zip` call their function as often as the table says, in order, and pass on its failures.
 - A question asks its test of the right runs, in order, stops when it should, and passes on a failure.
 - Lists print as shown, and calls have enough stack.
-- Which programs can be released, in test/releases.sh and test/floats.sh.
+- Which programs can be released, in test/releases.sh, test/refusal.sh and test/floats.sh.
 - All that lists of floats do. test/floats.sh releases a program that imports the package, and
   compares it with a plain list of runs, on lists of tens of thousands of runs.
 - Absorbing keeps each item that isn't equal to itself, and still ends, in tests/missing.tests.

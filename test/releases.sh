@@ -7,18 +7,13 @@ programs=$package/test/releases
 work=$(mktemp -d)
 trap 'rm -rf "$work"' EXIT
 
-# Makes a project of the program on standard input, and goes there.
-project() {
+# Releases the program on standard input, which then has to print these lines.
+prints() {
   cd "$(mktemp -d -p "$work")"
   mkdir src
   cat > src/main.stet
   cp "$programs/package.stet" .
   stet add "$package" local/runlist
-}
-
-# Releases the program on standard input, which then has to print these lines.
-prints() {
-  project
   stet release
   out/main 5 12 > printed
   printf '%s\n' "$@" | diff - printed
@@ -43,10 +38,3 @@ first_example | prints \
   '[day x 302, night x 300, day x 400]' \
   'day from 602 to 1002' \
   '[false x 302, true x 300, false x 400]'
-
-# A fill that really is out of range is refused, at its own line.
-first_example | sed 's/fill(300, 600,/fill(300, 1600,/' | (
-  project
-  if stet release > report 2>&1; then exit 1; fi
-  grep "^src/main.stet:$(grep -n 1600 src/main.stet | cut -d: -f1):.*\`roster.fill\`" report
-)
