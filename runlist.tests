@@ -1,12 +1,5 @@
 import random
-
-// The examples write a list as a string, with a letter for each item.
-fn letters(text: Str) -> RunList<Char> { RunList.of(text.char_list()) }
-
-// Writes out a list's runs, as in "a3 b1".
-fn spelled(list: RunList<Char>) -> Text {
-  list.runs().map(run => "{run.value}{run.count}").join(" ")
-}
+import ./tests/helpers { endless, letters, partly_pushed, spelled }
 
 test "equal neighbors are stored as one run" {
   list = letters("aaabaa")
@@ -133,11 +126,9 @@ test "a list prints as its runs" {
 }
 
 test "a list prints all its runs in order, those in its tree and then those that were pushed" {
-  runs = List.filled_by(20_000, at => Run { value: at, count: 1 + at % 3 })
-  stored = each(0, 1, 300, 19_990, 20_000)
-  var list = RunList.of_runs(runs[..stored])
-  for run in runs[stored..] { list.push(run.value, run.count) }
-  expect "{list}" == "[{runs.map(run => "{run.value} x {run.count}").join(", ")}]"
+  runs = List.filled_by(20_000, at => (at, 1 + at % 3))
+  list = partly_pushed(runs, each(0, 1, 300, 19_990, 20_000))
+  expect "{list}" == "[{runs.map(((value, count)) => "{value} x {count}").join(", ")}]"
 }
 
 test "the longest run is the earliest of those that tie, and follows edits" {
@@ -383,8 +374,7 @@ test "a leaf of short runs takes a run too long for its bounds" {
 }
 
 test "a few short runs are absorbed without a visit to all the others" {
-  var list = RunList.of([1, 1, 2, 2])
-  for _ in 0..50 { list.append(list) }
+  var list = endless(RunList.of([1, 1, 2, 2]))
   list.insert(1 << 40, 3)
   list.insert(2, 3)
   list.absorb_short_runs(2)

@@ -1,28 +1,26 @@
 // Examples of absorbing the short runs in a range.
-import runlist { Run, RunList }
+import runlist { RunList }
 import sim
 import tasks
+import ./helpers { partly_pushed }
 
 type Status = up | down | service | slow
 
-// It has 30 items. Pushed runs are stored apart from the others, so this tries each share of them.
+// It has 30 items.
 fn history() -> RunList<Status> {
-  runs: List<Run<Status>> = [
-    Run { value: :up, count: 6 },
-    Run { value: :down, count: 1 },
-    Run { value: :up, count: 5 },
-    Run { value: :slow, count: 2 },
-    Run { value: :down, count: 4 },
-    Run { value: :service, count: 1 },
-    Run { value: :up, count: 7 },
-    Run { value: :slow, count: 1 },
-    Run { value: :up, count: 3 },
+  runs: List<(Status, Int)> = [
+    (:up, 6),
+    (:down, 1),
+    (:up, 5),
+    (:slow, 2),
+    (:down, 4),
+    (:service, 1),
+    (:up, 7),
+    (:slow, 1),
+    (:up, 3),
   ]
 
-  stored = each(0..=runs.size)
-  var list = RunList.of_runs(runs[..stored])
-  for run in runs[stored..] { list.push(run.value, run.count) }
-  list
+  partly_pushed(runs, each(0..=runs.size))
 }
 
 test "short runs outside the range stay, and a copy keeps what it had" {

@@ -3,13 +3,10 @@
 import runlist { Match, Run, RunList, Span, Total }
 import sim
 import tasks
+import ./helpers { endless }
 
-// Repeats 1, 1, 2, 2, in 2^51 runs that share their memory.
-fn endless_runs() -> RunList<Int> {
-  var list = RunList.of([1, 1, 2, 2])
-  for _ in 0..50 { list.append(list) }
-  list
-}
+// It has 2^51 runs, as does `endless_history`.
+fn endless_runs() -> RunList<Int> { endless(RunList.of([1, 1, 2, 2])) }
 
 const endless_size = 1 << 52
 const places = [0, 4 * 123_456_789_012_345, endless_size / 2, endless_size - 8]
@@ -117,11 +114,8 @@ test "no call on whole runs visits every item" {
 
 type Status = up | down
 
-// Repeats 3 ups and 2 downs, in 2^51 runs that share their memory.
 fn endless_history() -> RunList<Status> {
-  var list = RunList<Status>.of([:up, :up, :up, :down, :down])
-  for _ in 0..50 { list.append(list) }
-  list
+  endless(RunList<Status>.of([:up, :up, :up, :down, :down]))
 }
 
 test "absorbing in a range doesn't visit the runs outside it" {

@@ -1,14 +1,8 @@
 // Absorbing by a minimum length, in lists with items that aren't equal to themselves.
 import runlist { RunList }
+import ./helpers { endless, pushed }
 
 const nan = 0.0 / 0.0
-
-// Pushes each run in one call.
-fn pushed<T: Owned + Equal + Copy>(runs: [(T, Int)]) -> RunList<T> {
-  var list = RunList<T>.new()
-  for (value, count) in runs { list.push(value, count) }
-  list
-}
 
 type Gap = one_at_a_time | in_one_call | zipped
 
@@ -160,15 +154,8 @@ test "no missing reading is overwritten, however the list was built" (
   }
 }
 
-// Repeats 1 x 4, 2 x 4, in 2^51 runs that share their memory.
-fn endless_readings() -> RunList<F64> {
-  var list = pushed([(1.0, 4), (2.0, 4)])
-  for _ in 0..50 { list.append(list) }
-  list
-}
-
 test "a few NaNs don't make absorbing visit all the other runs" {
-  var list = endless_readings()
+  var list = endless(pushed([(1.0, 4), (2.0, 4)]))
   places = [1 << 50, 1 << 40, 8]
   for at in places {
     list.splice(at, at + 4, pushed([(nan, 1), (nan, 1), (3.0, 2)]))
@@ -186,9 +173,7 @@ test "a few NaNs don't make absorbing visit all the other runs" {
 }
 
 test "absorbing in a range visits neither the NaNs outside it nor the items of those inside" {
-  var gaps = RunList.filled(1, nan)
-  for _ in 0..50 { gaps.append(gaps) }
-
+  gaps = endless(RunList.filled(1, nan))
   var list = copy gaps
   list.append(pushed([(nan, 1 << 40), (1.0, 1), (nan, 1)]))
   end = list.size()

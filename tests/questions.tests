@@ -1,24 +1,22 @@
 // Examples of the questions about a range, most of them on one machine's history.
-import runlist { Match, Run, RunList }
+import runlist { Match, RunList }
+import ./helpers { partly_pushed }
 
 type Status = up | down | service | slow
 
-// It has 24 items. Pushed runs are stored apart from the others, so this tries each share of them.
+// It has 24 items.
 fn history() -> RunList<Status> {
-  runs: List<Run<Status>> = [
-    Run { value: :up, count: 5 },
-    Run { value: :down, count: 2 },
-    Run { value: :service, count: 3 },
-    Run { value: :up, count: 4 },
-    Run { value: :down, count: 5 },
-    Run { value: :slow, count: 1 },
-    Run { value: :up, count: 4 },
+  runs: List<(Status, Int)> = [
+    (:up, 5),
+    (:down, 2),
+    (:service, 3),
+    (:up, 4),
+    (:down, 5),
+    (:slow, 1),
+    (:up, 4),
   ]
 
-  stored = each(0..=runs.size)
-  var list = RunList.of_runs(runs[..stored])
-  for run in runs[stored..] { list.push(run.value, run.count) }
-  list
+  partly_pushed(runs, each(0..=runs.size))
 }
 
 fn is_up(status: Status) -> Bool { status is :up }
