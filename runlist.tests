@@ -1,5 +1,5 @@
 import random
-import ./tests/helpers { endless, letters, partly_pushed, spelled }
+import ./tests/helpers { letters, partly_pushed, spelled }
 
 test "equal neighbors are stored as one run" {
   list = letters("aaabaa")
@@ -138,40 +138,6 @@ test "the longest run is the earliest of those that tie, and follows edits" {
   expect list.longest_run() == Span<Char> { value: 'd', start: 4, end: 8 }
   list.remove_range(0, 8)
   expect list.longest_run() is none
-}
-
-fn absorbed(text: Str, min_count: Int) -> Text {
-  var list = letters(text)
-  list.absorb_short_runs(min_count)
-  spelled(list)
-}
-
-test "a short run goes to its longer neighbor, and to the earlier on a tie" {
-  expect absorbed("aaaxbb", 2) == "a4 b2"
-  expect absorbed("aaxbbb", 2) == "a2 b4"
-  expect absorbed("aaxbb", 2) == "a3 b2"
-}
-
-test "a short run at an end goes to its only neighbor" { expect absorbed("xaabby", 2) == "a3 b3" }
-
-test "absorbing a run merges the equal runs on its two sides" {
-  expect absorbed("aaxaabbbb", 3) == "a5 b4"
-}
-
-test "the shortest run is absorbed first, and the earliest of those" {
-  expect absorbed("aabccccc", 3) == "c8"
-  expect absorbed("abccc", 2) == "b2 c3"
-  expect absorbed("ab", 2) == "b2"
-}
-
-test "the only run is kept, however short it is" {
-  expect absorbed("aa", 5) == "a2"
-  expect absorbed("aabbbc", Int.max_value()) == "b6"
-  expect absorbed("", 5) == ""
-}
-
-test "no run is too short for a minimum of 1 or less" {
-  expect absorbed("abc", each(Int.min_value(), 0, 1)) == "a1 b1 c1"
 }
 
 // Measures the tree afresh, and expects every node to be balanced and to have the right summary.
@@ -324,13 +290,6 @@ test "a tree grows to three levels and shrinks to none, a run at a time" {
   expect list.tree is :empty
 }
 
-test "doubling a list 60 times shares its runs" {
-  var list = RunList.of([1, 2])
-  for _ in 0..60 { list.append(list) }
-  list.remove_range(1, list.size() - 2)
-  expect list.to_list() == [1, 1, 2]
-}
-
 test "a tree of three levels stays balanced as it's cut up and put together" {
   var rng = random.new(u64(each(0..10))), list = RunList<Int>.new()
   unit = 1 << 32
@@ -371,15 +330,6 @@ test "a leaf of short runs takes a run too long for its bounds" {
   expect list.run_at(50) == Span { value: -1, start: 50, end: 50 + count }
   expect list.get(50 + count) == 50 and list.get(list.size() - 1) == 99
   expect checked_height(list.tree) == list.tree.height()
-}
-
-test "a few short runs are absorbed without a visit to all the others" {
-  var list = endless(RunList.of([1, 1, 2, 2]))
-  list.insert(1 << 40, 3)
-  list.insert(2, 3)
-  list.absorb_short_runs(2)
-  expect list.run_count() == 1 << 51
-  expect list.slice(0, 5).to_list() == [1, 1, 1, 2, 2] and list.get((1 << 40) + 1) == 2
 }
 
 // The runs get shorter to the end, so none is due until the sweep gets there.

@@ -1,8 +1,43 @@
-// Examples of absorbing the short runs in a range.
+// Examples of absorbing short runs, first in a whole list and then in a range. Those with NaNs are
+// in missing.tests.
 import runlist { RunList }
 import sim
 import tasks
-import ./helpers { partly_pushed }
+import ./helpers { letters, partly_pushed, spelled }
+
+fn absorbed(text: Str, min_count: Int) -> Text {
+  var list = letters(text)
+  list.absorb_short_runs(min_count)
+  spelled(list)
+}
+
+test "a short run goes to its longer neighbor, and to the earlier on a tie" {
+  expect absorbed("aaaxbb", 2) == "a4 b2"
+  expect absorbed("aaxbbb", 2) == "a2 b4"
+  expect absorbed("aaxbb", 2) == "a3 b2"
+}
+
+test "a short run at an end goes to its only neighbor" { expect absorbed("xaabby", 2) == "a3 b3" }
+
+test "absorbing a run merges the equal runs on its two sides" {
+  expect absorbed("aaxaabbbb", 3) == "a5 b4"
+}
+
+test "the shortest run is absorbed first, and the earliest of those" {
+  expect absorbed("aabccccc", 3) == "c8"
+  expect absorbed("abccc", 2) == "b2 c3"
+  expect absorbed("ab", 2) == "b2"
+}
+
+test "the only run is kept, however short it is" {
+  expect absorbed("aa", 5) == "a2"
+  expect absorbed("aabbbc", Int.max_value()) == "b6"
+  expect absorbed("", 5) == ""
+}
+
+test "no run is too short for a minimum of 1 or less" {
+  expect absorbed("abc", each(Int.min_value(), 0, 1)) == "a1 b1 c1"
+}
 
 type Status = up | down | service | slow
 
@@ -79,53 +114,53 @@ test "a range that's backward or outside the list panics, whatever the minimum" 
 }
 
 // These write a list as a string, with a letter for each item and a bar at each end of the range.
-fn absorbed(text: Str, min_count: Int) -> Text {
+fn absorbed_in(text: Str, min_count: Int) -> Text {
   [earlier, inside, later] = text.split('|').list() else panic("a range has two ends")
   (start, end) = (earlier.size, earlier.size + inside.size)
-  var list = RunList.of("{earlier}{inside}{later}".char_list())
+  var list = letters("{earlier}{inside}{later}")
   list.absorb_short_runs_in(start, end, min_count)
-  letters = list.to_list().map(letter => "{letter}")
-  [letters[..start].join(""), letters[start..end].join(""), letters[end..].join("")].join("|")
+  items = list.to_list().map(letter => "{letter}")
+  [items[..start].join(""), items[start..end].join(""), items[end..].join("")].join("|")
 }
 
 test "the shortest run goes first, and the lengths are looked at again after each" {
-  expect absorbed("z|aaaaabbcddeeeee|z", 3) == "z|aaaaabbbeeeeeee|z"
+  expect absorbed_in("z|aaaaabbcddeeeee|z", 3) == "z|aaaaabbbeeeeeee|z"
 }
 
 test "a long run is kept, however little of it is in the range" {
-  expect absorbed("aaa|abbbbc|ccc", 3) == "aaa|abbbbc|ccc"
+  expect absorbed_in("aaa|abbbbc|ccc", 3) == "aaa|abbbbc|ccc"
 }
 
 test "a neighbor's items outside the range count toward its length" {
-  expect absorbed("aaaa|axbbb|", 2) == "aaaa|aabbb|"
-  expect absorbed("|aaaxb|bbb", 2) == "|aaabb|bbb"
+  expect absorbed_in("aaaa|axbbb|", 2) == "aaaa|aabbb|"
+  expect absorbed_in("|aaaxb|bbb", 2) == "|aaabb|bbb"
 }
 
 test "a short run at an end of the range can go to a neighbor outside it" {
-  expect absorbed("aaaa|xbbby|cccc", 2) == "aaaa|abbbc|cccc"
-  expect absorbed("aaa|x|bbb", 2) == "aaa|a|bbb"
-  expect absorbed("aa|xbbby|cc", 2) == "aa|bbbbb|cc"
+  expect absorbed_in("aaaa|xbbby|cccc", 2) == "aaaa|abbbc|cccc"
+  expect absorbed_in("aaa|x|bbb", 2) == "aaa|a|bbb"
+  expect absorbed_in("aa|xbbby|cc", 2) == "aa|bbbbb|cc"
 }
 
 test "a short run across an end of the range is kept whole" {
-  expect absorbed("aaax|xbbby|yccc", 3) == "aaax|xbbby|yccc"
-  expect absorbed("aaax|x|xbbb", 4) == "aaax|x|xbbb"
+  expect absorbed_in("aaax|xbbby|yccc", 3) == "aaax|xbbby|yccc"
+  expect absorbed_in("aaax|x|xbbb", 4) == "aaax|x|xbbb"
 }
 
 test "a short run outside the range can take one in, which then stays" {
-  expect absorbed("aaaax|yy|zbbbb", 4) == "aaaax|xx|zbbbb"
-  expect absorbed("x|yzbbbb|", 3) == "x|xbbbbb|"
+  expect absorbed_in("aaaax|yy|zbbbb", 4) == "aaaax|xx|zbbbb"
+  expect absorbed_in("x|yzbbbb|", 3) == "x|xbbbbb|"
 }
 
 test "a short run outside the range can grow long enough to stay" {
-  expect absorbed("uuuuud|uu|", 3) == "uuuuud|dd|"
+  expect absorbed_in("uuuuud|uu|", 3) == "uuuuud|dd|"
 }
 
 test "a run that has just begun is only kept if the range ends before the last item" {
-  expect absorbed("|uuuudd|", 3) == "|uuuuuu|"
-  expect absorbed("|uuuud|d", 3) == "|uuuud|d" and absorbed("|uuuu|d", 3) == "|uuuu|d"
+  expect absorbed_in("|uuuudd|", 3) == "|uuuuuu|"
+  expect absorbed_in("|uuuud|d", 3) == "|uuuud|d" and absorbed_in("|uuuu|d", 3) == "|uuuu|d"
 }
 
-test "the only run is kept, however short it is" {
-  expect absorbed("|aabbbc|", Int.max_value()) == "|bbbbbb|"
+test "the only run is kept in a range too, however short it is" {
+  expect absorbed_in("|aabbbc|", Int.max_value()) == "|bbbbbb|"
 }

@@ -3,7 +3,7 @@
 import runlist { Match, Run, RunList, Span, Total }
 import sim
 import tasks
-import ./helpers { endless }
+import ./helpers { endless, nan, pushed }
 
 // It has 2^51 runs, as does `endless_history`.
 fn endless_runs() -> RunList<Int> { endless(RunList.of([1, 1, 2, 2])) }
@@ -13,11 +13,11 @@ const places = [0, 4 * 123_456_789_012_345, endless_size / 2, endless_size - 8]
 
 test "no lookup visits every run" {
   var list = endless_runs()
-  pushed = each(0, 3)
-  list.push(3, pushed)
-  expect list.size() == endless_size + pushed and not list.is_empty()
-  expect list.run_count() == endless_size / 2 + min(pushed, 1)
-  expect list.longest_run()?.start == if pushed > 0 { endless_size } else { 0 }
+  added = each(0, 3)
+  list.push(3, added)
+  expect list.size() == endless_size + added and not list.is_empty()
+  expect list.run_count() == endless_size / 2 + min(added, 1)
+  expect list.longest_run()?.start == if added > 0 { endless_size } else { 0 }
 
   for at in places {
     expect list.get(at + 2) == 2
@@ -112,6 +112,15 @@ test "no call on whole runs visits every item" {
   expect list.run_count() == 512
 }
 
+test "a few short runs are absorbed without a visit to all the others" {
+  var list = endless_runs()
+  list.insert(1 << 40, 3)
+  list.insert(2, 3)
+  list.absorb_short_runs(2)
+  expect list.run_count() == 1 << 51
+  expect list.slice(0, 5).to_list() == [1, 1, 1, 2, 2] and list.get((1 << 40) + 1) == 2
+}
+
 type Status = up | down
 
 fn endless_history() -> RunList<Status> {
@@ -137,6 +146,35 @@ test "a few short runs in a range are absorbed without a visit to the others in 
   list.absorb_short_runs_in(1, list.size() - 1, 2)
   expect list.run_count() == 1 << 51
   expect "{list.slice((5 << 40) - 3, (5 << 40) + 6)}" == "[up x 1, down x 5, up x 2, down x 1]"
+}
+
+test "a few NaNs don't make absorbing visit all the other runs" {
+  var list = endless(pushed([(1.0, 4), (2.0, 4)]))
+  gaps = [1 << 50, 1 << 40, 8]
+  for at in gaps {
+    list.splice(at, at + 4, pushed([(nan, 1), (nan, 1), (3.0, 2)]))
+  }
+
+  if each(false, true) {
+    list.absorb_short_runs_in(1, list.size() - 1, 3)
+  } else {
+    list.absorb_short_runs(3)
+  }
+
+  for at in gaps {
+    expect "{list.slice(at, at + 8)}" == "[NaN x 1, NaN x 1, 2 x 6]"
+  }
+}
+
+test "absorbing in a range visits neither the NaNs outside it nor the items of those inside" {
+  gaps = endless(RunList.filled(1, nan))
+  var list = copy gaps
+  list.append(pushed([(nan, 1 << 40), (1.0, 1), (nan, 1)]))
+  end = list.size()
+  list.append(gaps)
+  list.absorb_short_runs_in(gaps.size() - 1000, end + 1000, Int.max_value())
+  expect list.run_count() == (1 << 51) + 2
+  expect "{list.slice(end - 3, end + 1)}" == "[NaN x 2, NaN x 1, NaN x 1]"
 }
 
 fn is_down(status: Status) -> Bool { status is :down }
@@ -184,6 +222,13 @@ fn ask_about(list: RunList<Int>, end: Int) -> Bool {
 test "no question copies out its range's runs" {
   list = endless_runs()
   expect tasks.isolated(limits: tasks.Limits { memory: 1_000_000 }, () => ask_about(list, 1 << 20))
+}
+
+test "doubling a list 60 times shares its runs" {
+  var list = RunList.of([1, 2])
+  for _ in 0..60 { list.append(list) }
+  list.remove_range(1, list.size() - 2)
+  expect list.to_list() == [1, 1, 2]
 }
 
 // Keeps 200 versions of a list, with one more edit in each.

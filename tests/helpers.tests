@@ -1,6 +1,8 @@
 // Ways to make and write out lists, for all the other tests.
 import runlist { Run, RunList }
 
+pub const nan = 0.0 / 0.0
+
 // A list with a letter for each item.
 pub fn letters(text: Str) -> RunList<Char> { RunList.of(text.char_list()) }
 

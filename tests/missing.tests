@@ -1,8 +1,6 @@
 // Absorbing by a minimum length, in lists with items that aren't equal to themselves.
 import runlist { RunList }
-import ./helpers { endless, pushed }
-
-const nan = 0.0 / 0.0
+import ./helpers { nan, pushed }
 
 type Gap = one_at_a_time | in_one_call | zipped
 
@@ -152,33 +150,4 @@ test "no missing reading is overwritten, however the list was built" (
   for at, item in before {
     if item.value.is_nan() { expect list.get(at) is some(now) and "{now}" == "{item}" }
   }
-}
-
-test "a few NaNs don't make absorbing visit all the other runs" {
-  var list = endless(pushed([(1.0, 4), (2.0, 4)]))
-  places = [1 << 50, 1 << 40, 8]
-  for at in places {
-    list.splice(at, at + 4, pushed([(nan, 1), (nan, 1), (3.0, 2)]))
-  }
-
-  if each(false, true) {
-    list.absorb_short_runs_in(1, list.size() - 1, 3)
-  } else {
-    list.absorb_short_runs(3)
-  }
-
-  for at in places {
-    expect "{list.slice(at, at + 8)}" == "[NaN x 1, NaN x 1, 2 x 6]"
-  }
-}
-
-test "absorbing in a range visits neither the NaNs outside it nor the items of those inside" {
-  gaps = endless(RunList.filled(1, nan))
-  var list = copy gaps
-  list.append(pushed([(nan, 1 << 40), (1.0, 1), (nan, 1)]))
-  end = list.size()
-  list.append(gaps)
-  list.absorb_short_runs_in(gaps.size() - 1000, end + 1000, Int.max_value())
-  expect list.run_count() == (1 << 51) + 2
-  expect "{list.slice(end - 3, end + 1)}" == "[NaN x 2, NaN x 1, NaN x 1]"
 }
