@@ -3,7 +3,7 @@
 import runlist { RunList }
 import sim
 import tasks
-import ./helpers { letters, partly_pushed, spelled }
+import ./helpers { letters, partly_pushed, pushed, spelled }
 
 fn absorbed(text: Str, min_count: Int) -> Text {
   var list = letters(text)
@@ -37,6 +37,12 @@ test "the only run is kept, however short it is" {
 
 test "no run is too short for a minimum of 1 or less" {
   expect absorbed("abc", each(Int.min_value(), 0, 1)) == "a1 b1 c1"
+}
+
+test "a run that's named by its position is absorbed, even if it's the longest" {
+  var list = pushed([(1, 2), (2, 5), (3, 2)])
+  list.absorb_run_at(4)
+  expect "{list}" == "[1 x 7, 3 x 2]"
 }
 
 type Status = up | down | service | slow

@@ -49,6 +49,12 @@ test "of_runs refuses counts that add up to more than an Int" {
   expect RunList.of_runs([most, Run { value: each('a', 'b'), count: 1 }]) fails TooLong {}
 }
 
+test "that failure says what went wrong" {
+  runs = [Run { value: 1, count: Int.max_value() }, Run { value: 2, count: 1 }]
+  shown = ("{RunList.of_runs(runs)}") catch failure { "{failure}" }
+  expect shown == "the runs have more items than an Int can count"
+}
+
 test "inserting splits a run, and removing the item merges it again" {
   var list = letters("aaaa")
   list.insert(1, 'b')
@@ -106,6 +112,14 @@ test "zip calls its function once for each stretch, and merges the results" {
 
   expect seen == ["ab", "cb", "ca"]
   expect spelled(later) == "b3 c4"
+}
+
+fn never_called(_letter: Char) -> Char { panic("an empty list has no item to give a function") }
+
+test "mapping or zipping empty lists never calls the function" {
+  empty = letters("")
+  expect "{empty.map(never_called)}" == "[]"
+  expect "{empty.zip(empty, (letter, _) => never_called(letter))}" == "[]"
 }
 
 data Refused { letter: Char }

@@ -3,6 +3,7 @@
 import parallel
 import random
 import runlist { RunList }
+import ./helpers { nan, pushed }
 
 // Makes the same random edits to a list and to its items, and returns whether they still agree.
 fn agrees_after_edits<T: Owned + Equal + Copy>(take list: RunList<T>, seed: u64) -> Bool {
@@ -100,6 +101,32 @@ test "equal items read back as the first of their run, even those outside an edi
   list.set(0, Set.of([2, 1]))
   expect list.get(2)?.keys() == [2, 1]
 }
+
+type Shift { name: Text, worker: Char }
+
+Shift is Equal {
+  fn equals(self, other: Self) -> Bool { @name == other.name }
+}
+
+test "so do those that absorbing joins, even outside its range" {
+  var list = pushed([
+    (Shift { name: "day", worker: 'a' }, 3),
+    (Shift { name: "off", worker: 'a' }, 1),
+    (Shift { name: "day", worker: 'b' }, 4),
+  ])
+
+  list.absorb_short_runs_in(3, 4, 2)
+  expect list.runs().map(run => "{run.value.name} {run.value.worker} x {run.count}")
+    == ["day a x 8"]
+}
+
+test "runs that are mapped to NaN stay apart, and their list isn't equal to its copy" {
+  list = pushed([(1, 2), (2, 3)]).map(_ => nan)
+  same = copy list
+  expect "{list}" == "[NaN x 2, NaN x 3]" and list != same
+}
+
+test "a list of 0.0s is equal to one of -0.0s" { expect pushed([(0.0, 2)]) == pushed([(-0.0, 2)]) }
 
 test "threads can edit their own copies of one list at the same time" {
   original = mixture_of<Text>(["day", "night", "off"])

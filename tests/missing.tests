@@ -54,6 +54,32 @@ test "a short run can go into a neighbor of NaNs" {
   expect "{list}" == "[NaN x 5]"
 }
 
+// Prints a list once its short runs are absorbed, either in the whole list or in its whole range.
+fn smoothed_text(take list: RunList<F64>, min_count: Int) -> Text {
+  if each(false, true) {
+    list.absorb_short_runs_in(0, list.size(), min_count)
+  } else {
+    list.absorb_short_runs(min_count)
+  }
+
+  "{list}"
+}
+
+test "a neighbor of NaNs is measured as it's stored" {
+  one_at_a_time = pushed([(1.0, 2), (2.0, 1), (nan, 1), (nan, 1), (nan, 1)])
+  expect smoothed_text(one_at_a_time, 2) == "[1 x 3, NaN x 1, NaN x 1, NaN x 1]"
+  expect smoothed_text(pushed([(1.0, 2), (2.0, 1), (nan, 3)]), 2) == "[1 x 2, NaN x 4]"
+}
+
+test "NaNs that have taken in one run can be the longer neighbor of the next" {
+  list = pushed([(1.0, 3), (2.0, 2), (nan, 3), (3.0, 1), (4.0, 3)])
+  expect smoothed_text(list, 3) == "[1 x 3, NaN x 6, 4 x 3]"
+}
+
+test "two runs of NaNs don't merge when the run between them goes" {
+  expect smoothed_text(pushed([(nan, 1), (1.0, 1), (nan, 1)]), 9) == "[NaN x 2, NaN x 1]"
+}
+
 test "where none stands for a missing reading, a short gap goes and a long one stays" {
   var list = RunList<F64?>.new()
   for item in [20.5, 20.5, nan, 20.5, nan, nan, nan, 21.0, 21.0] {
