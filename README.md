@@ -214,15 +214,15 @@ The first two limits below don't apply if you only call `new`, `filled`, `size`,
   The package's claims don't hold for such items (see "What's proved"). After up to 10 minutes you're
   told `release: FAILED: 21 claims aren't proved`, or some other number, and none of them is yours.
   Write `tested claim` in place of `claim`, and leave out invariants. Test what a hard guard needs just
-  before it, as test/releases/division_checked.stet does with `if step <= 0 { panic("…") }`.
+  before it, as test/importers/division_checked.stet does with `if step <= 0 { panic("…") }`.
 - **With any items, a hard guard isn't proved in a function that uses a list,** itself or through what
   it calls. You're told, for example, that "`60 / step` may divide by zero". Test it just before, as
-  above, or move it to a function that uses no list, as test/releases/division_moved.stet does.
+  above, or move it to a function that uses no list, as test/importers/division_moved.stet does.
 - **Under `must terminate` or `must not panic`, expect any use of a list to be refused,** and not only
   an edit, whatever its items. Stet doesn't use the package's proofs for those lines, so only the very
   simplest calls get through, and `get` doesn't. Write `claim terminates` and
   `claim never panics except ["deep recursion"]` on your own function instead, as
-  test/floats/src/bits/main.stet does.
+  test/importers/bits.stet does.
 
 ## What's proved
 These are proved for lists of any size, but only for some item types and functions (see "Where the
@@ -280,7 +280,7 @@ mistake, and panics. But `get` and `run_at` return none for such a position, and
 - `map` and `zip` call their function as often as the table says, in order, and pass on its failures.
 - A question asks its test of the right runs, in order, stops when it should, and passes on a failure.
 - Lists print as shown, and calls have enough stack.
-- Which programs can be released, in test/releases.sh, test/refusal.sh and test/floats.sh.
+- Which programs can be released, in the scripts in test/.
 - All that lists of floats do. test/floats.sh releases a program that imports the package, and
   compares it with a plain list of runs, on lists of tens of thousands of runs.
 - Absorbing keeps each item that isn't equal to itself, and still ends, in tests/missing.tests.

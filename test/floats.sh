@@ -1,17 +1,6 @@
 #!/bin/sh
 # An importer whose items are floats has to be able to test and release its program.
-set -eu
+. test/importers/project.sh
 
-package=$(pwd)
-app=$(mktemp -d)
-trap 'rm -rf "$app"' EXIT
-cp -R test/floats/package.stet test/floats/src "$app"
-cd "$app"
-
-stet add "$package" local/runlist
-stet prove --thorough
-stet test --thorough
-stet release
-out/main
-out/strict
-out/bits
+releases "$importers/floats"
+releases "$importers/strict.stet" '[0.5 x 2, NaN x 1, 1.5 x 2] 2 1 true 3'

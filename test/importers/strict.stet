@@ -5,7 +5,8 @@ must only panic explicitly
 import local/runlist { RunList }
 
 fn smoothed(readings: [F64]) -> RunList<F64> {
-  // A proved claim would have the package's proved too, and they don't hold for floats (NOTES.md).
+  // A proved claim would have the package's proved too, and they don't hold for floats (see
+  // "Releasing a program" in README.md).
   tested claim result.size() == readings.size
 
   var list = RunList.of(readings)

@@ -1,9 +1,8 @@
 // A program that imports the package for lists of floats, which test/floats.sh tests, releases and
 // runs. It compares the optimized package with a plain version, on long lists.
 //
-// It's a project of its own because the package's claims are proved for every item type that its
-// project uses, and they don't hold for a NaN. An importer with no proved claims of its own doesn't
-// have to prove them.
+// It must have no proved claim, invariant or hard guard. Any of those would have the package's
+// claims proved for floats, for which they don't hold (see "Releasing a program" in README.md).
 import local/runlist { RunList }
 import ./trial { Lengths, Trial, check }
 
