@@ -69,7 +69,7 @@ fn Finger.move_to(edit self, index: Int) -> Found<T> {
   }
 
   if @place is none or not (0 <= index - @branch_start < @branch.size()) {
-    (@branch, @branch_start) = @list.tree.lowest_branch_at(index)
+    (@branch, @branch_start) = @list.tree.descend(index, :lowest_branch)
   }
 
   Placed { leaf, start } = @branch.leaf_at(index - @branch_start)
@@ -77,29 +77,4 @@ fn Finger.move_to(edit self, index: Int) -> Found<T> {
   (@place, @run) = (place, leaf.bounds.run_at(index - place.start))
   proof @list.has_leaf_run(place, @run)
   place.run(@run)
-}
-
-// The branch just above the leaf that holds an item, and where it starts. A lone leaf is its own.
-fn Tree.lowest_branch_at(self, index: Int) -> (read Tree<T>, Int) {
-  proved require @is_sound(), 0 <= index < @size()
-  claim result.0.is_sound() and is_part(@items(), result.1, result.0.items())
-  claim result.1 <= index < result.1 + result.0.size()
-
-  var tree: read Tree<T> = self, start = 0
-  while tree is :branch(node) and node.height > 1 {
-    invariant tree.is_sound() and is_part(@items(), start, tree.items())
-    invariant start <= index < start + tree.size()
-    decreases tree.height()
-
-    child = node.child_at(index - start)
-    proof {
-      bounds_add_up(node.bounds, node.children)
-      tree.has_child(node, child)
-    }
-
-    start += node.bounds[child]
-    tree = node.children[child]
-  }
-
-  (tree, start)
 }

@@ -153,13 +153,18 @@ fn Placed.run(self, run: Int) -> Found<T> {
   }
 }
 
-fn Tree.leaf_at(self, index: Int) -> Placed<T> {
+// Where a descent stops: at a leaf, or at the branch just above one. A lone leaf stands for both.
+type Level = leaf | lowest_branch
+
+// The node of a level that holds an item, and where it starts.
+inline fn Tree.descend(self, index: Int, level: Level) -> (read Tree<T>, Int) {
   proved require @is_sound(), 0 <= index < @size()
-  claim is_part(@items(), result.start, result.leaf.items())
-  claim result.start <= index < result.start + result.leaf.summary.size
+  claim result.0.is_sound() and is_part(@items(), result.1, result.0.items())
+  claim result.1 <= index < result.1 + result.0.size()
+  claim if level is :leaf { result.0 is :leaf(_) }
 
   var tree: read Tree<T> = self, start = 0
-  while tree is :branch(node) {
+  while tree is :branch(node) and (level is :leaf or node.height > 1) {
     invariant tree.is_sound() and is_part(@items(), start, tree.items())
     invariant start <= index < start + tree.size()
     decreases tree.height()
@@ -174,6 +179,15 @@ fn Tree.leaf_at(self, index: Int) -> Placed<T> {
     tree = node.children[child]
   }
 
+  (tree, start)
+}
+
+fn Tree.leaf_at(self, index: Int) -> Placed<T> {
+  proved require @is_sound(), 0 <= index < @size()
+  claim is_part(@items(), result.start, result.leaf.items())
+  claim result.start <= index < result.start + result.leaf.summary.size
+
+  (tree, start) = @descend(index, :leaf)
   :leaf(leaf) = tree else panic("an empty tree has no runs")
   Placed { leaf, start }
 }
