@@ -1,4 +1,4 @@
-// Mapping, zipping and reading out runs, a leaf at a time.
+// Mapping and zipping, a leaf at a time.
 //
 // Whether two results are equal is hard for the processor to predict, and so is which of two runs
 // ends first. So the loops here count or pick with arithmetic, and don't branch.
@@ -230,45 +230,4 @@ fn Tree.zip<T, U: Owned + Equal + Copy, V: Owned + Equal + Copy, E>(
   }
 
   results.finish()
-}
-
-simd fn Tree.add_runs(self, edit runs: List<Run<T>>) {
-  spec is_ready = @is_sound() and (old runs).is_empty()
-  claim if is_ready {
-    is_merged(runs) and expanded(runs) == @items() and runs.size == @summary().run_count
-  }
-
-  leaves = @leaves()
-  for number in 0..leaves.size {
-    invariant if is_ready { are_stretches(runs, stretches_in(leaves[..number])) }
-
-    read_in_order(leaves, number).add_runs(edit runs)
-  }
-
-  proof if is_ready { expands_alike(runs, stretches_in(leaves)) }
-}
-
-inline fn Leaf.add_runs(self, edit runs: List<Run<T>>) {
-  spec before = old runs
-  claim before.is_prefix_of(runs) and are_stretches(runs[before.size..], @stretches())
-
-  match @bounds {
-    :narrow(slots) => for run, value in @values {
-      runs.push(Run { value, count: slots[run + 1] - slots[run] })
-    }
-    :wide(slots) => for run, value in @values {
-      runs.push(Run { value, count: slots[run + 1] - slots[run] })
-    }
-  }
-}
-
-// Returns a leaf, and asks for the memory of those that will be read next.
-inline fn read_in_order<T: Owned + Equal + Copy>(
-  leaves: [read Leaf<T>],
-  number: Int,
-) -> read Leaf<T> {
-  claim identical(result, leaves[number])
-
-  if leaves.get(number + 2) is some(leaf) { leaf.prefetch() }
-  leaves[number]
 }

@@ -9,6 +9,13 @@ const max_flat_runs = 3 * narrow_runs
 type Flat<T: Owned + Equal + Copy> { values: List<T> = [], starts: List<Int> = [], end: Count = 0 }
   claim are_runs(@values, @starts + [@end]) and (@starts + [@end])[0] >= 0
 
+// `RunList.filled` reaches this, so it can't require a count above 0 (see reading.stet).
+fn Flat.filled(count: Count, take value: T) -> Flat<T> {
+  claim result.end == count
+
+  if count == 0 { Flat {} } else { Flat { values: [value], starts: [0], end: count } }
+}
+
 fn Flat.is_empty(self) -> Bool { @values.is_empty() }
 
 fn Flat.start(self) -> Int { @starts.first() else @end }
@@ -19,10 +26,13 @@ fn Flat.ends_with(self, value: T) -> Bool {
   @values.last() is some(last) and last == value
 }
 
+// Printing reaches this, so it can't require that the run exists (see reading.stet).
+fn Flat.end_of(self, run: Int) -> Int { @starts.get(run + 1) else @end }
+
 fn Flat.run(self, run: Int) -> Found<T> {
   proved require 0 <= run < @values.size
 
-  Found { value: @values[run], start: @starts[run], end: @starts.get(run + 1) else @end }
+  Found { value: @values[run], start: @starts[run], end: @end_of(run) }
 }
 
 // The number of the run that holds an item.

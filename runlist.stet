@@ -11,7 +11,7 @@
 pub module
 
 part tree, bounds, leaf, branch, edits, splice, flat, tail, bulk, absorb, meaning
-part finger, questions
+part reading, finger, questions
 part proofs/lists
 part proofs/edges
 part proofs/trees
@@ -74,10 +74,8 @@ pub fn RunList.filled(count: Count, take value: T) -> RunList<T> {
   claim result.items() == repeated(old value, count)
   claim result.size() == count
 
-  // A push could reach the tree's edits. Their `proved require`s can keep an importer from being
-  // released, even if they never run (see "Releasing a program" in README.md).
-  if count == 0 { return RunList.new() }
-  RunList { tree: :empty, tail: Flat { values: [value], starts: [0], end: count } }
+  // A push would reach a `proved require`, which this mustn't (see reading.stet).
+  RunList { tree: :empty, tail: Flat.filled(count, value) }
 }
 
 // Makes a list of these items.
@@ -199,13 +197,11 @@ pub fn RunList.longest_run(self) -> Span<T>? {
 }
 
 // Returns the runs in order, in O(r).
-//
-// Every program that prints a list calls this, so nothing under it has a `proved require`, which
-// could keep an importer from being released (see "Releasing a program" in README.md).
 pub fn RunList.runs(self) -> List<Run<T>> {
   claim is_merged(result) and expanded(result) == @items()
   claim result.size == @run_count()
 
+  // `whole` and `Flat.run` would reach a `proved require`, which this mustn't (see reading.stet).
   var runs = List<Run<T>>()
   runs.reserve_exact(@run_count())
   @tree.add_runs(edit runs)
@@ -217,7 +213,7 @@ pub fn RunList.runs(self) -> List<Run<T>> {
       if runs.size > 0 { last_run_is_whole(runs) }
     }
 
-    runs.push(Run { value, count: (@tail.starts.get(run + 1) else @tail.end) - @tail.starts[run] })
+    runs.push(Run { value, count: @tail.end_of(run) - @tail.starts[run] })
   }
 
   runs

@@ -19,9 +19,7 @@ fn Middle.into_tree(take self) -> Tree<T> {
 
   match take self {
     :nothing => :empty
-    :run(value, count) => {
-      Flat { values: [value], starts: [0], end: count }.into_leaf()
-    }
+    :run(value, count) => Flat.filled(count, value).into_leaf()
     :tree(tree) => tree
   }
 }

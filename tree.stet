@@ -267,44 +267,3 @@ fn Leaf.first_run_of(self, length: Int) -> Found<T> {
   proof @has_run(run)
   Placed { leaf: self, start: 0 }.run(run)
 }
-
-// Adds a borrow of each leaf to a list, in order.
-fn Tree.collect_leaves(self, edit leaves: List<read Leaf<T>>) {
-  from self
-  spec before = old leaves
-  claim items_in(leaves) == items_in(before) + @items()
-  claim if @is_sound() {
-    stretches_in(leaves).size == stretches_in(before).size + @summary().run_count
-  }
-
-  match self {
-    :empty => {}
-    :leaf(leaf) => leaves.push(leaf)
-    :branch(node) => for done, child in node.children {
-      invariant items_in(leaves) == items_in(before) + items_of(node.children[..done])
-      invariant if @is_sound() {
-        stretches_in(leaves).size
-          == stretches_in(before).size + total_of(node.children[..done]).run_count
-      }
-
-      child.collect_leaves(edit leaves)
-    }
-  }
-}
-
-fn Tree.leaves(self) -> List<read Leaf<T>> {
-  claim items_in(result) == @items()
-  claim if @is_sound() {
-    are_runs_of(stretches_in(result), @items())
-      and stretches_in(result).size == @summary().run_count
-  }
-
-  var leaves = List<read Leaf<T>>()
-  @collect_leaves(edit leaves)
-  proof {
-    leaves_unroll(leaves)
-    fewest_are_merged(stretches_in(leaves))
-  }
-
-  leaves
-}
