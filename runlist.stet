@@ -10,8 +10,8 @@
 
 pub module
 
-part tree, bounds, leaf, branch, edits, splice, flat, tail, bulk, absorb, meaning
-part reading, finger, questions
+part tree, bounds, leaf, branch, edits, splice, flat, tail, bulk, reading, meaning
+part absorb, sweep, finger, questions
 part proofs/lists
 part proofs/edges
 part proofs/trees
