@@ -371,23 +371,7 @@ pub fn RunList.absorb_run_at(edit self, at: Int) {
   @flush()
   Found { start, end, .. } = @tree.run_at(at)
   proof run_is_unique(@items(), start, end, at)
-  if start == 0 and end == @size() { return }
-
-  earlier_start = if start > 0 { @tree.run_at(start - 1).start } else { start }
-  later_end = if end < @size() { @tree.run_at(end).end } else { end }
-
-  proof {
-    if start > 0 { run_is_unique(@items(), earlier_start, start, start - 1) }
-    if end < @size() { run_is_unique(@items(), end, later_end, end) }
-  }
-
-  // The fill covers the neighbor too, so that the two become one run even if its value isn't equal
-  // to itself, as a NaN isn't. Otherwise `absorb_short_runs` would never end.
-  if start - earlier_start >= later_end - end {
-    @fill(earlier_start, end, @tree.item(start - 1))
-  } else {
-    @fill(start, later_end, @tree.item(end))
-  }
+  @absorb_run(start, end)
 }
 
 // Absorbs runs of fewer than `min_count` items until there are none, or only one run is left. It
@@ -409,33 +393,7 @@ pub fn RunList.absorb_short_runs(edit self, min_count: Int) {
 
   claim terminates
 
-  proof smoothing_is_safe(before, min_count)
-  @flush()
-  if @tree.is_worth_sweeping(min_count) {
-    proof whole_range_is_smoothed(@tree.items(), min_count)
-    @tree = @tree.swept(Rule { min_count })
-    return
-  }
-
-  while @run_count() > 1 and @tree.summary().shortest < min_count {
-    invariant @tail.is_empty() and smoothed(@items(), min_count) == smoothed(before, min_count)
-    decreases count_runs(@items())
-
-    Found { value, start, .. } = @tree.first_extreme(@tree.summary().shortest)
-    if is_missing(value) { return @absorb_around_missing(0, @size(), min_count) }
-
-    proof {
-      prove identical(@items(), @tree.items())
-      @tree.finds_shortest()
-      prove start == in_shortest_run(@items(), @size())
-      absorbing_removes_a_run(@items(), start)
-    }
-
-    @absorb_run_at(start)
-  }
-
-  prove identical(@items(), @tree.items())
-  proof if not @is_empty() { @tree.finds_shortest() }
+  @absorb_short_runs_in(0, @size(), min_count)
 }
 
 // Absorbs the runs of fewer than `min_count` items that lie wholly between `start` and `end`, in
@@ -463,34 +421,9 @@ pub fn RunList.absorb_short_runs_in(edit self, start: Int, end: Int, min_count: 
     whole_range_is_smoothed(before, min_count)
   }
 
-  // A sweep needs the whole run beyond each end of the range, as those are neighbors too.
   @flush()
-  from = if start > 0 { @tree.run_at(start - 1).start } else { start }
-  to = if end < @size() { @tree.run_at(end).end } else { end }
-  around = @tree.slice(from, to)
-  if around.is_worth_sweeping(min_count) {
-    rule = Rule { min_count, keeps_first: start > 0, keeps_last: end < @size() }
-    prove identical(before, @tree.items())
-    proof smoothing_is_local(before, from, start, end, to, min_count)
-    @tree.splice(from, to, :tree(around.swept(rule)))
-    return
-  }
-
-  while @run_count() > 1 and @tree.next_to_absorb(start, end, min_count) is some(at) {
-    invariant @tail.is_empty() and @size() == before.size
-    invariant smoothed_in(@items(), start, end, min_count)
-      == smoothed_in(before, start, end, min_count)
-    decreases count_runs(@items())
-
-    if is_missing(@tree.item(at)) { return @absorb_around_missing(start, end, min_count) }
-
-    proof {
-      prove identical(@items(), @tree.items())
-      absorbing_removes_a_run(@items(), at)
-    }
-
-    @absorb_run_at(at)
-  }
-
-  prove identical(@items(), @tree.items())
+  prove identical(before, @tree.items())
+  proof measures_every_run(before)
+  if @tree.summary().shortest >= min_count { return }
+  if not @tree.sweep_if_quicker(start, end, min_count) { @absorb_in_turn(start, end, min_count) }
 }

@@ -203,8 +203,8 @@ test "so does a sweep that keeps its first run or its last" {
   var swept = RunList.of_runs(runs), slow = copy swept
   swept.tree = swept.tree.swept(rule)
   (start, end) = (Int(rule.keeps_first), slow.size() - Int(rule.keeps_last))
-  while slow.run_count() > 1 and slow.tree.next_to_absorb(start, end, min_count) is some(at) {
-    slow.absorb_run_at(at)
+  while slow.run_count() > 1 and slow.tree.next_turn(start, end, min_count) is some(turn) {
+    slow.absorb_run_at(turn.at)
   }
 
   expect swept == slow

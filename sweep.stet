@@ -41,6 +41,30 @@ fn Tree.is_worth_sweeping(self, min_count: Int) -> Bool {
   @count_short_runs(min_count, enough) >= enough
 }
 
+// Absorbs a range's short runs in a sweep if that's worth it, and returns whether it was.
+inline fn Tree.sweep_if_quicker(edit self, start: Int, end: Int, min_count: Int) -> Bool {
+  spec before = (old self).items()
+  proved require @is_sound(), 0 <= start <= end <= @size()
+  claim @is_sound()
+  claim @items() == if result { smoothed_in(before, start, end, min_count) } else { before }
+
+  // A sweep needs the whole run beyond each end of the range, as those are neighbors too.
+  from = if start > 0 { @run_at(start - 1).start } else { start }
+  to = if end < @size() { @run_at(end).end } else { end }
+  around = @slice(from, to)
+  if not around.is_worth_sweeping(min_count) { return false }
+
+  proof {
+    smoothing_is_local(before, from, start, end, to, min_count)
+    smoothing_in_is_safe(before, start, end, min_count)
+  }
+
+  // Splicing in a whole tree would only copy its edges.
+  swept = around.swept(Rule { min_count, keeps_first: start > 0, keeps_last: end < @size() })
+  if to - from == @size() { self = swept } else { @splice(from, to, :tree(swept)) }
+  true
+}
+
 // A run in a sweep, which borrows its value from the tree.
 type Piece<T: Owned + Equal + Copy> { value: read T, count: Int }
 

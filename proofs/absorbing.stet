@@ -274,36 +274,3 @@ proof fn due_run_can_go<T: Owned>(runs: [Stretch<T>], run: Int, rule: Rule) {
     due_run_can_go(no_late, early, rule)
   }
 }
-
-// The items of a longer run stay as they were, in a run that's no shorter.
-proof fn absorbing_spares_longer_runs<T: Exact>(items: [T], at: Int) {
-  require 0 <= at < items.size
-
-  spec after = absorbed(items, at)
-  claim every other in 0..items.size {
-    if run_length(items, other) > run_length(items, at) {
-      after[other] == items[other] and run_length(after, other) >= run_length(items, other)
-    }
-  }
-}
-
-// The rule keeps the size, leaves no short run, and spares the runs that were long enough.
-proof fn smoothing_is_safe<T: Exact>(items: [T], min_count: Int) {
-  spec after = smoothed(items, min_count)
-  claim after.size == items.size
-  claim count_runs(after) <= 1 or every at in 0..after.size { run_length(after, at) >= min_count }
-  claim every at in 0..items.size {
-    if run_length(items, at) >= min_count { after[at] == items[at] }
-  }
-
-  decreases count_runs(items)
-
-  if count_runs(items) > 1 {
-    first = in_shortest_run(items, items.size)
-    if run_length(items, first) < min_count {
-      absorbing_removes_a_run(items, first)
-      absorbing_spares_longer_runs(items, first)
-      smoothing_is_safe(absorbed(items, first), min_count)
-    }
-  }
-}

@@ -173,10 +173,3 @@ proof fn runs_are_unique<T: Owned>(runs: [Run<T>], others: [Run<T>]) {
     runs_are_unique(runs[..runs.size - 1], others[..others.size - 1])
   }
 }
-
-proof fn shortest_is_first<T: Exact>(items: [T], end: Int) {
-  require 0 < end <= items.size <= Int.max_value()
-  claim shortest_before(items, end) == run_length(items, in_shortest_run(items, end))
-
-  if end > 1 { shortest_is_first(items, end - 1) }
-}

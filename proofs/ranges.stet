@@ -11,6 +11,24 @@ spec fn is_next_in<T: Exact>(items: [T], first: Int, start: Int, end: Int, min_c
   }
 }
 
+// Whether this is the turn of that item's run, or none if there's no such item. The items that the
+// proofs cover all equal themselves, so none is missing.
+spec fn is_next_turn<T: Exact>(
+  next: Turn?,
+  items: [T],
+  start: Int,
+  end: Int,
+  min_count: Int,
+) -> Bool {
+  first = in_shortest_short_run(items, start, end, min_count, items.size)
+  turn = next else return first is none
+  first == turn.at
+    and is_run(items, turn.at, turn.at + turn.length)
+    and turn.start == start
+    and turn.end == end
+    and not turn.is_missing
+}
+
 proof fn next_is_absorbed<T: Exact>(items: [T], first: Int, start: Int, end: Int, min_count: Int) {
   require count_runs(items) > 1, is_next_in(items, first, start, end, min_count)
   claim smoothed_in(items, start, end, min_count)

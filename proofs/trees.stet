@@ -231,11 +231,3 @@ proof fn Tree.lacks_length(self, node: Branch<T>, count: Int, length: Int) {
     measures_every_run(child.items())
   }
 }
-
-// The tree picks the same run to absorb as `smoothed` does.
-proof fn Tree.finds_shortest(self) {
-  require @is_sound(), self is not :empty
-  claim run_length(@items(), in_shortest_run(@items(), @size())) == @summary().shortest
-
-  shortest_is_first(@items(), @size())
-}
