@@ -65,117 +65,139 @@ inline fn Tree.sweep_if_quicker(edit self, start: Int, end: Int, min_count: Int)
   true
 }
 
-// A run in a sweep, which borrows its value from the tree.
-type Piece<T: Owned + Equal + Copy> { value: read T, count: Int }
+// Which runs a sweep absorbs. To sweep a range, it's also given the run that reaches outside it at
+// each end, and keeps those.
+type Rule { min_count: Int, keeps_first: Bool = false, keeps_last: Bool = false }
 
-// The length that decides its turn. A run of missing items is kept, so it counts as long. Testing a
-// large value is slow, so that's skipped unless the sweep has read a short run of them.
-inline fn Piece.rank(self, long: Int, has_missing: Bool) -> Int {
-  if has_missing and is_missing(@value) { long } else { @count }
+// A run in a sweep, which borrows its value from the tree. The least rank has the first turn.
+//
+// The rank is the run's length, plus `kept_rank` if it's never to be absorbed, though it can take
+// in its neighbors. A flag beside the length would make a piece half as large again, and a sweep
+// slower.
+type Piece<T: Owned + Equal + Copy> { value: read T, rank: u64 }
+
+// This is more than any length or minimum.
+const kept_rank: u64 = 1 << 63
+
+inline fn Piece.count(self) -> Int { Int(@rank % kept_rank) }
+
+inline fn Piece.is_kept(self) -> Bool { @rank >= kept_rank }
+
+inline fn Piece.keep(edit self) {
+  if not @is_kept() { @rank += kept_rank }
 }
 
-// Which runs a sweep absorbs. To sweep a range, it's also given the run that reaches outside it at
-// each end. Those are kept however short they are, but can take in their neighbors.
-type Rule { min_count: Int, keeps_first: Bool = false, keeps_last: Bool = false }
+// Past an end of the list there's no piece, so none that could have an earlier turn.
+inline fn rank_of<T: Owned + Equal + Copy>(pieces: [Piece<T>], at: Int) -> u64 {
+  pieces.get(at)?.rank else kept_rank
+}
 
 // How many runs on each side decide whether a run is due to be absorbed.
 const reach = 2
 
-// Absorbs each short run that's due, but for the last `waiting`, whose later neighbors are still
-// to come. Those before `first` were already found not to be due. Returns the range of
-// `pieces` that's left unused.
+// Where a sweep has got to. Absorbed pieces leave a gap, from `passed` up to `next`.
+type Gap { passed: Int, next: Int }
+
+// Whether the next piece is short, has a neighbor, and has its turn before all within reach.
+inline fn Gap.is_next_due<T: Owned + Equal + Copy>(
+  self,
+  pieces: [Piece<T>],
+  min_count: Int,
+) -> Bool {
+  require 0 <= @passed <= @next < pieces.size
+
+  rank = pieces[@next].rank
+  first_earlier = min(rank_of(pieces, @passed - 1), rank_of(pieces, @passed - 2))
+  first_later = min(rank_of(pieces, @next + 1), rank_of(pieces, @next + 2))
+  is_first = (rank < min(u64(max(min_count, 0)), first_earlier)) & (rank <= first_later)
+  is_first and (@passed > 0 or @next + 1 < pieces.size)
+}
+
+inline fn Gap.pass_next<T: Owned + Equal + Copy>(edit self, edit pieces: [Piece<T>]) {
+  require 0 <= @passed <= @next < pieces.size
+
+  pieces[@passed] = pieces[@next]
+  (@passed, @next) = (@passed + 1, @next + 1)
+}
+
+// Gives the next piece to its longer neighbor, or joins all three if the two are equal.
+inline fn Gap.absorb_next<T: Owned + Equal + Copy>(edit self, edit pieces: [Piece<T>]) {
+  require 0 <= @passed <= @next < pieces.size
+
+  rank = pieces[@next].rank
+  @next += 1
+  earlier = pieces.get(@passed - 1)?.count() else 0
+  later = pieces.get(@next)?.count() else 0
+  if @passed > 0 and @next < pieces.size and pieces[@passed - 1].value == pieces[@next].value {
+    pieces[@passed - 1].rank += rank + u64(later)
+    if pieces[@next].is_kept() { pieces[@passed - 1].keep() }
+    @next += 1
+  } else {
+    pieces[if earlier >= later { @passed - 1 } else { @next }].rank += rank
+  }
+}
+
+// Goes back over the piece that grew and those within reach of it, which may now be due.
+inline fn Gap.step_back<T: Owned + Equal + Copy>(edit self, edit pieces: [Piece<T>]) {
+  require 0 <= @passed <= @next <= pieces.size
+  spec held = (old self).around(old pieces)
+  claim @passed == max(old @passed - reach - 1, 0) and @next - @passed == old @next - old @passed
+  claim identical(@around(pieces), held)
+
+  for back in 0..min(@passed, reach + 1) {
+    invariant @passed == old @passed - back and @next == old @next - back
+    invariant identical(@around(pieces), held)
+
+    (@passed, @next) = (@passed - 1, @next - 1)
+    pieces[@next] = pieces[@passed]
+  }
+}
+
+// Absorbs each piece that's due, but for the last `waiting`, whose later neighbors are still to
+// come. Those before `first` were already found not to be due.
 fn sweep<T: Owned + Equal + Copy>(
-  edit pieces: [Piece<T>],
+  edit pieces: List<Piece<T>>,
   first: Int,
   waiting: Int,
-  rule: Rule,
-  has_missing: Bool,
+  min_count: Int,
   outside: ProofOnly<Outside<T>>,
-) -> (Int, Int) {
-  spec done = outside.earlier.size
-  spec before = outside.around(old pieces, [])
-  proved require 0 <= first <= pieces.size,
-    waiting == if outside.later.is_empty() { 0 } else { reach }
-  proved require is_swept(before, done, done + first, rule),
-    outcome(before, rule).size <= Int.max_value()
-  claim 0 <= result.0 <= result.1 <= pieces.size <= result.1 + waiting
-  claim is_swept(
-    outside.around(pieces[..result.0], pieces[result.1..]),
-    done,
-    done + result.0,
-    rule,
-  )
-  claim outcome(outside.around(pieces[..result.0], pieces[result.1..]), rule)
-    == outcome(before, rule)
+) {
+  require 0 <= first <= pieces.size, 0 <= waiting <= reach
+  spec rule = outside.rule
+  spec goal = outcome(outside.around(old pieces), rule)
+  proved require min_count == rule.min_count, goal.size <= Int.max_value()
+  proved require waiting == if outside.later.is_empty() { 0 } else { reach }
+  proved require outside.fits(pieces, first)
+  claim outside.fits(pieces, max(pieces.size - waiting, 0))
+  claim outcome(outside.around(pieces), rule) == goal
 
-  prove identical(outside.around(pieces[..first], pieces[first..]), before)
+  var gap = Gap { passed: first, next: first }
+  prove identical(gap.around(pieces), pieces)
+  while gap.next + waiting < pieces.size {
+    spec held = gap.around(pieces)
+    spec runs = outside.around(held)
 
-  // The pieces that aren't kept. Once some have been passed on, the first is long in any case.
-  free_start = Int(rule.keeps_first)
-  free_end = pieces.size - Int(rule.keeps_last and waiting == 0)
-  long = rule.min_count
+    invariant 0 <= gap.passed <= gap.next <= pieces.size
+    invariant outside.fits(held, gap.passed) and outcome(runs, rule) == goal
+    decreases (held.size, pieces.size - gap.next)
 
-  // Absorbed runs leave a gap, from `passed` up to `next`.
-  var passed = first, next = first
-  while next + waiting < pieces.size {
-    spec runs = outside.around(pieces[..passed], pieces[next..])
-    spec run = done + passed
-
-    invariant 0 <= passed <= next <= pieces.size
-    invariant is_swept(runs, done, run, rule)
-    invariant outcome(runs, rule) == outcome(before, rule)
-    decreases (pieces.size - (next - passed), pieces.size - next)
-
-    piece = pieces[next]
-
-    // A run that's kept, or absent at an end of the list, counts as long, and never goes first.
-    first_earlier = min(
-      if passed - 1 >= free_start { pieces[passed - 1].rank(long, has_missing) } else { long },
-      if passed - 2 >= free_start { pieces[passed - 2].rank(long, has_missing) } else { long },
-    )
-    first_later = min(
-      if next + 1 < free_end { pieces[next + 1].rank(long, has_missing) } else { long },
-      if next + 2 < free_end { pieces[next + 2].rank(long, has_missing) } else { long },
-    )
-    is_free = (passed >= free_start) & (next < free_end)
-    rank = piece.rank(long, has_missing)
-    is_first = is_free & (rank < min(long, first_earlier)) & (rank <= first_later)
-
-    next += 1
-    (has_earlier, has_later) = (passed > 0, next < pieces.size)
-    prove is_due(runs, run, rule) == (is_first and (has_earlier or has_later))
-    if not is_first or not (has_earlier or has_later) {
-      pieces[passed] = piece
-      passed += 1
-      prove identical(outside.around(pieces[..passed], pieces[next..]), runs)
-      continue
-    }
-
-    proof sweep_absorbs(runs, done, run, rule)
-    prove has_earlier == (run > 0) and has_later == (run + 1 < runs.size)
-    earlier = pieces.get(passed - 1)?.count else 0
-    later = pieces.get(next)?.count else 0
-    if has_earlier and has_later and pieces[passed - 1].value == pieces[next].value {
-      pieces[passed - 1].count += piece.count + later
-      next += 1
+    spec run = outside.earlier.size + gap.passed
+    if gap.is_next_due(pieces, min_count) {
+      prove is_due(runs, run, rule)
+      proof sweep_absorbs(runs, outside.earlier.size, run, rule)
+      gap.absorb_next(edit pieces)
+      prove identical(outside.around(gap.around(pieces)), without_run(runs, run))
+      gap.step_back(edit pieces)
     } else {
-      pieces[if earlier >= later { passed - 1 } else { next }].count += piece.count
-    }
-
-    prove identical(outside.around(pieces[..passed], pieces[next..]), without_run(runs, run))
-
-    // The run that grew, and those within reach of it, may now be due.
-    spec gap = next - passed
-    for back in 0..min(passed, reach + 1) {
-      invariant done + passed == run - back and next == passed + gap
-      invariant identical(outside.around(pieces[..passed], pieces[next..]), without_run(runs, run))
-
-      (passed, next) = (passed - 1, next - 1)
-      pieces[next] = pieces[passed]
+      prove not is_due(runs, run, rule)
+      gap.pass_next(edit pieces)
+      prove identical(gap.around(pieces), held)
     }
   }
 
-  (passed, next)
+  spec left = gap.around(pieces)
+  pieces.remove_range(gap.passed, gap.next)
+  prove identical(pieces, left)
 }
 
 // This tree, once its short runs have been absorbed. It's swept a leaf at a time, and the runs
@@ -184,40 +206,35 @@ fn Tree.swept(self, rule: Rule) -> Tree<T> {
   proved require @is_sound()
   claim result.is_sound() and result.items() == rule.applied_to(@items())
 
-  var swept = RunList<T>.new(), pieces = List<Piece<T>>(), has_missing = false
+  var swept = RunList<T>.new(), pieces = List<Piece<T>>()
   leaves = @leaves()
-  spec var outside = Outside<T> { earlier: [], later: stretches_in(leaves) }
+  spec var outside = Outside<T> { rule, earlier: [], later: stretches_in(leaves) }
   proof {
-    prove identical(outside.around(pieces, []), stretches_in(leaves))
-      and identical(leaves[0..], leaves)
+    prove identical(outside.around(pieces), stretches_in(leaves)) and identical(leaves[0..], leaves)
     outcome_keeps_size(stretches_in(leaves), rule)
     unfold outcome(stretches_in(leaves), rule)
   }
 
   for number in 0..leaves.size {
-    spec runs = outside.around(pieces, [])
+    spec runs = outside.around(pieces)
     spec checked = if number < leaves.size { max(pieces.size - reach, 0) } else { pieces.size }
 
     invariant swept.items() == unrolled(outside.earlier)
       and outside.later == stretches_in(leaves[number..])
-    invariant is_swept(runs, outside.earlier.size, outside.earlier.size + checked, rule)
+    invariant outside.rule == rule and outside.fits(pieces, checked)
     invariant outcome(runs, rule) == rule.applied_to(@items())
 
-    leaf = read_in_order(leaves, number)
     first = max(pieces.size - reach, 0)
-    leaf.add_pieces(edit pieces)
-    has_missing = has_missing
-      or pieces[first..].any(piece => piece.count < rule.min_count and is_missing(piece.value))
+    is_last = number + 1 == leaves.size
+    read_in_order(leaves, number).add_pieces(rule.min_count, edit pieces)
+    if rule.keeps_first and number == 0 { pieces[0].keep() }
+    if rule.keeps_last and is_last { pieces[pieces.size - 1].keep() }
     spec outside = Outside { ..outside, later: stretches_in(leaves[number + 1..]) }
     proof leaf_comes_first(leaves, number)
-    prove identical(outside.around(pieces, []), runs)
+    prove identical(outside.around(pieces), runs)
 
-    waiting = if number + 1 < leaves.size { reach } else { 0 }
-    (passed, next) = sweep(edit pieces, first, waiting, rule, has_missing, proof_only(outside))
-    spec left = outside.around(pieces[..passed], pieces[next..])
-    pieces.remove_range(passed, next)
-    prove identical(outside.around(pieces, []), left)
-
+    sweep(edit pieces, first, if is_last { 0 } else { reach }, rule.min_count, proof_only(outside))
+    spec left = outside.around(pieces)
     spec held = stretches_of(pieces)
     proof {
       outcome_keeps_size(left, rule)
@@ -230,12 +247,12 @@ fn Tree.swept(self, rule: Rule) -> Tree<T> {
     pieces.remove_range(0, done)
     proof unrolled_in_parts(outside.earlier, held[..done])
     spec outside = Outside { ..outside, earlier: outside.earlier + held[..done] }
-    prove identical(outside.around(pieces, []), left)
+    prove identical(outside.around(pieces), left)
   }
 
   spec last = stretches_of(pieces)
   proof {
-    prove identical(outside.around(pieces, []), outside.earlier + last)
+    prove identical(outside.around(pieces), outside.earlier + last)
     sweep_ends(outside.earlier + last, outside.earlier.size, rule)
     unrolled_in_parts(outside.earlier, last)
   }
@@ -244,22 +261,33 @@ fn Tree.swept(self, rule: Rule) -> Tree<T> {
     invariant swept.items() == unrolled(outside.earlier) + unrolled(last[..done])
 
     proof unrolled_around(last, done)
-    swept.push(piece.value, piece.count)
+    swept.push(piece.value, piece.count())
   }
 
   swept.flush()
   take swept.tree
 }
 
-inline fn Leaf.add_pieces(self, edit pieces: List<Piece<T>>) {
+// Adds a leaf's runs, and keeps those of missing items. Testing a large value is slow, so that's
+// skipped for a long run, which stays in any case.
+inline fn Leaf.add_pieces(self, min_count: Int, edit pieces: List<Piece<T>>) {
   from self
   spec before = old pieces
   claim stretches_of(pieces) == stretches_of(before) + @stretches()
+  claim every at in 0..pieces.size {
+    pieces[at].is_kept() == (at < before.size and before[at].is_kept())
+  }
 
   for run, value in @values {
     invariant stretches_of(pieces) == stretches_of(before) + @stretches()[..run]
+    invariant every at in 0..pieces.size {
+      pieces[at].is_kept() == (at < before.size and before[at].is_kept())
+    }
 
-    pieces.push(Piece { value, count: @length_of(run) })
+    count = @length_of(run)
+    var piece = Piece { value, rank: u64(count) }
+    if count < min_count and is_missing(value) { piece.keep() }
+    pieces.push(piece)
   }
 }
 
@@ -273,13 +301,14 @@ inline fn RunList.push_final(edit self, pieces: [Piece<T>], min_count: Int) -> I
   claim @items() == (old self).items() + unrolled(runs[..result])
 
   var done = 0
-  while done + 1 < pieces.size and min(pieces[done].count, pieces[done + 1].count) >= min_count {
+  while done + 1 < pieces.size
+      and min(pieces[done].count(), pieces[done + 1].count()) >= min_count {
     invariant done == 0
       or (0 < done < pieces.size and every run in 0..done + 1 { runs[run].count >= min_count })
     invariant @items() == (old self).items() + unrolled(runs[..done])
 
     proof unrolled_around(runs, done)
-    @push(pieces[done].value, pieces[done].count)
+    @push(pieces[done].value, pieces[done].count())
     done += 1
   }
 

@@ -7,18 +7,42 @@ spec fn stretches_of<T: Owned + Equal + Copy>(pieces: [Piece<T>]) -> [Stretch<T>
 
   claim result.size == pieces.size
   claim every at in 0..pieces.size {
-    result[at].value == pieces[at].value and result[at].count == pieces[at].count
+    result[at].value == pieces[at].value and result[at].count == pieces[at].count()
   }
 
-  pieces.map(piece => Stretch<T> { value: piece.value, count: piece.count })
+  pieces.map(piece => Stretch<T> { value: piece.value, count: piece.count() })
 }
 
-// The runs that a sweep has passed on, and those that it hasn't read yet.
-spec data Outside<T: Owned + Equal + Copy> { earlier: List<Stretch<T>>, later: List<Stretch<T>> }
+// The pieces on each side of the gap.
+spec fn Gap.around<T: Owned + Equal + Copy>(self, pieces: [Piece<T>]) -> [Piece<T>] {
+  require 0 <= @passed <= @next <= pieces.size
 
-// All the runs, given the pieces on each side of the gap.
-spec fn Outside.around(self, passed: [Piece<T>], rest: [Piece<T>]) -> [Stretch<T>] {
-  @earlier + stretches_of(passed) + stretches_of(rest) + @later
+  pieces[..@passed] + pieces[@next..]
+}
+
+// A sweep's rule, the runs that it has passed on, and those that it hasn't read yet.
+spec data Outside<T: Owned + Equal + Copy> {
+  rule: Rule,
+  earlier: List<Stretch<T>>,
+  later: List<Stretch<T>>,
+}
+
+// All the runs, given the pieces that the sweep holds.
+spec fn Outside.around(self, pieces: [Piece<T>]) -> [Stretch<T>] {
+  @earlier + stretches_of(pieces) + @later
+}
+
+// The pieces that are kept are just those that the rule keeps.
+spec fn Outside.marks(self, pieces: [Piece<T>]) -> Bool {
+  size = @earlier.size + pieces.size + @later.size
+  every at in 0..pieces.size {
+    pieces[at].is_kept() == not (@rule.start() <= @earlier.size + at < @rule.end(size))
+  }
+}
+
+// A sweep can hold these pieces, once it has passed the first `checked` of them.
+spec fn Outside.fits(self, pieces: [Piece<T>], checked: Int) -> Bool {
+  @marks(pieces) and is_swept(@around(pieces), @earlier.size, @earlier.size + checked, @rule)
 }
 
 // None of the runs before `checked` is due. The first `done` are long, and so is the one after
