@@ -11,21 +11,21 @@ inline fn RunList.absorb_run(edit self, start: Int, end: Int) {
   proof run_is_unique(@items(), start, end, start)
   if start == 0 and end == @size() { return }
 
-  earlier_start = if start > 0 { @tree.run_at(start - 1).start } else { start }
-  later_end = if end < @size() { @tree.run_at(end).end } else { end }
-
+  // At an end of the list, the only neighbor stands for both.
+  earlier = @tree.run_at(if start > 0 { start - 1 } else { end })
+  later = @tree.run_at(if end < @size() { end } else { start - 1 })
   proof {
-    if start > 0 { run_is_unique(@items(), earlier_start, start, start - 1) }
-    if end < @size() { run_is_unique(@items(), end, later_end, end) }
+    if start > 0 {
+      run_is_unique(@items(), earlier.start, earlier.end, start - 1)
+    }
+
+    if end < @size() { run_is_unique(@items(), later.start, later.end, end) }
   }
 
   // The fill covers the neighbor too, so that the two become one run even if its value isn't equal
   // to itself, as a NaN isn't.
-  if start - earlier_start >= later_end - end {
-    @fill(earlier_start, end, @tree.item(start - 1))
-  } else {
-    @fill(start, later_end, @tree.item(end))
-  }
+  longer = if earlier.length() >= later.length() { earlier } else { later }
+  @fill(min(start, longer.start), max(end, longer.end), longer.value)
 }
 
 // An item that isn't equal to itself, such as a NaN, is taken to be missing. Its run is never
