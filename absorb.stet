@@ -43,6 +43,9 @@ fn Tree.next_turn(self, start: Int, end: Int, min_count: Int) -> Turn? {
   proved require @is_sound(), 0 <= start <= end <= @size()
   claim is_next_turn(result, @items(), start, end, min_count)
 
+  proof measures_every_run(@items())
+  if @summary().shortest >= min_count { return none }
+
   from = if start > 0 { @run_at(start - 1).end } else { start }
   to = if end < @size() { @run_at(end).start } else { end }
   inside = @slice(from, max(from, to))

@@ -278,6 +278,7 @@ inline fn Leaf.add_pieces(self, min_count: Int, edit pieces: List<Piece<T>>) {
     pieces[at].is_kept() == (at < before.size and before[at].is_kept())
   }
 
+  pieces.reserve(@values.size)
   for run, value in @values {
     invariant stretches_of(pieces) == stretches_of(before) + @stretches()[..run]
     invariant every at in 0..pieces.size {
