@@ -169,6 +169,7 @@ fn sweep<T: Owned + Equal + Copy>(
   proved require waiting == if outside.later.is_empty() { 0 } else { reach }
   proved require outside.fits(pieces, first)
   claim outside.fits(pieces, max(pieces.size - waiting, 0))
+  claim pieces.is_empty() == (old pieces).is_empty()
   claim outcome(outside.around(pieces), rule) == goal
 
   var gap = Gap { passed: first, next: first }
@@ -179,6 +180,7 @@ fn sweep<T: Owned + Equal + Copy>(
 
     invariant 0 <= gap.passed <= gap.next <= pieces.size
     invariant outside.fits(held, gap.passed) and outcome(runs, rule) == goal
+    invariant held.is_empty() == (old pieces).is_empty()
     decreases (held.size, pieces.size - gap.next)
 
     spec run = outside.earlier.size + gap.passed
@@ -221,6 +223,12 @@ fn Tree.swept(self, rule: Rule) -> Tree<T> {
 
     invariant swept.items() == unrolled(outside.earlier)
       and outside.later == stretches_in(leaves[number..])
+    invariant if number == 0 {
+      pieces.is_empty() and outside.earlier.is_empty()
+    } else {
+      not pieces.is_empty()
+    }
+
     invariant outside.rule == rule and outside.fits(pieces, checked)
     invariant outcome(runs, rule) == rule.applied_to(@items())
 
@@ -232,6 +240,8 @@ fn Tree.swept(self, rule: Rule) -> Tree<T> {
     spec outside = Outside { ..outside, later: stretches_in(leaves[number + 1..]) }
     proof leaf_comes_first(leaves, number)
     prove identical(outside.around(pieces), runs)
+    prove outside.later.is_empty() == is_last
+    prove outside.marks(pieces)
 
     sweep(edit pieces, first, if is_last { 0 } else { reach }, rule.min_count, proof_only(outside))
     spec left = outside.around(pieces)
