@@ -165,6 +165,7 @@ inline fn Tree.descend(self, index: Int, level: Level) -> (read Tree<T>, Int) {
 
   var tree: read Tree<T> = self, start = 0
   while tree is :branch(node) and (level is :leaf or node.height > 1) {
+    // The node is the part of the tree from `start` on, and holds the item.
     invariant tree.is_sound() and is_part(@items(), start, tree.items())
     invariant start <= index < start + tree.size()
     decreases tree.height()
