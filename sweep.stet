@@ -41,7 +41,8 @@ fn Tree.is_worth_sweeping(self, min_count: Int) -> Bool {
   @count_short_runs(min_count, enough) >= enough
 }
 
-// Absorbs a range's short runs in a sweep if that's worth it, and returns whether it was.
+// Absorbs a range's short runs in a sweep if that's worth it, and returns whether it was. The slice
+// ends with this call, so that edits after it needn't copy the nodes that the two share.
 inline fn Tree.sweep_if_quicker(edit self, start: Int, end: Int, min_count: Int) -> Bool {
   spec before = (old self).items()
   proved require @is_sound(), 0 <= start <= end <= @size()
