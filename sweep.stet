@@ -70,6 +70,11 @@ inline fn Tree.sweep_if_quicker(edit self, start: Int, end: Int, min_count: Int)
 // each end, and keeps those.
 type Rule { min_count: Int, keeps_first: Bool = false, keeps_last: Bool = false }
 
+// The same rule for one leaf, whose ends are only kept if they're the tree's.
+fn Rule.for_leaf(self, is_first: Bool, is_last: Bool) -> Rule {
+  Rule { ..self, keeps_first: @keeps_first and is_first, keeps_last: @keeps_last and is_last }
+}
+
 // A run in a sweep, which borrows its value from the tree. The least rank has the first turn.
 //
 // The rank is the run's length, plus `kept_rank` if it's never to be absorbed, though it can take
@@ -235,9 +240,7 @@ fn Tree.swept(self, rule: Rule) -> Tree<T> {
 
     first = max(pieces.size - reach, 0)
     is_last = number + 1 == leaves.size
-    read_in_order(leaves, number).add_pieces(rule.min_count, edit pieces)
-    if rule.keeps_first and number == 0 { pieces[0].keep() }
-    if rule.keeps_last and is_last { pieces[pieces.size - 1].keep() }
+    read_in_order(leaves, number).add_pieces(rule.for_leaf(number == 0, is_last), edit pieces)
     spec outside = Outside { ..outside, later: stretches_in(leaves[number + 1..]) }
     proof leaf_comes_first(leaves, number)
     prove identical(outside.around(pieces), runs)
@@ -279,16 +282,21 @@ fn Tree.swept(self, rule: Rule) -> Tree<T> {
   take swept.tree
 }
 
-// Adds a leaf's runs, and keeps those of missing items. Testing a large value is slow, so that's
-// skipped for a long run, which stays in any case.
-inline fn Leaf.add_pieces(self, min_count: Int, edit pieces: List<Piece<T>>) {
+// Adds a leaf's runs, and keeps those of missing items and those at the ends that the rule names.
+inline fn Leaf.add_pieces(self, rule: Rule, edit pieces: List<Piece<T>>) {
   from self
   spec before = old pieces
   claim stretches_of(pieces) == stretches_of(before) + @stretches()
   claim every at in 0..pieces.size {
-    pieces[at].is_kept() == (at < before.size and before[at].is_kept())
+    pieces[at].is_kept()
+      == if at < before.size {
+        before[at].is_kept()
+      } else {
+        not (rule.start() <= at - before.size < rule.end(@values.size))
+      }
   }
 
+  first = pieces.size
   pieces.reserve(@values.size)
   for run, value in @values {
     invariant stretches_of(pieces) == stretches_of(before) + @stretches()[..run]
@@ -296,11 +304,15 @@ inline fn Leaf.add_pieces(self, min_count: Int, edit pieces: List<Piece<T>>) {
       pieces[at].is_kept() == (at < before.size and before[at].is_kept())
     }
 
+    // Testing a large value is slow, so that's skipped for a long run, which stays in any case.
     count = @length_of(run)
     var piece = Piece { value, rank: u64(count) }
-    if count < min_count and is_missing(value) { piece.keep() }
+    if count < rule.min_count and is_missing(value) { piece.keep() }
     pieces.push(piece)
   }
+
+  if rule.keeps_first { pieces[first].keep() }
+  if rule.keeps_last { pieces[pieces.size - 1].keep() }
 }
 
 // Pushes the first pieces, as far as they're final, and returns how many that was. A long run can't
